@@ -1,0 +1,37 @@
+// Points on the unit sphere, which are easier to rotate and compare than pairs of angles.
+import ./angles { Direction, from_degrees, full_turn, in_degrees }
+
+// From the ground, x points south, y east and z up.
+pub data Vector { x: F64 = 0.0, y: F64 = 0.0, z: F64 = 0.0 }
+
+pub type Rotation { cos: F64, sin: F64 }
+
+pub fn Rotation.new(degrees: F64) -> Rotation {
+  Rotation { cos: degrees.to_radians().cos(), sin: degrees.to_radians().sin() }
+}
+
+// The point that's `around` degrees from x toward y, and `up` degrees toward z.
+pub fn Vector.at(around: F64, up: F64) -> Vector {
+  Vector { x: 1.0 }.tilted(Rotation(up)).spun(Rotation(around))
+}
+
+pub fn Vector.toward(direction: Direction) -> Vector {
+  Vector.at(180.0 - in_degrees(direction.azimuth), in_degrees(direction.altitude))
+}
+
+pub fn Vector.direction(self) -> Direction {
+  Direction {
+    azimuth: from_degrees(@y.atan2(-@x).to_degrees()).floor_mod(full_turn),
+    altitude: from_degrees(@z.atan2((@x * @x + @y * @y).sqrt()).to_degrees()),
+  }
+}
+
+// Rotates x toward y.
+pub fn Vector.spun(self, by: Rotation) -> Vector {
+  Vector { x: by.cos * @x - by.sin * @y, y: by.sin * @x + by.cos * @y, z: @z }
+}
+
+// Rotates x toward z.
+pub fn Vector.tilted(self, by: Rotation) -> Vector {
+  Vector { x: by.cos * @x - by.sin * @z, y: @y, z: by.sin * @x + by.cos * @z }
+}
