@@ -1,6 +1,9 @@
 // Round numbers for tests to share.
-import ./angles { degree }
+import time
+import ./angles { Direction, degree }
 import ./mount { Mount, Pose }
+import ./setup { Setup }
+import ./sky { Night }
 
 pub const plain_mount = Mount {
   azimuth_speed: 2 * degree,
@@ -14,4 +17,20 @@ pub const plain_mount = Mount {
 
 pub fn pose(turn: Int, altitude: Int) -> Pose {
   Pose { turn: turn * degree, altitude: altitude * degree }
+}
+
+pub fn toward(azimuth: Int, altitude: Int) -> Direction { pose(azimuth, altitude).direction() }
+
+pub fn plain_setup() -> Setup {
+  start = time.parse("2027-01-09T03:00:00Z") else panic("that's a time")
+  Setup {
+    night: Night { latitude: -30.24, longitude: -70.74, start },
+    mount: plain_mount,
+    park: pose(0, 80),
+    obstructions: [],
+    minutes: 60,
+    dwell_seconds: 45,
+    max_stars: 100,
+    sample_radius: 12 * degree,
+  }
 }
