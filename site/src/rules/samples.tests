@@ -3,7 +3,7 @@ import time
 import ./angles { Direction, degree }
 import ./mount { Mount, Pose }
 import ./setup { Setup }
-import ./sky { Night }
+import ./sky { Night, Sky, Star }
 
 pub const plain_mount = Mount {
   azimuth_speed: 2 * degree,
@@ -33,4 +33,11 @@ pub fn plain_setup() -> Setup {
     max_stars: 100,
     sample_radius: 12 * degree,
   }
+}
+
+// A star that's at this azimuth and altitude as the plain setup's run begins.
+pub fn star_at(name: Str, azimuth: Int, altitude: Int) -> Star {
+  point = Sky(plain_setup().night).catalog_point(toward(azimuth, altitude), 0)
+  ra = point.y.atan2(point.x).to_degrees().floor_mod(360.0)
+  Star { name, ra, dec: point.z.asin().to_degrees() }
 }

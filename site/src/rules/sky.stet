@@ -54,3 +54,9 @@ pub fn Sky.locate(self, star: Star, second: Int) -> Direction {
   tonight = star.catalog_point().spun(@first_spin).tilted(@pole_drift)
   tonight.spun(@spin(second)).tilted(@to_zenith).direction()
 }
+
+// The reverse of `locate`: the point of the catalog that's seen in a direction at this second.
+pub fn Sky.catalog_point(self, direction: Direction, second: Int) -> Vector {
+  tonight = Vector.toward(direction).tilted(@to_zenith.reversed()).spun(@spin(second).reversed())
+  tonight.tilted(@pole_drift.reversed()).spun(@first_spin.reversed())
+}

@@ -10,6 +10,8 @@ pub fn Rotation.new(degrees: F64) -> Rotation {
   Rotation { cos: degrees.to_radians().cos(), sin: degrees.to_radians().sin() }
 }
 
+pub fn Rotation.reversed(self) -> Rotation { Rotation { cos: @cos, sin: -@sin } }
+
 // The point that's `around` degrees from x toward y, and `up` degrees toward z.
 pub fn Vector.at(around: F64, up: F64) -> Vector {
   Vector { x: 1.0 }.tilted(Rotation(up)).spun(Rotation(around))

@@ -1,0 +1,73 @@
+// A timed tour that's proved to keep the rules. The planner only proposes visits, and whatever the
+// page shows or records has been through here.
+import ./mount { Pose }
+import ./setup { Second }
+import ./visit { Conditions, Fix, Visit, stays_in_view, stays_on_cable }
+
+pub type Tour {
+  pub readonly conditions: Conditions,
+  pub readonly origin: Fix,
+  pub readonly visits: List<Visit>,
+}
+  claim every visit in @visits { stays_in_view(visit, @conditions) }
+  claim every visit in @visits { stays_on_cable(visit, @conditions) }
+  claim @conditions.setup.mount.cable_allows(@origin.pose.turn)
+  // Each star gets its full time, before the run is over.
+  claim every visit in @visits {
+    visit.arrival.second + @conditions.setup.dwell_seconds == visit.departure.second
+      and visit.departure.second <= @conditions.setup.minutes * 60
+  }
+  // The motors have time for every slew.
+  claim if @visits.size > 0 {
+    @origin.can_reach(@visits[0].arrival, @conditions.setup.mount)
+  }
+  claim every i in 1..@visits.size {
+    @visits[i - 1].departure.can_reach(@visits[i].arrival, @conditions.setup.mount)
+  }
+  // No star is visited twice.
+  claim every later in 0..@visits.size {
+    every earlier in 0..later { @visits[earlier].star.name != @visits[later].star.name }
+  }
+
+// Makes a tour from the proposed visits, and leaves out any that would break a rule.
+pub fn Tour.new(conditions: Conditions, origin: Fix, proposed: [Visit]) -> Tour {
+  require conditions.setup.mount.cable_allows(origin.pose.turn)
+  claim identical(result.conditions, conditions) and result.origin == origin
+
+  var tour = Tour { conditions, origin, visits: [] }
+  for visit in proposed { tour.offer(visit) }
+  tour
+}
+
+fn Tour.offer(edit self, visit: Visit) {
+  if @visits.any(other => other.star.name == visit.star.name) { return }
+  if not @end().can_reach(visit.arrival, @conditions.setup.mount) { return }
+  if visit.is_safe(@conditions) { @visits.push(visit) }
+}
+
+pub fn Tour.end(self) -> Fix { @visits.last()?.departure else @origin }
+
+// Where the telescope points at any second, whether it's slewing, waiting or following a star.
+pub fn Tour.pose_at(self, second: Second) -> Pose {
+  claim @conditions.setup.mount.min_turn <= result.turn <= @conditions.setup.mount.max_turn
+
+  (mount, sky) = (@conditions.setup.mount, @conditions.sky)
+  var from = @origin
+  for visit in @visits {
+    if second <= from.second { break }
+    if second < visit.arrival.second {
+      return mount.pose_during_slew(from.pose, visit.arrival.pose, u16(second - from.second))
+    }
+
+    if second <= visit.departure.second {
+      return Pose {
+        turn: visit.turn_at(sky, second),
+        altitude: sky.locate(visit.star, second).altitude,
+      }
+    }
+
+    from = visit.departure
+  }
+
+  from.pose
+}
