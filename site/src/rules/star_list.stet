@@ -1,0 +1,105 @@
+// Reads a star list that someone has pasted or opened.
+import csv
+import ./sky { Latitude, RightAscension, Star }
+
+// This has room for the whole Bright Star Catalogue, and still fits in a browser's storage.
+pub const max_stars = 10_000
+
+pub data BadList { reason: Text }
+
+// Where each value is in a row.
+type Columns { name: Int = 0, ra: Int = 1, dec: Int = 2, magnitude: Int? = 3 }
+
+// Each row is a name, a right ascension, a declination and perhaps a magnitude. A header may put
+// them in another order. One bad row refuses the whole list, so that no star goes missing unseen.
+pub fn read(text: Str) -> List<Star> fails BadList {
+  var stars = List<Star>(), names = Set<Text>(), columns = Columns {}
+  for index, line in text.replace("\u{feff}", "").lines() {
+    if line.is_blank() or line.trim().starts_with("#") { continue }
+    {
+      cells = split_cells(line)
+      if stars.is_empty() and read_header(cells) is some(named) {
+        columns = named
+        continue
+      }
+
+      star = read_star(cells, columns)
+      if not names.add(star.name) { refuse("“{star.name}” is listed twice.") }
+      stars.push(star)
+    } catch problem {
+      refuse("Line {index + 1}: {problem.reason}")
+    }
+  }
+
+  if stars.is_empty() { refuse("There are no stars in that list.") }
+  if stars.size > max_stars {
+    refuse("A list can have at most {max_stars.with_commas()} stars.")
+  }
+
+  stars
+}
+
+fn refuse(reason: Str) -> never { fail BadList { reason } }
+
+fn split_cells(line: Str) -> List<Text> {
+  rows = csv.rows(line, csv.guess_separator(line)) catch _ { refuse("its quotes don't match.") }
+  rows.flat_map(row => row.map(cell => Text(cell.trim())))
+}
+
+fn read_header(cells: [Text]) -> Columns? {
+  titles = cells.map(cell => cell.lower_ascii())
+  Columns {
+    name: titles.find_where(title => title is "name" | "star" | "id") else 0,
+    ra: try titles.find_where(title => title is "ra" | "raj2000" | "right ascension"),
+    dec: try titles.find_where(title => title is "dec" | "dej2000" | "declination"),
+    magnitude: titles.find_where(title => title is "mag" | "vmag" | "magnitude"),
+  }
+}
+
+fn read_star(cells: [Text], columns: Columns) -> Star {
+  if cells.size <= max(columns.name, max(columns.ra, columns.dec)) or cells[columns.name] == "" {
+    refuse("a star needs a name, a right ascension and a declination, with commas between them.")
+  }
+
+  (name, ra, dec) = (cells[columns.name], cells[columns.ra], cells[columns.dec])
+  var star = Star {
+    name,
+    ra: read_ra(ra) else refuse("“{ra}” isn't a right ascension, such as 06:45:09 or 101.287."),
+    dec: read_dec(dec) else refuse("“{dec}” isn't a declination, such as -16:42:58 or -16.716."),
+  }
+
+  if columns.magnitude is some(at) and cells.get(at) is some(cell) and cell != "" {
+    star.magnitude = cell.replace("−", "-").to_float() else refuse("“{cell}” isn't a magnitude.")
+  }
+
+  star
+}
+
+// A plain number is in degrees, and one with minutes is in hours.
+fn read_ra(text: Str) -> RightAscension? {
+  RightAscension.of(text.to_float() else (15.0 * try read_sixtieths(text)))
+}
+
+fn read_dec(text: Str) -> Latitude? {
+  plain = text.replace("−", "-")
+  if plain.to_float() is some(degrees) { return Latitude.of(degrees) }
+
+  // The sign is read apart from the degrees, or -00:30 would come out positive.
+  if plain.strip_prefix("-") is some(south) { return Latitude.of(-(try read_sixtieths(south))) }
+  Latitude.of(try read_sixtieths(plain.strip_prefix("+") else plain))
+}
+
+// Reads "6:45", "06:45:08.9" or "06 45 08.9".
+fn read_sixtieths(text: Str) -> F64? {
+  spaced = text.replace(":", " ")
+  parts = spaced.words().list()
+  if parts.size is not 2 | 3 { return none }
+  var total = 0.0
+  for place, part in parts {
+    value = try part.to_float()
+    if not part[0].is_digit() or (place > 0 and value >= 60.0) { return none }
+    total += value / 60.0.powi(place)
+  }
+
+  total
+}

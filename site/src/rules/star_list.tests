@@ -1,0 +1,35 @@
+fn problem(text: Str) -> Text {
+  _ = read(text) catch bad { return bad.reason }
+  "none"
+}
+
+test "coordinates are read as degrees, or as hours and sixtieths" {
+  expect read("# Tonight\nA, 101.25, -16.5, -1.4\r\n\nB\t06 45 00\t+16:30\nC;0:30;−00:30:00") == [
+    Star { name: "A", ra: 101.25, dec: -16.5, magnitude: -1.4 },
+    Star { name: "B", ra: 101.25, dec: 16.5 },
+    Star { name: "C", ra: 7.5, dec: -0.5 },
+  ]
+}
+
+test "a header can put the columns in any order" {
+  expect read("\u{feff}Dec,Notes,RA,Name\n10,double,20,\"Mira, A\"")
+    == [Star { name: "Mira, A", ra: 20.0, dec: 10.0 }]
+}
+
+test "a mistake is reported with its line" {
+  expect problem("A,1,2\n\nA,3,4") == "Line 3: “A” is listed twice."
+  expect problem("A,25:00,2").starts_with("Line 1: “25:00” isn't a right ascension")
+  expect problem("A,1,91").starts_with("Line 1: “91” isn't a declination")
+  expect problem("A,1,10:60").starts_with("Line 1: “10:60” isn't a declination")
+  expect problem("A,1,2,bright") == "Line 1: “bright” isn't a magnitude."
+  expect problem("A,1").starts_with("Line 1: a star needs a name")
+  expect problem("name,ra,dec\n") == "There are no stars in that list."
+}
+
+test "a list has a largest size" {
+  rows = List.filled_by(max_stars + 1, i => "S{i},1,2")
+  expect read(rows[1..].join("\n")).size == max_stars
+  expect problem(rows.join("\n")) == "A list can have at most 10,000 stars."
+}
+
+test "any text is either read or refused" (ra: Text, dec: Text) { _ = problem("A,{ra},{dec}") }
