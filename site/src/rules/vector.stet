@@ -37,3 +37,15 @@ pub fn Vector.spun(self, by: Rotation) -> Vector {
 pub fn Vector.tilted(self, by: Rotation) -> Vector {
   Vector { x: by.cos * @x - by.sin * @z, y: @y, z: by.sin * @x + by.cos * @z }
 }
+
+// The cosine of the angle between two points, so the larger it is, the closer they are.
+pub fn Vector.closeness(self, other: Vector) -> F64 { @x * other.x + @y * other.y + @z * other.z }
+
+// The closeness of the nearest of some points. If there are none, it's as low as can be.
+pub fn Vector.closeness_to_any(self, others: [Vector]) -> F64 {
+  var best = -1.0
+  for other in others { best = max(best, @closeness(other)) }
+  best
+}
+
+pub fn degrees_apart(closeness: F64) -> F64 { closeness.clamp(-1.0, 1.0).acos().to_degrees() }
