@@ -49,3 +49,14 @@ pub fn Vector.closeness_to_any(self, others: [Vector]) -> F64 {
 }
 
 pub fn degrees_apart(closeness: F64) -> F64 { closeness.clamp(-1.0, 1.0).acos().to_degrees() }
+
+pub fn Vector.plus(self, other: Vector) -> Vector {
+  Vector { x: @x + other.x, y: @y + other.y, z: @z + other.z }
+}
+
+// Brings a sum of points back to the sphere, unless they cancel out.
+pub fn Vector.normalized(self) -> Vector? {
+  length = @closeness(self).sqrt()
+  if length < 1e-9 { return none }
+  Vector { x: @x / length, y: @y / length, z: @z / length }
+}
