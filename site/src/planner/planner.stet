@@ -91,7 +91,7 @@ fn drafts_of_several_sizes(problem: Problem, area: [Vector]) -> List<List<Visit>
   var size = too_many - 1
   for _ in 0..sizing_rounds {
     places = spread(area, fixed, size - pin_aims.size)
-    aims = places.map(place => Aim { direction: place.direction() }) + pin_aims
+    aims = places.map(place => Aim { direction: place.direction() }) + copy pin_aims
     visits = best_of(problem, area, drafts(problem, aims))
     found.push(visits)
 

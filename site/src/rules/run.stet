@@ -1,0 +1,141 @@
+// A calibration run: what's been entered, what's been measured, and what's proposed for the rest.
+import json { Json }
+import ../planner/planner { Request, plan }
+import ./clouds { Clouds }
+import ./coverage { sampled_point }
+import ./mount { Pose }
+import ./setup { Second, Setup }
+import ./sky { Sky, Star }
+import ./tour { Tour }
+import ./visit { Conditions, Fix, Visit }
+
+pub type Mark = pinned | skipped
+
+pub type Change =
+  // Records the tour as far as this star. Naming it makes a repeated press harmless.
+  | measure_through(name: Text)
+  | mark(name: Text, mark: Mark?)
+  | paint(Clouds)
+  | wait_until(Second)
+  | set_up(Setup)
+  | use_stars(List<Star>)
+
+pub table Refusal | reason: Str {
+  night_has_begun | "Stars have been measured, so the site and the start can't change until a new run."
+  beyond_cable    | "That would leave the telescope beyond its cable limit."
+  time_has_passed | "More of the run than that has already gone."
+}
+
+// `proposed` is only the planner's word, so everything else reads it through `tour`.
+pub type Run {
+  pub readonly setup: Setup,
+  pub readonly stars: List<Star>,
+  pub readonly marks: Map<Text, Mark> = Map(),
+  pub readonly clouds: Clouds = Clouds {},
+  pub readonly measured: List<Visit> = [],
+  pub readonly now: Second = 0,
+  proposed: List<Visit> = [],
+}
+  claim @setup.mount.cable_allows(resting_pose(@setup, @measured).turn)
+
+pub Run is Json
+
+fn resting_pose(setup: Setup, measured: [Visit]) -> Pose {
+  measured.last()?.departure.pose else setup.park
+}
+
+pub fn Run.new(setup: Setup, stars: [Star]) -> Run {
+  var run = Run { setup, stars }
+  run.replan()
+  run
+}
+
+// A run with nothing measured, which has the same setup, stars, marks and cloud.
+pub fn Run.restarted(self) -> Run {
+  var run = Run { setup: @setup, stars: @stars, marks: @marks, clouds: @clouds }
+  run.replan()
+  run
+}
+
+pub fn Run.has_measured(self, name: Str) -> Bool { @measured.any(visit => visit.star.name == name) }
+
+// The rest of the run.
+pub fn Run.tour(self) -> Tour {
+  // It's held to the setup and the cloud as they are now, and not as they were when it was planned.
+  claim identical(result.conditions.setup, @setup) and identical(result.conditions.clouds, @clouds)
+  claim identical(result.conditions.sky, Sky(@setup.night))
+
+  // It goes on from the last star measured, with the cable wound as that star left it.
+  claim result.origin.second == @now
+  claim if @measured.last() is some(last) { result.origin.pose == last.departure.pose }
+
+  origin = Fix { second: @now, pose: resting_pose(@setup, @measured) }
+  Tour(Conditions(@setup, @clouds), origin, @proposed.filter(visit => @is_wanted(visit.star)))
+}
+
+fn Run.is_wanted(self, star: Star) -> Bool {
+  @marks.get(star.name) != :skipped and not @has_measured(star.name)
+}
+
+// This is the only way to change a run.
+pub fn Run.apply(edit self, change: Change) fails Refusal {
+  // Measured stars keep their records and their order, and only measuring adds to them.
+  claim @measured.size >= (old @measured).size
+  claim every i in 0..(old @measured).size { identical(@measured[i], (old @measured)[i]) }
+  claim if change is not :measure_through(_) { identical(@measured, old @measured) }
+  claim if fails { change is :set_up(_) and identical(self, old self) }
+
+  match change {
+    // The rest of the tour stands, so that it doesn't shift under people who are following it.
+    :measure_through(name) => return @measure_through(name)
+    :mark(name, some(mark)) => @marks[name] = mark
+    :mark(name, none) => @marks.retain((other, _) => other != name)
+    :paint(clouds) => @clouds = clouds
+    :wait_until(second) => @now = max(@now, min(second, @setup.seconds()))
+    :set_up(setup) => @set_up(setup)
+    :use_stars(stars) => @use_stars(stars)
+  }
+
+  @replan()
+}
+
+fn Run.measure_through(edit self, name: Str) {
+  visits = @tour().visits
+  last = visits.find_where(visit => visit.star.name == name) else return
+  @measured.extend(visits[..last + 1])
+  @now = visits[last].departure.second
+  @proposed = visits[last + 1..]
+}
+
+fn Run.set_up(edit self, setup: Setup) {
+  if not @measured.is_empty() and setup.night != @setup.night { fail Refusal.night_has_begun }
+  if not setup.mount.cable_allows(resting_pose(setup, @measured).turn) { fail Refusal.beyond_cable }
+  if setup.seconds() < @now { fail Refusal.time_has_passed }
+
+  // The old tour might still be safe, but it was timed for another telescope or another sky.
+  if setup != Setup { ..@setup, sample_radius: setup.sample_radius } { @proposed.clear() }
+  @setup = setup
+}
+
+fn Run.use_stars(edit self, stars: [Star]) {
+  @marks.retain((name, _) => stars.any(star => star.name == name))
+  @stars = stars
+  @proposed.clear()
+}
+
+fn Run.replan(edit self) { @proposed = plan(@request()) }
+
+fn Run.request(self) -> Request {
+  tour = @tour()
+  wanted = @stars.filter(star => @is_wanted(star))
+  Request {
+    conditions: tour.conditions,
+    origin: tour.origin,
+    pinned: wanted.filter(star => @is_pinned(star.name)),
+    others: wanted.filter(star => not @is_pinned(star.name)),
+    measured: @measured.map(sampled_point),
+    current: if tour.visits.size == @proposed.size { tour.visits } else { [] },
+  }
+}
+
+pub fn Run.is_pinned(self, name: Str) -> Bool { @marks.get(name) == :pinned }

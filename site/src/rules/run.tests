@@ -1,0 +1,84 @@
+import ./angles { degree }
+import ./clouds { Brush }
+import ./invented
+import ./samples { plain_setup }
+import ./spot { Spot }
+
+fn run_with_measured(count: Int) -> Run {
+  var run = Run(plain_setup(), invented.stars())
+  run.apply(:measure_through(run.tour().visits[count - 1].star.name))
+  run
+}
+
+fn cloud_over(visit: Visit) -> Clouds {
+  var clouds = Clouds {}
+  spot = Spot.showing(visit.arrival.pose.direction())
+  clouds.stroke(Brush { radius: 15.0 }, spot, spot)
+  clouds
+}
+
+test "measuring moves visits to the record, once, and leaves the rest of the tour as it was" {
+  var run = Run(plain_setup(), invented.stars())
+  planned = run.tour().visits
+  run.apply(:measure_through(planned[2].star.name))
+  run.apply(:measure_through(planned[2].star.name))
+  expect run.measured == planned[..3] and run.tour().visits == planned[3..]
+  expect run.now == planned[2].departure.second
+}
+
+test "pinning a star that's already on the tour changes nothing" {
+  var run = Run(plain_setup(), invented.stars())
+  planned = run.tour().visits
+  run.apply(:mark(planned[9].star.name, :pinned))
+  expect run.tour().visits == planned
+}
+
+test "a setup that contradicts what's been measured is refused" {
+  var run = run_with_measured(40)
+  var moved = plain_setup(), tight = plain_setup()
+  moved.night.latitude = 10.0
+  (tight.mount.min_turn, tight.mount.max_turn) = (-degree, degree)
+  expect run.apply(:set_up(moved)) fails Refusal.night_has_begun
+  expect run.apply(:set_up(tight)) fails Refusal.beyond_cable
+  expect run.apply(:set_up(Setup { ..plain_setup(), minutes: 10 })) fails Refusal.time_has_passed
+}
+
+test "a run reads back as it was saved" {
+  var run = run_with_measured(5)
+  run.apply(:paint(cloud_over(run.tour().visits[0])))
+  expect json.decode<Run>(json.encode(run)) == run
+}
+
+type Step = measure(u8) | pin(u8) | skip | cloud(u8) | wait(u8) | shorten_cable(u8)
+
+fn change_for(run: Run, step: Step) -> Change? {
+  visits = run.tour().visits
+  match step {
+    :measure(n) => :measure_through((try visits.get(n % 3)).star.name)
+    :pin(n) => :mark(run.stars[n].name, :pinned)
+    :skip => :mark((try visits.first()).star.name, :skipped)
+    :cloud(n) => :paint(cloud_over(try (run.measured + visits).get(n % 8)))
+    :wait(seconds) => :wait_until(run.now + seconds)
+    :shorten_cable(limit) => {
+      var setup = run.setup
+      (setup.mount.min_turn, setup.mount.max_turn) = (-degree * limit, degree * limit)
+      :set_up(setup)
+    }
+  }
+}
+
+test "whatever happens, all that's proposed is safe, and the record stays in order of time" (
+  steps: List<Step>,
+) {
+  set_time_limit(120s)
+  var run = Run(Setup { ..plain_setup(), minutes: 12 }, invented.stars()[..256])
+  for step in steps[..min(steps.size, 10)] {
+    run.apply(change_for(run, step) else continue) catch :beyond_cable {}
+    expect run.tour().visits == run.proposed
+    whole = run.measured + run.tour().visits
+    expect Set.of(whole.map(visit => visit.star.name)).size == whole.size
+    for i in 1..whole.size {
+      expect whole[i - 1].departure.can_reach(whole[i].arrival, run.setup.mount)
+    }
+  }
+}
