@@ -1,0 +1,32 @@
+.app {
+  display: grid;
+  grid-template: auto minmax(0, 1fr) / minmax(0, 1fr) 30rem;
+  height: 100dvh;
+  min-height: 36rem;
+  background: var(--night);
+}
+
+header { display: flex; align-items: center; gap: 0.6rem; padding: 0.6rem 1.25rem 0 }
+h1 { margin: 0; font-size: 1.25rem; white-space: nowrap }
+header p { margin: 0 }
+
+main { position: relative; display: flex; flex-direction: column; padding: 0 1.25rem 0.75rem }
+.sky { flex: 1; display: grid; place-items: center; container-type: size }
+
+aside {
+  grid-area: 1 / 2 / 3;
+  display: flex;
+  flex-direction: column;
+  gap: 0.9rem;
+  padding: 1rem 1.25rem;
+  border-left: 1px solid var(--line);
+  background: var(--panel);
+  overflow-y: auto;
+}
+
+@media (width < 60rem) {
+  .app { display: block; height: auto }
+  header, main, aside { padding-inline: 0.75rem }
+  .sky { flex: none; height: min(100vw - 1.5rem, 85dvh) }
+  aside { border-left: 0; border-top: 1px solid var(--line) }
+}

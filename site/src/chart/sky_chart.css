@@ -1,0 +1,1 @@
+svg { display: block; width: 100cqmin; user-select: none }
