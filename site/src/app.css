@@ -8,7 +8,8 @@
 
 header { display: flex; align-items: center; gap: 0.6rem; padding: 0.6rem 1.25rem 0 }
 h1 { margin: 0; font-size: 1.25rem; white-space: nowrap }
-header p { margin: 0 }
+header p { margin: 0; overflow: hidden; white-space: nowrap; text-overflow: ellipsis }
+.end { margin-left: auto }
 
 main { position: relative; display: flex; flex-direction: column; padding: 0 1.25rem 0.75rem }
 .sky { flex: 1; display: grid; place-items: center; container-type: size }

@@ -1,7 +1,26 @@
 // Star Run plans a telescope's pointing calibration.
 import icons { Icon }
+import widgets/dialog
+import widgets/toasts
+import widgets/tooltips
+import ./session
+import ./panels/next_star { NextStar }
 import ./chart/sky_chart { SkyChart }
 import ./panels/summary { Summary }
+
+action start_new_run() {
+  skip if running
+
+  detail = "The record of measured stars is cleared. Your setup, pins and cloud are kept."
+  if await dialog.confirm(
+    "Start a new run?",
+    detail: detail,
+    accept: "Start over",
+    is_destructive: true,
+  ) {
+    session.restart()
+  }
+}
 
 view Page() {
   <div class="app dark">
@@ -11,12 +30,37 @@ view Page() {
       <p class="muted wide-only">
         "A pointing calibration that covers the sky in the time you have"
       </p>
+      <button
+        class="ghost icon end"
+        aria-label="Undo"
+        data-tip="Undo"
+        disabled={not session.can_undo}
+        on.click={session.step_back()}
+      >
+        <Icon name={icons.undo_2}/>
+      </button>
+      <button
+        class="ghost icon"
+        aria-label="Redo"
+        data-tip="Redo"
+        disabled={not session.can_redo}
+        on.click={session.step_forward()}
+      >
+        <Icon name={icons.redo_2}/>
+      </button>
+      <button class="ghost" disabled={session.run.now == 0} on.click={start_new_run()}>
+        "New run"
+      </button>
     </header>
     <main>
       <div class="sky"><SkyChart/></div>
     </main>
     <aside>
       <Summary/>
+      <NextStar/>
     </aside>
+    <dialog.ConfirmDialog/>
+    <toasts.ToastList/>
+    <tooltips.Tooltips/>
   </div>
 }

@@ -1,11 +1,17 @@
 // The run that the page is showing, which is kept in the browser.
 import storage
+import extra/undo
+import widgets/toasts
 import ./rules/coverage
 import ./rules/example
 import ./rules/itinerary
+import ./rules/run { Change, Run }
 
 var first_run = example.tonight(Clock.now())
-live saved = storage.slot("run", @first_run)
+var history = undo.History<Run>.new(max_steps: 50)
+
+// Undo mustn't erase what another tab has recorded.
+live saved = storage.slot("run", @first_run, on.outside_change: @history.clear())
 
 pub live run = @saved.value
 pub live setup = @run.setup
@@ -15,3 +21,30 @@ pub live stops = itinerary.stops(@run, @tour)
 // The visits that have been made, and then those that are planned.
 pub live visits = @run.measured + @tour.visits
 pub live covered = coverage.measure(@setup, @visits.map(coverage.sampled_point))
+
+pub live can_undo = @history.can_undo()
+pub live can_redo = @history.can_redo()
+
+pub fn apply(change: Change) {
+  before = copy @run
+  @saved.change(it => it.apply(change)) catch refusal {
+    toasts.show(refusal.reason, kind: :warning)
+  }
+
+  if @run != before { @history.record(before) }
+}
+
+pub fn restart() {
+  @history.record(copy @run)
+  @saved.change(it => it = it.restarted())
+}
+
+pub fn step_back() {
+  var restored = copy @run
+  if @history.undo(edit restored) { @saved.set(restored) }
+}
+
+pub fn step_forward() {
+  var restored = copy @run
+  if @history.redo(edit restored) { @saved.set(restored) }
+}

@@ -1,0 +1,91 @@
+// What to point at next, and the buttons that move the run along.
+import icons { Icon }
+import ../rules/setup { Second }
+import ../rules/visit { Visit }
+import ../session
+import ../wording { clock, degrees }
+
+var real_time = Clock.now()
+
+task keep_time {
+  loop {
+    await sleep(1s)
+    @real_time = Clock.now()
+  }
+}
+
+// How far into the run the real clock is. It's none before the run and after it.
+live real_second: Second? = {
+  elapsed = (@real_time - session.setup.night.start).ms().floor_div(1000)
+  if elapsed < session.setup.seconds() { Second.of(elapsed) } else { none }
+}
+
+fn wait_a_minute() {
+  session.apply(:wait_until(min(session.run.now + 60, session.setup.seconds())))
+}
+
+pub view NextStar() {
+  <section class="next" aria-label="Next star" tabindex="-1">
+    if session.tour.visits.first() is some(visit) {
+      <Target visit={visit}/>
+    } else {
+      <NothingLeft/>
+    }
+    <small class="origin">
+      "Planned from "
+      if session.run.measured.last() is some(last) {
+        "{last.star.name}, the last star measured,"
+      } else {
+        "the parked position"
+      }
+      " at {clock(session.setup.night.start, session.run.now)}."
+    </small>
+  </section>
+}
+
+view Target(visit: Visit) {
+  (name, place) = (visit.star.name, visit.arrival.pose.direction())
+
+  <hgroup aria-live="polite">
+    <h2>{name} <small>" Next, {session.run.measured.size + 1} of {session.stops.size}"</small></h2>
+    <p class="where">
+      "{clock(session.setup.night.start, visit.arrival.second)} UTC · "
+      "azimuth {degrees(place.azimuth)} · altitude {degrees(place.altitude)}"
+    </p>
+  </hgroup>
+  <div class="row">
+    // The second half of a double click would land on the following star.
+    <button
+      class="primary"
+      on.click={if event.click_count != 2 { session.apply(:measure_through(name)) }}
+    >
+      <Icon name={icons.check}/>"Measured"
+    </button>
+    <button
+      data-tip="Leave this star out, and replan"
+      on.click={if event.click_count != 2 { session.apply(:mark(name, :skipped)) }}
+    >
+      "Skip"
+    </button>
+    <button data-tip="Running late? Replan with a minute less" on.click={wait_a_minute()}>
+      "Wait 1 min"
+    </button>
+    if @real_second is some(second) and second > session.run.now {
+      <button data-tip="Replan from the real time" on.click={session.apply(:wait_until(second))}>
+        "Catch up"
+      </button>
+    }
+  </div>
+}
+
+view NothingLeft() {
+  <hgroup>
+    if session.run.measured.is_empty() {
+      <h2>"No star can be reached"</h2>
+      <p>"Erase some cloud, widen the limits, or give the run more stars or time."</p>
+    } else {
+      <h2>"{session.run.measured.size.with_noun("star", "stars")} measured"</h2>
+      <p>"No more fit in this run, with the sky and the setup as they are."</p>
+    }
+  </hgroup>
+}

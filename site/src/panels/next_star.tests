@@ -1,0 +1,75 @@
+import test_tabs { css, open_tab, wait }
+import ../page_helpers { figures, open_real_sky }
+import ../rules/samples { plain_setup }
+
+with test_tabs
+
+// Sirius is just over 56° from the parked azimuth, which is 29 seconds of turning and 5 to settle.
+test "the next star is measured, and the plan goes on from it, even after a reload" {
+  tab = open_real_sky()
+  expect tab.texts(css(".next h2")) == ["Sirius Next, 1 of 5"]
+  expect tab.texts(css(".where")) == ["03:00:34 UTC · azimuth 56.0° · altitude 68.2°"]
+  expect tab.is_visible("Planned from the parked position at 03:00:00.")
+  tab.click("Measured")
+  tab.reload()
+  expect tab.texts(css(".next h2")) == ["Canopus Next, 2 of 5"]
+  expect tab.is_visible("Planned from Sirius, the last star measured, at 03:01:19.")
+  expect tab.attribute(css(".marker.measured"), "data-star") == "Sirius"
+}
+
+test "a double click measures or skips only one star" {
+  tab = open_real_sky()
+  tab.double_click("Measured")
+  tab.double_click("Skip")
+  expect tab.texts(css(".marker.measured")) == ["1"]
+  expect figures(tab)[0] == "4" and tab.count(css("[data-star=Canopus]")) == 0
+}
+
+test "a star that sets while they wait is dropped" {
+  tab = open_real_sky()
+  tab.click("Wait 1 min")
+  expect tab.has_text(css(".where"), "03:01:33 UTC") and tab.count(css("[data-star=Diphda]")) == 1
+  for _ in 0..20 { tab.click("Wait 1 min") }
+  expect figures(tab)[0] == "4" and tab.count(css("[data-star=Diphda]")) == 0
+}
+
+test "during the real hour, the plan can catch up with the clock" {
+  var setup = plain_setup()
+  setup.night.start = Clock.now() + 1m
+  setup.night.longitude = 149.0  // At the test clock's hour, these stars are up over Australia.
+  tab = open_real_sky(setup: setup)
+  expect not tab.is_visible("Catch up")
+  wait(3m + 500ms)
+  tab.click("Catch up")
+  expect tab.is_visible("Planned from the parked position at {clock(setup.night.start, 120)}.")
+}
+
+test "Undo takes back only the last measurement, and Redo restores it" {
+  tab = open_real_sky()
+  expect tab.is_disabled("Undo")
+  tab.click("Measured")
+  tab.click("Measured")
+  tab.click("Undo")
+  expect tab.attribute(css(".marker.measured"), "data-star") == "Sirius"
+  tab.click("Redo")
+  expect tab.texts(css(".marker.measured")) == ["1", "2"]
+}
+
+test "two tabs add to one record, and neither can undo the other's work" {
+  first = open_real_sky()
+  second = open_tab("/")
+  first.click("Measured")
+  second.click("Measured")
+  expect first.texts(css(".marker.measured")) == ["1", "2"] and first.is_disabled("Undo")
+}
+
+test "a finished run is cleared only once that's confirmed" {
+  tab = open_real_sky()
+  for _ in 0..5 { tab.click("Measured") }
+  tab.click("New run")
+  tab.click("Cancel")
+  expect tab.is_visible("5 stars measured")
+  tab.click("New run")
+  tab.click("Start over")
+  expect tab.texts(css(".next h2")) == ["Sirius Next, 1 of 5"]
+}
