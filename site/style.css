@@ -17,3 +17,11 @@
 }
 
 body { background: var(--night) }
+
+/* A table takes the height that the side panel has left, and scrolls inside it. */
+.fills-panel { flex: 1 1 0; min-height: 14rem; --row-background: var(--panel) }
+.fills-panel :is(th, td) { height: auto; padding: 0.35rem 0.5rem }
+
+@media (width < 60rem) {
+  .fills-panel { flex: none; max-height: 70dvh }
+}

@@ -7,6 +7,7 @@ import ./session
 import ./panels/next_star { NextStar }
 import ./chart/sky_chart { SkyChart }
 import ./panels/summary { Summary }
+import ./panels/tour_table { TourTable }
 
 action start_new_run() {
   skip if running
@@ -58,6 +59,7 @@ view Page() {
     <aside>
       <Summary/>
       <NextStar/>
+      <TourTable/>
     </aside>
     <dialog.ConfirmDialog/>
     <toasts.ToastList/>

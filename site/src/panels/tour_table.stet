@@ -1,0 +1,80 @@
+// The timetable. It can't be sorted, since its order is the point.
+import browser
+import fields
+import icons { Icon }
+import extra/data_table { column }
+import ../rules/itinerary { Stop }
+import ../rules/run_file
+import ../session
+import ../wording { clock, degrees }
+
+data Row is fields.Fields {
+  number: Int,
+  star: Text,
+  time: Text,
+  azimuth: Text,
+  altitude: Text,
+  cable: Text,
+  is_measured: Bool,
+  is_pinned: Bool,
+  goes_long_way: Bool,
+}
+
+const columns = [
+  column("number", "#", sortable: false),
+  column("star", "Star", sortable: false),
+  column("time", "UTC", sortable: false, numeric: true),
+  column("azimuth", "Az", sortable: false, numeric: true),
+  column("altitude", "Alt", sortable: false, numeric: true),
+  column("cable", "Cable", sortable: false, numeric: true),
+]
+
+fn row_for(stop: Stop, start: Moment) -> Row {
+  pose = stop.visit.arrival.pose
+  Row {
+    number: stop.number,
+    star: stop.name,
+    time: clock(start, stop.visit.arrival.second),
+    azimuth: degrees(pose.direction().azimuth),
+    altitude: degrees(pose.altitude),
+    cable: degrees(pose.turn),
+    is_measured: stop.is_measured,
+    is_pinned: stop.is_pinned,
+    goes_long_way: stop.goes_long_way(),
+  }
+}
+
+fn download() {
+  Files.download(File([run_file.to_csv(session.stops, session.setup.night.start)], "star-run.csv"))
+}
+
+pub view TourTable() {
+  live rows = session.stops.map(stop => row_for(stop, session.setup.night.start))
+  live table = data_table.table(@rows, row => row.star, columns, is_paged: false)
+
+  <data_table.Table
+    table={@table}
+    label="Tour"
+    class="tour fills-panel"
+    cards={false}
+    empty="There are no stars on the tour."
+  >
+    view cell(row, field) {
+      <span class.measured={row.is_measured}>
+        {@table.cell_text(row, field)}
+        if field == "star" {
+          if row.is_measured {
+            <i role="img" aria-label="measured"><Icon name={icons.check}/></i>
+          }
+          if row.is_pinned {
+            <i class="pinned" role="img" aria-label="pinned"><Icon name={icons.pin}/></i>
+          }
+          if row.goes_long_way { <small class="long-way">" long way around"</small> }
+        }
+      </span>
+    }
+  </data_table.Table>
+  <button disabled={@rows.is_empty()} on.click={download()}>
+    <Icon name={icons.download}/>"Download as CSV"
+  </button>
+}

@@ -1,0 +1,30 @@
+// The run as a file, for a control system or a logbook.
+import csv
+import ./angles { in_degrees }
+import ./itinerary { Stop }
+
+const titles: List<Text> = [
+  "number", "name", "ra", "dec", "arrival", "departure", "azimuth", "altitude", "cable", "status",
+]
+
+pub fn to_csv(stops: [Stop], start: Moment) -> Text {
+  var file = csv.Writer.for_people(',')
+  file.write_row(titles)
+  for stop in stops {
+    (star, pose) = (stop.visit.star, stop.visit.arrival.pose)
+    file.write_row([
+      "{stop.number}",
+      star.name,
+      star.ra.to_fixed(6),
+      star.dec.to_fixed(6),
+      "{start + 1s * stop.visit.arrival.second}",
+      "{start + 1s * stop.visit.departure.second}",
+      in_degrees(pose.direction().azimuth).to_fixed(3),
+      in_degrees(pose.altitude).to_fixed(3),
+      in_degrees(pose.turn).to_fixed(3),
+      if stop.is_measured { "measured" } else { "planned" },
+    ])
+  }
+
+  file.take_text()
+}
