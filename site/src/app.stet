@@ -6,6 +6,9 @@ import widgets/tooltips
 import ./session
 import ./panels/next_star { NextStar }
 import ./chart/sky_chart { SkyChart }
+import ./chart/pointer
+import ./chart/toolbar { Toolbar }
+import ./panels/missed_pins { MissedPins }
 import ./panels/summary { Summary }
 import ./panels/tour_table { TourTable }
 
@@ -24,7 +27,7 @@ action start_new_run() {
 }
 
 view Page() {
-  <div class="app dark">
+  <div class="app dark" on.keydown.escape={pointer.cancel_stroke()}>
     <header>
       <Icon name={icons.telescope}/>
       <h1>"Star Run"</h1>
@@ -54,11 +57,13 @@ view Page() {
       </button>
     </header>
     <main>
+      <Toolbar/>
       <div class="sky"><SkyChart/></div>
     </main>
     <aside>
       <Summary/>
       <NextStar/>
+      <MissedPins/>
       <TourTable/>
     </aside>
     <dialog.ConfirmDialog/>

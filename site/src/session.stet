@@ -34,6 +34,11 @@ pub fn apply(change: Change) {
   if @run != before { @history.record(before) }
 }
 
+pub fn toggle_pin(name: Str) {
+  if @run.has_measured(name) { return toasts.show("{name} has already been measured.") }
+  apply(:mark(name, if @run.is_pinned(name) { none } else { :pinned }))
+}
+
 pub fn restart() {
   @history.record(copy @run)
   @saved.change(it => it = it.restarted())

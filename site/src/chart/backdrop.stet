@@ -1,4 +1,6 @@
 // The sky itself: its stars, what's unsampled, and what the telescope can't see.
+import ../preview
+import ../rules/clouds { Clouds }
 import ../rules/spot { Spot }
 import ../session
 import ./paths { radius_of }
@@ -14,17 +16,26 @@ fn brightness_of(magnitude: F64?) -> Brightness {
   if known < 2.5 { :bright } else if known < 4.0 { :medium } else { :faint }
 }
 
-pub view Stars(second: Int) {
-  live risen = session.run.stars.filter_map(star => {
-    place = session.tour.conditions.sky.locate(star, second)
-    if place.altitude < 0 { return none }
-    (brightness_of(star.magnitude), Spot.showing(place))
-  })
-
+pub view Stars() {
   for size in Brightness.all {
-    spots = @risen.filter(it => it.0 == size).map(it => it.1)
-    <path class="stars" stroke-width={size.width} d={paths.dots(spots)}/>
+    spots = preview.risen.filter(it => brightness_of(it.0.magnitude) == size).map(it => it.1)
+    <path class="stars {size.name}" stroke-width={size.width} d={paths.dots(spots)}/>
   }
+}
+
+pub view Cloud(clouds: Clouds) {
+  <defs>
+    <filter id="soften" filterUnits="userSpaceOnUse" x="-95" y="-95" width="190" height="190">
+      <feGaussianBlur stdDeviation="1.1"/>
+    </filter>
+    <clipPath id="above-horizon"><circle r="90"/></clipPath>
+  </defs>
+  <path
+    class="cloud"
+    filter="url(#soften)"
+    clip-path="url(#above-horizon)"
+    d={paths.cloud(clouds)}
+  />
 }
 
 pub view Unsampled() {

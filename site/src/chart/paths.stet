@@ -1,5 +1,6 @@
 // The chart's shapes, as SVG paths.
 import ../rules/angles { Direction, degree, full_turn, in_degrees, right_angle }
+import ../rules/clouds { Clouds, cell_width }
 import ../rules/coverage { outline }
 import ../rules/mount { Pose }
 import ../rules/setup { Setup }
@@ -52,3 +53,7 @@ pub fn sampled(visits: [Visit], radius: Int) -> Text {
 }
 
 pub fn track(directions: [Direction]) -> Text { line(directions.map(it => Spot.showing(it))) }
+
+pub fn cloud(clouds: Clouds) -> Text {
+  clouds.strips().map(it => "M{it.left} {it.top}h{it.width}v{cell_width}h-{it.width}Z").join("")
+}

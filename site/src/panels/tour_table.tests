@@ -4,8 +4,8 @@ import ../page_helpers { figures, open_real_sky }
 
 with test_tabs
 
-// The places and the coverage were checked by a separate program. Regulus is 160° on from Diphda,
-// but that would wind the cable to 422°.
+// A separate program gave the same places. On a far finer grid, it found 13.9% sampled and a gap of
+// 67.5°. Regulus is 160° on from Diphda, but that would wind the cable to 422°.
 test "the timetable and its figures are right" {
   tab = open_real_sky()
   expect tab.texts(css(".tour tbody tr")) == [

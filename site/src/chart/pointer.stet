@@ -1,0 +1,80 @@
+// What the pointer does on the chart: it pins stars, and paints or erases cloud.
+import ../preview
+import ../rules/clouds { Brush, Clouds }
+import ../rules/sky { Star }
+import ../rules/spot { Spot }
+import ../session
+
+pub const chart_width = 200.0
+const pick_radius = 3.0
+
+pub table Tool | label: Str | hint: Str {
+  pin          | "Pin"      | "Click a star to pin it to the tour."
+  paint        | "Cloud"    | "Drag over the sky to paint cloud."
+  erase        | "Erase"    | "Drag over cloud to rub it out."
+}
+
+// A stroke paints its own copy of the cloud, so the tour is replanned only once, when it ends.
+data Stroke { pointer_id: Int, brush: Brush, last: Spot, clouds: Clouds }
+
+pub var tool = Tool.pin
+pub var brush_radius = 9
+pub var position: Spot? = none
+var stroke: Stroke? = none
+
+pub live clouds = @stroke?.clouds else session.run.clouds
+
+pub live hovered: (Star, Spot)? = if @tool == :pin and @position is some(spot) {
+  star_at(spot)
+} else {
+  none
+}
+
+pub fn choose(choice: Tool) { @tool = choice }
+pub fn resize_brush(radius: Int) { @brush_radius = radius }
+
+fn spot_of(event: PointerEvent) -> Spot {
+  Spot {
+    x: (event.x / event.width - 0.5) * chart_width,
+    y: (event.y / event.height - 0.5) * chart_width,
+  }
+}
+
+// The tour's markers are drawn over the other stars, so they're picked first.
+fn star_at(spot: Spot) -> (Star, Spot)? {
+  markers = session.visits.map(visit => (visit.star, Spot.showing(visit.arrival.pose.direction())))
+  if nearest(markers, spot) is some(marker) { marker } else { nearest(preview.risen, spot) }
+}
+
+fn nearest(stars: [(Star, Spot)], spot: Spot) -> (Star, Spot)? {
+  found = try stars.min_by(it => it.1.distance_to(spot))
+  if found.1.distance_to(spot) <= pick_radius { found } else { none }
+}
+
+pub fn click(event: PointerEvent) {
+  if @tool == :pin and star_at(spot_of(event)) is some((star, _)) { session.toggle_pin(star.name) }
+}
+
+pub fn press(event: PointerEvent) {
+  if @tool == :pin or event.button != 0 or @stroke is not none { return }
+  brush = Brush { radius: F64(@brush_radius), erases: @tool == :erase }
+  @stroke = Stroke { pointer_id: event.id, brush, last: spot_of(event), clouds: session.run.clouds }
+  move(event)
+}
+
+pub fn move(event: PointerEvent) {
+  spot = spot_of(event)
+  @position = spot
+  if edit @stroke is some(current) and current.pointer_id == event.id {
+    current.clouds.stroke(current.brush, current.last, spot)
+    current.last = spot
+  }
+}
+
+pub fn release(event: PointerEvent) {
+  if @stroke?.pointer_id != event.id { return }
+  if @stroke.take() is some(finished) { session.apply(:paint(finished.clouds)) }
+}
+
+pub fn cancel_stroke() { @stroke = none }
+pub fn leave() { @position = none }

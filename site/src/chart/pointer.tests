@@ -1,0 +1,88 @@
+import test_tabs { BrowserTab, css, open_blank_tab }
+import ../page_helpers { figures, open_real_sky }
+
+with test_tabs
+
+// A spot is given in degrees right of and below the zenith.
+fn click_at(tab: BrowserTab, x: F64, y: F64) {
+  tab.point_at("Sky chart", x, y)
+  tab.pointer_down()
+  tab.pointer_up()
+}
+
+// Achernar moves from (29.7, 37.5) to (35.1, 43.6) during the hour.
+fn begin_stroke_over_achernar(tab: BrowserTab) {
+  tab.point_at("Sky chart", 10.0, 15.0)
+  tab.pointer_down()
+  tab.point_at("Sky chart", 50.0, 60.0)
+}
+
+test "a star is named under the pointer, pinned by a click and unpinned by another" {
+  tab = open_real_sky()
+  click_at(tab, -74.0, -28.0)
+  expect tab.texts(css(".star-name")) == ["Regulus"]
+  expect tab.attribute(css(".marker.pinned"), "data-star") == "Regulus"
+  click_at(tab, -61.8, -32.6)
+  expect tab.count(css(".marker.pinned")) == 0
+}
+
+test "empty sky and measured stars can't be pinned" {
+  tab = open_real_sky()
+  tab.click("Measured")
+  click_at(tab, 40.0, -40.0)
+  click_at(tab, -18.0, -12.0)
+  expect tab.is_visible("Sirius has already been measured.") and tab.count(css(".pinned")) == 0
+}
+
+test "cloud takes even a pinned star off the tour, until it's erased" {
+  tab = open_real_sky()
+  click_at(tab, 30.0, 38.0)
+  tab.click("Cloud")
+  begin_stroke_over_achernar(tab)
+  tab.pointer_up()
+  expect figures(tab)[0] == "4"
+  expect tab.is_visible(
+    "Achernar is pinned, but isn't in view for long enough in the time that's left."
+  )
+
+  tab.click("Erase")
+  begin_stroke_over_achernar(tab)
+  tab.pointer_up()
+  expect tab.attribute(css(".marker.pinned"), "data-star") == "Achernar"
+  expect tab.count(css(".missed")) == 0
+}
+
+test "cloud over a measured star leaves the record as it was" {
+  tab = open_real_sky()
+  for _ in 0..3 { tab.click("Measured") }
+  before = tab.texts(css(".tour tbody tr"))
+  tab.click("Cloud")
+  begin_stroke_over_achernar(tab)
+  tab.pointer_up()
+  expect tab.attribute(css(".cloud"), "d") != ""
+  expect tab.texts(css(".tour tbody tr"))[..3] == before[..3]
+  tab.click("Clear the sky")
+  expect tab.attribute(css(".cloud"), "d") == ""
+}
+
+test "Escape abandons a stroke" {
+  tab = open_real_sky()
+  tab.click("Cloud")
+  begin_stroke_over_achernar(tab)
+  tab.press("escape")
+  tab.pointer_up()
+  expect tab.attribute(css(".cloud"), "d") == "" and tab.is_disabled("Undo")
+}
+
+test "a second finger doesn't end a stroke, and an interrupted touch paints nothing" {
+  tab = open_blank_tab()
+  tab.add_touch_screen()
+  tab.visit("/")
+  tab.tap("Cloud")
+  tab.finger_down("Sky chart", -30.0, -30.0)
+  tab.finger_down("Sky chart", 30.0, 30.0, finger: 2)
+  tab.finger_up(finger: 2)
+  expect tab.attribute(css(".cloud"), "d") != "" and tab.is_disabled("Undo")
+  tab.cancel_touch()
+  expect tab.attribute(css(".cloud"), "d") == "" and tab.is_disabled("Undo")
+}
