@@ -12,6 +12,7 @@
   --pinned: #ff8fd0;
   --unsampled: #f2b04d;
   --cloud: #c3cddf;
+  --cable: #a596ff;
   --limit: #ff6b6b;
   --ground: #1b1a22;
 }

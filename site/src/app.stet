@@ -7,6 +7,8 @@ import ./session
 import ./panels/next_star { NextStar }
 import ./chart/sky_chart { SkyChart }
 import ./chart/pointer
+import ./chart/legend { Legend }
+import ./chart/timeline { Timeline }
 import ./chart/toolbar { Toolbar }
 import ./panels/missed_pins { MissedPins }
 import ./panels/summary { Summary }
@@ -59,6 +61,8 @@ view Page() {
     <main>
       <Toolbar/>
       <div class="sky"><SkyChart/></div>
+      <Legend/>
+      <Timeline/>
     </main>
     <aside>
       <Summary/>

@@ -6,6 +6,7 @@ import ./backdrop { Cloud, Grid, Limits, Stars, Unsampled }
 import ./paths
 import ./pointer { chart_width }
 import ./route { Route }
+import ./telescope { Cable, Reticle }
 
 pub view SkyChart() {
   corner = -chart_width / 2.0
@@ -30,6 +31,8 @@ pub view SkyChart() {
     <Limits/>
     <Grid/>
     <Route/>
+    <Cable/>
+    <Reticle/>
     if pointer.hovered is some((star, spot)) { <Hovered star={star} spot={spot}/> }
     if pointer.tool != :pin and pointer.position is some(spot) {
       <circle class="brush" cx={spot.x} cy={spot.y} r={pointer.brush_radius}/>
