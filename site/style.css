@@ -17,6 +17,16 @@
   --ground: #1b1a22;
 }
 
+.dark {
+  --background: var(--panel);
+  --card: var(--panel);
+  --popover: #141c31;
+  --secondary: #1d2741;
+  --muted: #1d2741;
+  --accent: #273454;
+  --border: var(--line);
+}
+
 body { background: var(--night) }
 
 /* A table takes the height that the side panel has left, and scrolls inside it. */

@@ -10,4 +10,4 @@
 text { fill: #8492b5; font-size: 2.9px; text-anchor: middle; dominant-baseline: central }
 .compass { fill: #dbe4fb; font-size: 5px; font-weight: 600 }
 
-.cloud { fill: var(--cloud); opacity: 0.62 }
+.cloud { fill: var(--cloud); opacity: 0.8 }

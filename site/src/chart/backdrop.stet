@@ -26,7 +26,7 @@ pub view Stars() {
 pub view Cloud(clouds: Clouds) {
   <defs>
     <filter id="soften" filterUnits="userSpaceOnUse" x="-95" y="-95" width="190" height="190">
-      <feGaussianBlur stdDeviation="1.1"/>
+      <feGaussianBlur stdDeviation="1.4"/>
     </filter>
     <clipPath id="above-horizon"><circle r="90"/></clipPath>
   </defs>

@@ -2,7 +2,7 @@
 import browser
 import fields
 import icons { Icon }
-import extra/data_table { column }
+import extra/data_table { Query, column }
 import ../rules/itinerary { Stop }
 import ../rules/run_file
 import ../session
@@ -50,7 +50,8 @@ fn download() {
 
 pub view TourTable() {
   live rows = session.stops.map(stop => row_for(stop, session.setup.night.start))
-  live table = data_table.table(@rows, row => row.star, columns, is_paged: false)
+  live table =
+    data_table.table(@rows, row => row.star, columns, Query { page_size: max(@rows.size, 1) })
 
   <data_table.Table
     table={@table}
