@@ -25,6 +25,9 @@ aside {
   overflow-y: auto;
 }
 
+.panel-tabs { flex: none }
+.panel { flex: 1 0 auto; display: flex; flex-direction: column; gap: 0.6rem; margin: 0; padding: 0 }
+
 @media (width < 60rem) {
   .app { display: block; height: auto }
   header, main, aside { padding-inline: 0.75rem }

@@ -1,6 +1,7 @@
 // Star Run plans a telescope's pointing calibration.
 import icons { Icon }
 import widgets/dialog
+import widgets/tabs
 import widgets/toasts
 import widgets/tooltips
 import ./session
@@ -11,6 +12,7 @@ import ./chart/legend { Legend }
 import ./chart/timeline { Timeline }
 import ./chart/toolbar { Toolbar }
 import ./panels/missed_pins { MissedPins }
+import ./panels/setup_forms { NightForm, TelescopeForm }
 import ./panels/summary { Summary }
 import ./panels/tour_table { TourTable }
 
@@ -68,10 +70,38 @@ view Page() {
       <Summary/>
       <NextStar/>
       <MissedPins/>
-      <TourTable/>
+      <Panels/>
     </aside>
     <dialog.ConfirmDialog/>
     <toasts.ToastList/>
     <tooltips.Tooltips/>
   </div>
+}
+
+table Panel | label: Str {
+  tour      | "Tour"
+  night     | "Site and time"
+  telescope | "Telescope"
+}
+
+view Panels() {
+  var open = Panel.tour
+
+  <tabs.Tabs
+    id="panels"
+    aria-label="Panels"
+    class="panel-tabs"
+    items={Panel.all}
+    selected={@open}
+    on.select={@open = value}
+  >
+    view label(panel) { {panel.label} }
+  </tabs.Tabs>
+  <tabs.Panel id="panels" class="panel">
+    match @open {
+      :tour => <TourTable/>
+      :night => <NightForm/>
+      :telescope => <TelescopeForm/>
+    }
+  </tabs.Panel>
 }

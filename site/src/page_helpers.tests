@@ -25,3 +25,10 @@ pub fn open_real_sky(setup: Setup = plain_setup()) -> BrowserTab {
 }
 
 pub fn figures(tab: BrowserTab) -> List<Text> { tab.texts(css(".figures dd")) }
+
+pub fn fill_in(tab: BrowserTab, field: Str, text: Str) {
+  tab.type(field, text)
+  tab.press("enter")
+}
+
+pub fn is_on_tour(tab: BrowserTab, star: Str) -> Bool { tab.count(css("[data-star={star}]")) == 1 }

@@ -28,6 +28,6 @@ li::before { content: ""; box-sizing: border-box; width: 0.8rem; height: 0.8rem;
   background: linear-gradient(90deg, var(--cable) 65%, var(--limit) 65%);
 }
 
-@media (width >= 76rem) and (aspect-ratio >= 3 / 2) {
+@media (width >= 76rem) {
   ul { position: absolute; bottom: 7.5rem; flex-direction: column }
 }

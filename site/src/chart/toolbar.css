@@ -2,7 +2,7 @@
 input { width: 7rem }
 
 /* A round chart leaves its corners free. */
-@media (width >= 76rem) and (aspect-ratio >= 3 / 2) {
+@media (width >= 76rem) {
   .toolbar {
     position: absolute;
     z-index: 1;

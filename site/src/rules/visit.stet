@@ -114,7 +114,10 @@ pub fn Conditions.catch_star(
   var second = max(from.second, not_before)
   loop {
     visit = try @visit_at(star, second, near)
-    if from.can_reach(visit.arrival, @setup.mount) { return visit }
-    second = from.second + @setup.mount.slew_seconds(from.pose, visit.arrival.pose)
+    too_early = from.second + @setup.mount.slew_seconds(from.pose, visit.arrival.pose) - second
+    if too_early <= 0 { return visit }
+
+    // The star may be coming to meet the telescope, so a full step could overshoot.
+    second += too_early.ceil_div(2)
   }
 }
