@@ -11,6 +11,7 @@ import ./chart/pointer
 import ./chart/legend { Legend }
 import ./chart/timeline { Timeline }
 import ./chart/toolbar { Toolbar }
+import ./panels/horizon_form { HorizonForm }
 import ./panels/missed_pins { MissedPins }
 import ./panels/setup_forms { NightForm, TelescopeForm }
 import ./panels/summary { Summary }
@@ -82,6 +83,7 @@ table Panel | label: Str {
   tour      | "Tour"
   night     | "Site and time"
   telescope | "Telescope"
+  horizon   | "Horizon"
 }
 
 view Panels() {
@@ -102,6 +104,7 @@ view Panels() {
       :tour => <TourTable/>
       :night => <NightForm/>
       :telescope => <TelescopeForm/>
+      :horizon => <HorizonForm/>
     }
   </tabs.Panel>
 }
