@@ -14,6 +14,7 @@ import ./chart/toolbar { Toolbar }
 import ./panels/horizon_form { HorizonForm }
 import ./panels/missed_pins { MissedPins }
 import ./panels/setup_forms { NightForm, TelescopeForm }
+import ./panels/star_table { StarTable }
 import ./panels/summary { Summary }
 import ./panels/tour_table { TourTable }
 
@@ -81,6 +82,7 @@ view Page() {
 
 table Panel | label: Str {
   tour      | "Tour"
+  stars     | "Stars"
   night     | "Site and time"
   telescope | "Telescope"
   horizon   | "Horizon"
@@ -102,6 +104,7 @@ view Panels() {
   <tabs.Panel id="panels" class="panel">
     match @open {
       :tour => <TourTable/>
+      :stars => <StarTable/>
       :night => <NightForm/>
       :telescope => <TelescopeForm/>
       :horizon => <HorizonForm/>

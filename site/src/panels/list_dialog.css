@@ -1,0 +1,1 @@
+textarea { height: 11rem; font-family: ui-monospace, monospace; white-space: pre }

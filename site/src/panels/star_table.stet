@@ -1,0 +1,69 @@
+// The whole star list, in which to find a star by name and pin it without the chart.
+import fields
+import icons { Icon }
+import extra/data_table { column }
+import ../rules/angles { in_degrees }
+import ../rules/sky { Star }
+import ../session
+import ./list_dialog { ListDialog }
+
+data Row is fields.Fields { name: Text, magnitude: F64?, altitude: F64, stop: Int? }
+
+const columns = [
+  column("name", "Star", width: 124),
+  column("magnitude", "Mag", width: 72, searchable: false),
+  column("altitude", "Alt", width: 68, searchable: false),
+  column("stop", "Stop", width: 72, searchable: false),
+  data_table.actions_column("Pin", width: 88),
+]
+
+fn row_for(star: Star) -> Row {
+  Row {
+    name: star.name,
+    magnitude: star.magnitude,
+    altitude: in_degrees(session.tour.conditions.sky.locate(star, session.run.now).altitude),
+    stop: session.stops.first_where(stop => stop.name == star.name)?.number,
+  }
+}
+
+pub view StarTable() {
+  var is_replacing = false
+  live rows = session.run.stars.map(star => row_for(star))
+  live table =
+    data_table.table(@rows, row => row.name, columns, default_sort: "-altitude", is_paged: false)
+
+  <div class="row">
+    <data_table.Search table={@table}/>
+    <button class="end" on.click={@is_replacing = true}>"Change list"</button>
+  </div>
+  <data_table.Table table={@table} label="Star list" class="star-list fills-panel" cards={false}>
+    view cell(row, field) {
+      match field {
+        "magnitude" => if row.magnitude is some(magnitude) { "{magnitude.to_fixed(1)}" }
+        "altitude" => "{row.altitude.to_fixed(1)}°"
+        "actions" => <MarkButton name={row.name}/>
+        else => "{@table.cell_text(row, field)}"
+      }
+    }
+  </data_table.Table>
+  if @is_replacing { <ListDialog on.close={@is_replacing = false}/> }
+}
+
+view MarkButton(name: Str) {
+  if session.run.has_measured(name) {
+    <small class="measured">"Measured"</small>
+  } else if session.run.marks.get(name) == :skipped {
+    <button class="small" aria-label="Unskip {name}" on.click={session.apply(:mark(name, none))}>
+      "Unskip"
+    </button>
+  } else {
+    <button
+      class="small ghost icon"
+      aria-label="Pin {name}"
+      aria-pressed={session.run.is_pinned(name)}
+      on.click={session.toggle_pin(name)}
+    >
+      <Icon name={icons.pin}/>
+    </button>
+  }
+}

@@ -1,0 +1,64 @@
+import test_tabs { BrowserTab, css, role }
+import ../page_helpers { figures, is_on_tour, open_real_sky }
+
+with test_tabs
+
+fn open_star_list() -> BrowserTab {
+  tab = open_real_sky()
+  tab.click(role(:tab, "Stars"))
+  tab
+}
+
+test "the list gives each star's altitude and stop, highest first" {
+  tab = open_star_list()
+  expect tab.texts(css(".star-list tbody tr:has(td button)")) == [
+    "Sirius -1.5 68.1° 1",
+    "Canopus -0.7 65.5° 2",
+    "Achernar 0.5 42.2° 3",
+    "Diphda 2.0 24.6° 4",
+    "Regulus 1.4 10.9° 5",
+    "Polaris 2.0 -29.7°",
+  ]
+}
+
+test "a pin that can't be kept is explained" {
+  tab = open_star_list()
+  tab.click("Pin Polaris")
+  expect tab.has_text(css(".missed"), "Polaris is pinned, but isn't in view")
+  expect not is_on_tour(tab, "Polaris")
+  tab.click("Unpin Polaris")
+  expect tab.count(css(".missed")) == 0
+}
+
+test "a skipped star can be brought back" {
+  tab = open_star_list()
+  tab.click("Skip")
+  expect not is_on_tour(tab, "Sirius")
+  tab.click("Unskip Sirius")
+  expect is_on_tour(tab, "Sirius")
+}
+
+test "a list with a mistake changes nothing, and a good one keeps what's been measured" {
+  tab = open_star_list()
+  tab.click(role(:button, "Measured"))
+  tab.click("Change list")
+  tab.type("One star to a line", "Procyon, 07:39:18, +05:13:30\nAldebaran, 68.98")
+  tab.click("Use this list")
+  expect tab.has_text(css("dialog"), "Line 2: a star needs a name") and figures(tab)[0] == "5"
+  tab.type("One star to a line", "Procyon, 07:39:18, +05:13:30")
+  tab.click("Use this list")
+  expect tab.texts(css(".next h2")) == ["Procyon Next, 2 of 2"]
+  expect tab.attribute(css(".marker.measured"), "data-star") == "Sirius"
+}
+
+test "a list can come from a file, or be invented" {
+  tab = open_star_list()
+  tab.click("Change list")
+  tab.add_file("stars.csv", "text/csv", "name,ra,dec\nAldebaran,68.98,16.509".bytes)
+  tab.drop_files(css(".drop-zone"), ["stars.csv"])
+  tab.click("Use this list")
+  expect tab.texts(css(".next h2")) == ["Aldebaran Next, 1 of 1"]
+  tab.click("Change list")
+  tab.click("Use invented stars")
+  expect tab.count(css(".marker")) > 50
+}
