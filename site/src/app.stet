@@ -13,6 +13,7 @@ import ./chart/timeline { Timeline }
 import ./chart/toolbar { Toolbar }
 import ./panels/horizon_form { HorizonForm }
 import ./panels/missed_pins { MissedPins }
+import ./panels/notices { Caption, Notices }
 import ./panels/setup_forms { NightForm, TelescopeForm }
 import ./panels/star_table { StarTable }
 import ./panels/summary { Summary }
@@ -38,7 +39,7 @@ view Page() {
       <Icon name={icons.telescope}/>
       <h1>"Star Run"</h1>
       <p class="muted wide-only">
-        "A pointing calibration that covers the sky in the time you have"
+        <Caption/>
       </p>
       <button
         class="ghost icon end"
@@ -70,6 +71,7 @@ view Page() {
     </main>
     <aside>
       <Summary/>
+      <Notices/>
       <NextStar/>
       <MissedPins/>
       <Panels/>

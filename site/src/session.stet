@@ -22,6 +22,7 @@ pub live stops = itinerary.stops(@run, @tour)
 pub live visits = @run.measured + @tour.visits
 pub live covered = coverage.measure(@setup, @visits.map(coverage.sampled_point))
 
+pub live is_unreadable = @saved.is_unreadable
 pub live can_undo = @history.can_undo()
 pub live can_redo = @history.can_redo()
 

@@ -1,7 +1,7 @@
 // Where each star is at each second of a run. The formulas are from chapters 12, 13 and 21 of
 // Meeus's Astronomical Algorithms.
 import json { Json }
-import ./angles { Direction }
+import ./angles { Altitude, Direction }
 import ./vector { Rotation, Vector }
 
 pub type Latitude = F64 where -90.0 <= it <= 90.0
@@ -59,4 +59,27 @@ pub fn Sky.locate(self, star: Star, second: Int) -> Direction {
 pub fn Sky.catalog_point(self, direction: Direction, second: Int) -> Vector {
   tonight = Vector.toward(direction).tilted(@to_zenith.reversed()).spun(@spin(second).reversed())
   tonight.tilted(@pole_drift.reversed()).spun(@first_spin.reversed())
+}
+
+// The Sun's place at the start, to within a degree, which is enough to tell night from day.
+fn Night.sun(self) -> Star {
+  days = @days_since_j2000()
+  anomaly = (357.528 + 0.9856003 * days).floor_mod(360.0).to_radians()
+  longitude = (280.460 + 0.9856091 * days + 1.915 * anomaly.sin()).floor_mod(360.0).to_radians()
+  tilt = 23.439.to_radians()
+  Star {
+    name: "Sun",
+    ra: (tilt.cos() * longitude.sin()).atan2(longitude.cos()).to_degrees().floor_mod(360.0),
+    dec: (tilt.sin() * longitude.sin()).asin().to_degrees(),
+  }
+}
+
+pub fn Night.highest_sun(self, minutes: Int) -> Altitude {
+  (sky, sun) = (Sky(self), @sun())
+  var highest = sky.locate(sun, 0).altitude
+  for minute in 1..=minutes {
+    highest = max(highest, sky.locate(sun, minute * 60).altitude)
+  }
+
+  highest
 }

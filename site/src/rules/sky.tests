@@ -30,3 +30,8 @@ test "at the South Pole a star keeps its altitude" (second: u16, ra: u8) {
 test "a direction survives being made a vector" (direction: Direction) {
   expect Vector.toward(direction).direction() == direction
 }
+
+test "at the December solstice, the Sun passes over the Tropic of Capricorn at noon" {
+  expect night_at(-23.44, 0.0, "2027-12-22T11:30:00Z").highest_sun(60) > 89_500
+  expect night_at(23.44, 0.0, "2027-12-22T00:00:00Z").highest_sun(1) < -89_000
+}

@@ -1,0 +1,32 @@
+// What someone should know before they point a real telescope by this tour.
+import time
+import ../rules/angles { degree }
+import ../rules/invented
+import ../session
+
+const end_of_twilight = -12 * degree
+
+pub view Notices() {
+  live sun = session.setup.night.highest_sun(session.setup.minutes)
+
+  if session.is_unreadable {
+    <p class="alert danger" role="alert">"The run saved in this browser couldn't be read."</p>
+  }
+  if @sun > -degree {
+    <p class="alert danger" role="alert">
+      "The Sun is up during this run, and the tour doesn't avoid it."
+    </p>
+  } else if @sun > end_of_twilight {
+    <p class="alert warning" role="alert">"Some of this run is in bright twilight."</p>
+  }
+}
+
+pub view Caption() {
+  live is_invented = session.run.stars == invented.stars()
+
+  night = session.setup.night
+  latitude = "{night.latitude.abs().to_fixed(1)}° {if night.latitude < 0.0 { "S" } else { "N" }}"
+
+  "Pointing calibration at {latitude} on {time.date(night.start)}, "
+  if @is_invented { "with invented stars" } else { "with your stars" }
+}
