@@ -6,11 +6,6 @@
   background: var(--night);
 }
 
-header { display: flex; align-items: center; gap: 0.6rem; padding: 0.6rem 1.25rem 0 }
-h1 { margin: 0; font-size: 1.25rem; white-space: nowrap }
-header p { margin: 0; overflow: hidden; white-space: nowrap; text-overflow: ellipsis }
-.end { margin-left: auto }
-
 main { position: relative; display: flex; flex-direction: column; padding: 0 1.25rem 0.75rem }
 .sky { flex: 1; display: grid; place-items: center; container-type: size }
 
@@ -30,7 +25,7 @@ aside {
 
 @media (width < 60rem) {
   .app { display: block; height: auto }
-  header, main, aside { padding-inline: 0.75rem }
+  main, aside { padding-inline: 0.75rem }
   .sky { flex: none; height: min(100vw - 1.5rem, 85dvh) }
   aside { border-left: 0; border-top: 1px solid var(--line) }
 }
