@@ -1,4 +1,4 @@
-import test_tabs { css, open_tab }
+import test_tabs { css, open_tab, role }
 
 with test_tabs
 
@@ -7,4 +7,14 @@ test "the page opens on a full tour of the invented sky" {
   count = tab.count(css(".marker"))
   expect count > 45 and tab.texts(css(".figures dd"))[0] == "{count}"
   expect tab.texts(css(".marker")) == List.filled_by(count, i => "{i + 1}")
+}
+
+test "every panel fits a phone" {
+  tab = open_tab("/")
+  tab.resize(390, 800)
+  for panel in Panel.all {
+    tab.click(role(:tab, panel.label))
+    expect not tab.overflows_horizontally(css("html"))
+    expect not tab.overflows_horizontally(css("aside"))
+  }
 }

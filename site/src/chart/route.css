@@ -16,3 +16,14 @@
 
 .marker:is(.measured, .pinned) circle { fill: currentColor }
 .marker:is(.measured, .pinned) text { fill: var(--night) }
+
+/* The numbers have to stay readable as the chart shrinks. */
+@container (max-height: 640px) {
+  .marker circle { r: 3.2px }
+  .marker text { font-size: 3.6px }
+}
+
+@container (max-height: 440px) {
+  .marker circle { r: 3.9px }
+  .marker text { font-size: 4.6px }
+}

@@ -5,10 +5,10 @@
 .moment span { overflow: hidden; text-overflow: ellipsis }
 .cable { flex: none; margin-left: auto; color: var(--cable) }
 
-.graph { position: relative; height: 4.5rem; border-block: 1px dashed var(--limit); background: var(--panel) }
-.graph small { position: absolute; right: 0.3rem; color: var(--limit); font-size: 0.68rem }
-.upper { top: 0 }
-.lower { bottom: 0 }
+.graph { position: relative; height: 4.5rem; margin-right: 2.9rem; border-block: 1px dashed var(--limit); background: var(--panel) }
+.graph small { position: absolute; left: calc(100% + 0.3rem); color: var(--limit); font-size: 0.68rem }
+.upper { top: -0.2rem }
+.lower { bottom: -0.2rem }
 
 svg, input { position: absolute; inset: 0; width: 100%; height: 100% }
 path { fill: none; stroke: var(--cable); stroke-width: 1.5; stroke-linecap: round; vector-effect: non-scaling-stroke }
@@ -16,9 +16,9 @@ path { fill: none; stroke: var(--cable); stroke-width: 1.5; stroke-linecap: roun
 .arrivals { stroke: var(--planned); stroke-width: 4 }
 .past { fill: var(--measured); opacity: 0.08 }
 
-input { appearance: none; margin: 0; background: none; cursor: ew-resize }
+input { appearance: none; margin: 0; border-radius: 0; background: none; cursor: ew-resize }
 input::-webkit-slider-runnable-track { height: 100%; background: none }
-input::-webkit-slider-thumb { appearance: none; width: 3px; height: 100%; margin: 0; border: 0; border-radius: 0; background: white }
+input::-webkit-slider-thumb { appearance: none; width: 3px; height: 100%; margin: 0; border: 0; border-radius: 0; background: white; box-shadow: none }
 input::-moz-range-track { background: none }
 input::-moz-range-thumb { width: 3px; height: 100%; border: 0; border-radius: 0; background: white }
 

@@ -13,8 +13,8 @@ pub view Summary() {
       </dd>
     </div>
     <div>
-      <dt>"Of {session.setup.minutes} min"</dt>
-      <dd>{minutes_and_seconds(session.tour.end().second)}</dd>
+      <dt>"Time needed"</dt>
+      <dd>{minutes_and_seconds(session.visits.last()?.departure.second else 0)}</dd>
     </div>
   </dl>
 }

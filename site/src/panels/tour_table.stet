@@ -2,6 +2,7 @@
 import browser
 import fields
 import icons { Icon }
+import page
 import extra/data_table { Query, column }
 import ../rules/itinerary { Stop }
 import ../rules/run_file
@@ -48,10 +49,25 @@ fn download() {
   Files.download(File([run_file.to_csv(session.stops, session.setup.night.start)], "star-run.csv"))
 }
 
+// This scrolls only the table, since on a phone the page would jump away from the buttons.
+fn scroll_to_last_measured() {
+  box = document.query_selector(".tour") else return
+  first = page.rect(".tour tbody tr") else return
+  last = page.rect(".tour tbody tr:nth-child({session.run.measured.size})") else first
+  box.scroll_top = last.y - first.y
+}
+
 pub view TourTable() {
   live rows = session.stops.map(stop => row_for(stop, session.setup.night.start))
   live table =
     data_table.table(@rows, row => row.star, columns, Query { page_size: max(@rows.size, 1) })
+
+  task follow_the_run {
+    restart on session.run.measured.size
+
+    await next_draw()
+    scroll_to_last_measured()
+  }
 
   <data_table.Table
     table={@table}
@@ -63,19 +79,21 @@ pub view TourTable() {
     view cell(row, field) {
       <span class.measured={row.is_measured}>
         {@table.cell_text(row, field)}
-        if field == "star" {
-          if row.is_measured {
-            <i role="img" aria-label="measured"><Icon name={icons.check}/></i>
-          }
-          if row.is_pinned {
-            <i class="pinned" role="img" aria-label="pinned"><Icon name={icons.pin}/></i>
-          }
-          if row.goes_long_way { <small class="long-way">" long way around"</small> }
-        }
+        if field == "star" { <Remarks row={row}/> }
       </span>
     }
   </data_table.Table>
   <button disabled={@rows.is_empty()} on.click={download()}>
     <Icon name={icons.download}/>"Download as CSV"
   </button>
+}
+
+view Remarks(row: Row) {
+  if row.is_measured {
+    <i role="img" aria-label="measured"><Icon name={icons.check}/></i>
+  }
+  if row.is_pinned {
+    <i class="pinned" role="img" aria-label="pinned"><Icon name={icons.pin}/></i>
+  }
+  if row.goes_long_way { <small class="long-way">" long way around"</small> }
 }

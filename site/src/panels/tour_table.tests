@@ -1,5 +1,5 @@
 import csv
-import test_tabs { css }
+import test_tabs { css, open_tab }
 import ../page_helpers { figures, open_real_sky }
 
 with test_tabs
@@ -30,4 +30,12 @@ test "the download has every star, and says which are measured" {
   expect lines[1]
     == "1 Sirius 101.287000 -16.716000 2027-01-09T03:00:34.000Z "
       + "2027-01-09T03:01:19.000Z 55.994 68.196 55.994 measured"
+}
+
+test "the timetable keeps the next star in view" {
+  tab = open_tab("/")
+  tab.resize(1280, 720)
+  for _ in 0..14 { tab.press("m") }
+  expect tab.bounding_box(css(".tour tbody tr:nth-child(15)"))
+    .overlaps(tab.bounding_box(css(".tour")))
 }
