@@ -36,5 +36,5 @@ pub fn press(event: KeyEvent) {
 
 fn measure_next() {
   name = copy (session.tour.visits.first()?.star.name else return)
-  session.apply(:measure_through(name))
+  session.apply(:measure(name))
 }

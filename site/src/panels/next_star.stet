@@ -53,12 +53,11 @@ view Target(visit: Visit) {
       "azimuth {degrees(place.azimuth)} · altitude {degrees(place.altitude)}"
     </p>
   </hgroup>
-  <div class="row">
+
+  // Taking the focus from a half-finished entry would replan, and change the star under the click.
+  <div class="row" on.mousedown={event.prevent_default()}>
     // The second half of a double click would land on the following star.
-    <button
-      class="primary"
-      on.click={if event.click_count != 2 { session.apply(:measure_through(name)) }}
-    >
+    <button class="primary" on.click={if event.click_count != 2 { session.apply(:measure(name)) }}>
       <Icon name={icons.check}/>"Measured"
     </button>
     <button

@@ -26,6 +26,7 @@ test "a double click measures or skips only one star" {
 }
 
 test "a star that sets while they wait is dropped" {
+  set_time_limit(120s)
   tab = open_real_sky()
   tab.click("Wait 1 min")
   expect tab.has_text(css(".where"), "03:01:33 UTC") and tab.count(css("[data-star=Diphda]")) == 1
@@ -72,4 +73,12 @@ test "a finished run is cleared only once that's confirmed" {
   tab.click("New run")
   tab.click("Start over")
   expect tab.texts(css(".next h2")) == ["Sirius Next, 1 of 5"]
+}
+
+test "a half-finished entry doesn't change which star Measured records" {
+  tab = open_real_sky()
+  tab.click("Telescope")
+  tab.type("Highest altitude", "60")
+  tab.click("Measured")
+  expect tab.attribute(css(".marker.measured"), "data-star") == "Sirius"
 }

@@ -12,8 +12,8 @@ import ./visit { Conditions, Fix, Visit }
 pub type Mark = pinned | skipped
 
 pub type Change =
-  // Records the tour as far as this star. Naming it makes a repeated press harmless.
-  | measure_through(name: Text)
+  // Records the next star, but only if it has this name, since the tour may just have changed.
+  | measure(name: Text)
   | mark(name: Text, mark: Mark?)
   | paint(Clouds)
   | wait_until(Second)
@@ -82,12 +82,12 @@ pub fn Run.apply(edit self, change: Change) fails Refusal {
   // Measured stars keep their records and their order, and only measuring adds to them.
   claim @measured.size >= (old @measured).size
   claim every i in 0..(old @measured).size { identical(@measured[i], (old @measured)[i]) }
-  claim if change is not :measure_through(_) { identical(@measured, old @measured) }
+  claim if change is not :measure(_) { identical(@measured, old @measured) }
   claim if fails { change is :set_up(_) and identical(self, old self) }
 
   match change {
     // The rest of the tour stands, so that it doesn't shift under people who are following it.
-    :measure_through(name) => return @measure_through(name)
+    :measure(name) => return @measure(name)
     :mark(name, some(mark)) => @marks[name] = mark
     :mark(name, none) => @marks.retain((other, _) => other != name)
     :paint(clouds) => @clouds = clouds
@@ -99,12 +99,12 @@ pub fn Run.apply(edit self, change: Change) fails Refusal {
   @replan()
 }
 
-fn Run.measure_through(edit self, name: Str) {
+fn Run.measure(edit self, name: Str) {
   visits = @tour().visits
-  last = visits.find_where(visit => visit.star.name == name) else return
-  @measured.extend(visits[..last + 1])
-  @now = visits[last].departure.second
-  @proposed = visits[last + 1..]
+  if visits.first()?.star.name != name { return }
+  @measured.push(visits[0])
+  @now = visits[0].departure.second
+  @proposed = visits[1..]
 }
 
 fn Run.set_up(edit self, setup: Setup) {
@@ -114,6 +114,7 @@ fn Run.set_up(edit self, setup: Setup) {
 
   // The old tour might still be safe, but it was timed for another telescope or another sky.
   if setup != Setup { ..@setup, sample_radius: setup.sample_radius } { @proposed.clear() }
+  if setup.night.start != @setup.night.start { @now = 0 }
   @setup = setup
 }
 

@@ -6,7 +6,7 @@ import ./spot { Spot }
 
 fn run_with_measured(count: Int) -> Run {
   var run = Run(plain_setup(), invented.stars())
-  run.apply(:measure_through(run.tour().visits[count - 1].star.name))
+  for visit in run.tour().visits[..count] { run.apply(:measure(visit.star.name)) }
   run
 }
 
@@ -17,11 +17,10 @@ fn cloud_over(visit: Visit) -> Clouds {
   clouds
 }
 
-test "measuring moves visits to the record, once, and leaves the rest of the tour as it was" {
+test "measuring records only the next star, and leaves the rest of the tour as it was" {
   var run = Run(plain_setup(), invented.stars())
   planned = run.tour().visits
-  run.apply(:measure_through(planned[2].star.name))
-  run.apply(:measure_through(planned[2].star.name))
+  for i in [0, 1, 2, 2, 7] { run.apply(:measure(planned[i].star.name)) }
   expect run.measured == planned[..3] and run.tour().visits == planned[3..]
   expect run.now == planned[2].departure.second
 }
@@ -49,12 +48,12 @@ test "a run reads back as it was saved" {
   expect json.decode<Run>(json.encode(run)) == run
 }
 
-type Step = measure(u8) | pin(u8) | skip | cloud(u8) | wait(u8) | shorten_cable(u8)
+type Step = measure | pin(u8) | skip | cloud(u8) | wait(u8) | shorten_cable(u8)
 
 fn change_for(run: Run, step: Step) -> Change? {
   visits = run.tour().visits
   match step {
-    :measure(n) => :measure_through((try visits.get(n % 3)).star.name)
+    :measure => :measure((try visits.first()).star.name)
     :pin(n) => :mark(run.stars[n].name, :pinned)
     :skip => :mark((try visits.first()).star.name, :skipped)
     :cloud(n) => :paint(cloud_over(try (run.measured + visits).get(n % 8)))
@@ -81,4 +80,20 @@ test "whatever happens, all that's proposed is safe, and the record stays in ord
       expect whole[i - 1].departure.can_reach(whole[i].arrival, run.setup.mount)
     }
   }
+}
+
+test "a new start forgets the time that was spent waiting" {
+  var run = run_with_measured(0), later = plain_setup()
+  later.night.start += 1h
+  run.apply(:wait_until(600))
+  run.apply(:set_up(later))
+  expect run.now == 0
+}
+
+test "a run that's out of time or out of room proposes nothing" {
+  var late = run_with_measured(3), full = run_with_measured(3)
+  late.apply(:wait_until(9000))
+  full.apply(:set_up(Setup { ..plain_setup(), max_stars: 1 }))
+  expect late.now == 3600 and late.tour().visits == []
+  expect full.measured.size == 3 and full.tour().visits == []
 }
