@@ -42,7 +42,7 @@ pub fn toggle_pin(name: Str) {
 
 pub fn restart() {
   @history.record(copy @run)
-  @saved.change(it => it = it.restarted())
+  @saved.change(it => it.restart())
 }
 
 pub fn step_back() {

@@ -37,6 +37,11 @@ pub type Run {
   proposed: List<Visit> = [],
 }
   claim @setup.mount.cable_allows(resting_pose(@setup, @measured).turn)
+  // The record is in order of time, and the clock never goes back behind it.
+  claim every i in 1..@measured.size {
+    @measured[i - 1].departure.second <= @measured[i].arrival.second
+  }
+  claim if @measured.last() is some(last) { last.departure.second <= @now }
 
 pub Run is Json
 
@@ -50,11 +55,10 @@ pub fn Run.new(setup: Setup, stars: [Star]) -> Run {
   run
 }
 
-// A run with nothing measured, which has the same setup, stars, marks and cloud.
-pub fn Run.restarted(self) -> Run {
-  var run = Run { setup: @setup, stars: @stars, marks: @marks, clouds: @clouds }
-  run.replan()
-  run
+// Begins a new run with the same setup, stars, marks and cloud.
+pub fn Run.restart(edit self) {
+  (@measured, @now, @proposed) = ([], 0, [])
+  @replan()
 }
 
 pub fn Run.has_measured(self, name: Str) -> Bool { @measured.any(visit => visit.star.name == name) }
@@ -68,6 +72,7 @@ pub fn Run.tour(self) -> Tour {
   // It goes on from the last star measured, with the cable wound as that star left it.
   claim result.origin.second == @now
   claim if @measured.last() is some(last) { result.origin.pose == last.departure.pose }
+  claim every visit in result.visits { not @has_measured(visit.star.name) }
 
   origin = Fix { second: @now, pose: resting_pose(@setup, @measured) }
   Tour(Conditions(@setup, @clouds), origin, @proposed.filter(visit => @is_wanted(visit.star)))
@@ -77,12 +82,18 @@ fn Run.is_wanted(self, star: Star) -> Bool {
   @marks.get(star.name) != :skipped and not @has_measured(star.name)
 }
 
-// This is the only way to change a run.
+// Short of starting over, this is the only way to change a run.
 pub fn Run.apply(edit self, change: Change) fails Refusal {
   // Measured stars keep their records and their order, and only measuring adds to them.
   claim @measured.size >= (old @measured).size
   claim every i in 0..(old @measured).size { identical(@measured[i], (old @measured)[i]) }
   claim if change is not :measure(_) { identical(@measured, old @measured) }
+
+  // What's recorded is the tour's first visit, so it kept the tour's rules.
+  claim if @measured.size > (old @measured).size {
+    identical(@measured, old @measured + [(old self).tour().visits[0]])
+  }
+
   claim if fails { change is :set_up(_) and identical(self, old self) }
 
   match change {

@@ -12,6 +12,11 @@ pub type Tour {
   claim every visit in @visits { stays_in_view(visit, @conditions) }
   claim every visit in @visits { stays_on_cable(visit, @conditions) }
   claim @conditions.setup.mount.cable_allows(@origin.pose.turn)
+  // The poses that the page shows are those of the star that was checked.
+  claim every visit in @visits {
+    visit.is_on_star(@conditions.sky, visit.arrival)
+      and visit.is_on_star(@conditions.sky, visit.departure)
+  }
   // Each star gets its full time, before the run is over.
   claim every visit in @visits {
     visit.arrival.second + @conditions.setup.dwell_seconds == visit.departure.second
@@ -33,6 +38,9 @@ pub type Tour {
 pub fn Tour.new(conditions: Conditions, origin: Fix, proposed: [Visit]) -> Tour {
   require conditions.setup.mount.cable_allows(origin.pose.turn)
   claim identical(result.conditions, conditions) and result.origin == origin
+  claim every visit in result.visits {
+    any offered in proposed { offered.star.name == visit.star.name }
+  }
 
   var tour = Tour { conditions, origin, visits: [] }
   for visit in proposed { tour.offer(visit) }
