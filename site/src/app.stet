@@ -23,7 +23,7 @@ view Page() {
     <TopBar/>
     <main>
       <Toolbar/>
-      <div class="sky"><SkyChart/></div>
+      <div class="sky" role="img" aria-label="Sky chart of the tour"><SkyChart/></div>
       <Legend/>
       <Timeline/>
     </main>

@@ -18,3 +18,8 @@ test "every panel fits a phone" {
     expect not tab.overflows_horizontally(css("aside"))
   }
 }
+
+test "random use never breaks the page" {
+  set_time_limit(180s)
+  open_tab("/").run_random_steps(60)
+}

@@ -5,16 +5,16 @@ with test_tabs
 
 // A spot is given in degrees right of and below the zenith.
 fn click_at(tab: BrowserTab, x: F64, y: F64) {
-  tab.point_at("Sky chart", x, y)
+  tab.point_at(css("#chart"), x, y)
   tab.pointer_down()
   tab.pointer_up()
 }
 
 // Achernar moves from (29.7, 37.5) to (35.1, 43.6) during the hour.
 fn begin_stroke_over_achernar(tab: BrowserTab) {
-  tab.point_at("Sky chart", 10.0, 15.0)
+  tab.point_at(css("#chart"), 10.0, 15.0)
   tab.pointer_down()
-  tab.point_at("Sky chart", 50.0, 60.0)
+  tab.point_at(css("#chart"), 50.0, 60.0)
 }
 
 test "a star is named under the pointer, pinned by a click and unpinned by another" {
@@ -79,8 +79,8 @@ test "a second finger doesn't end a stroke, and an interrupted touch paints noth
   tab.add_touch_screen()
   tab.visit("/")
   tab.tap("Cloud")
-  tab.finger_down("Sky chart", -30.0, -30.0)
-  tab.finger_down("Sky chart", 30.0, 30.0, finger: 2)
+  tab.finger_down(css("#chart"), -30.0, -30.0)
+  tab.finger_down(css("#chart"), 30.0, 30.0, finger: 2)
   tab.finger_up(finger: 2)
   expect tab.attribute(css(".cloud"), "d") != "" and tab.is_disabled("Undo")
   tab.cancel_touch()

@@ -11,11 +11,11 @@ import ./telescope { Cable, Reticle }
 pub view SkyChart() {
   corner = -chart_width / 2.0
 
+  // Without a pointer, stars are pinned from the star list.
   <svg
     id="chart"
     viewBox="{corner} {corner} {chart_width} {chart_width}"
-    role="img"
-    aria-label="Sky chart"
+    role="presentation"
     class.painting={pointer.tool != :pin}
     class.on-star={pointer.hovered is not none}
     on.click={pointer.click(event)}

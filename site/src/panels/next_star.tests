@@ -57,6 +57,7 @@ test "Undo takes back only the last measurement, and Redo restores it" {
 }
 
 test "two tabs add to one record, and neither can undo the other's work" {
+  set_time_limit(120s)
   first = open_real_sky()
   second = open_tab("/")
   first.click("Measured")

@@ -1,5 +1,7 @@
 import test_tabs { BrowserTab, css, role }
 import ../page_helpers { figures, is_on_tour, open_real_sky }
+import ../rules/samples { plain_setup }
+import ../rules/setup { Setup }
 
 with test_tabs
 
@@ -61,4 +63,13 @@ test "a list can come from a file, or be invented" {
   tab.click("Change list")
   tab.click("Use invented stars")
   expect tab.count(css(".marker")) > 50
+}
+
+test "a pin that there's no room for is explained" {
+  tab = open_real_sky(setup: Setup { ..plain_setup(), max_stars: 1 })
+  tab.click(role(:tab, "Stars"))
+  tab.click("Pin Sirius")
+  tab.click("Pin Diphda")
+  expect tab.is_visible("Sirius is pinned, but couldn't be fitted in while it's in view.")
+  expect is_on_tour(tab, "Diphda") and figures(tab)[0] == "1"
 }
