@@ -1,6 +1,7 @@
 import csv
 import test_tabs { css, open_tab }
 import ../page_helpers { figures, open_real_sky }
+import ../rules/samples { plain_setup, pose }
 
 with test_tabs
 
@@ -38,4 +39,16 @@ test "the timetable keeps the next star in view" {
   for _ in 0..14 { tab.press("m") }
   expect tab.bounding_box(css(".tour tbody tr:nth-child(15)"))
     .overlaps(tab.bounding_box(css(".tour")))
+}
+
+// From there Canopus is 20 seconds away, at an azimuth of 160.3°.
+test "the cable is told apart from the azimuth wherever it's shown" {
+  var setup = plain_setup()
+  setup.park = pose(-200, 80)
+  tab = open_real_sky(setup: setup)
+  expect tab.is_visible("Cable -200.0°") and tab.has_text(css(".where"), "azimuth 160.3°")
+  expect tab.texts(css(".tour tbody tr"))[0] == "1 Canopus 03:00:20 160.3° 65.5° -199.7°"
+  tab.click("Download as CSV")
+  first = csv.rows(tab.downloads()[0].text(), ',')[1]
+  expect first[6].starts_with("160.27") and first[8].starts_with("-199.72")
 }

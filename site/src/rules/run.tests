@@ -1,5 +1,6 @@
 import ./angles { degree }
 import ./clouds { Brush }
+import ./coverage
 import ./invented
 import ./samples { plain_setup }
 import ./spot { Spot }
@@ -96,4 +97,11 @@ test "a run that's out of time or out of room proposes nothing" {
   full.apply(:set_up(Setup { ..plain_setup(), max_stars: 1 }))
   expect late.now == 3600 and late.tour().visits == []
   expect full.measured.size == 3 and full.tour().visits == []
+}
+
+test "a replan halfway through goes to the sky that hasn't been measured" {
+  var run = run_with_measured(28)
+  run.apply(:wait_until(run.now + 120))
+  samples = (run.measured + run.tour().visits).map(sampled_point)
+  expect (coverage.measure(run.setup, samples)?.percent_sampled else 0) >= 95
 }
