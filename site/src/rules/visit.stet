@@ -67,9 +67,13 @@ pub fn Visit.is_safe(self, conditions: Conditions) -> Bool {
   claim if result {
     stays_in_view(self, conditions) and stays_on_cable(self, conditions)
   }
+
   claim if result { @is_on_star(conditions.sky, @arrival) }
   claim if result { @is_on_star(conditions.sky, @departure) }
-  claim if result { @arrival.second + conditions.setup.dwell_seconds == @departure.second }
+  claim if result {
+    @arrival.second + conditions.setup.dwell_seconds == @departure.second
+  }
+
   claim if result { @departure.second <= conditions.setup.seconds() }
 
   (setup, sky) = (conditions.setup, conditions.sky)
