@@ -74,8 +74,17 @@ pub fn Run.tour(self) -> Tour {
   claim if @measured.last() is some(last) { result.origin.pose == last.departure.pose }
   claim every visit in result.visits { not @has_measured(visit.star.name) }
 
+  // Each of its stars is in the list, with the coordinates given there, and hasn't been skipped.
+  claim every visit in result.visits { @stars.has(visit.star) }
+  claim every visit in result.visits { @marks.get(visit.star.name) != :skipped }
+
+  // Measured stars count toward the limit, which may since have been lowered past them.
+  claim result.visits.is_empty() or @measured.size + result.visits.size <= @setup.max_stars
+
   origin = Fix { second: @now, pose: resting_pose(@setup, @measured) }
-  Tour(Conditions(@setup, @clouds), origin, @proposed.filter(visit => @is_wanted(visit.star)))
+  var offered = @proposed.filter(visit => @is_wanted(visit.star) and @stars.has(visit.star))
+  offered.truncate(max(@setup.max_stars - @measured.size, 0))
+  Tour(Conditions(@setup, @clouds), origin, offered)
 }
 
 fn Run.is_wanted(self, star: Star) -> Bool {

@@ -105,3 +105,28 @@ test "a replan halfway through goes to the sky that hasn't been measured" {
   samples = (run.measured + run.tour().visits).map(sampled_point)
   expect (coverage.measure(run.setup, samples)?.percent_sampled else 0) >= 95
 }
+
+// The next three change a field directly, so that the planner gets no chance to put things right.
+test "the tour stops at the limit of stars, however many are proposed" {
+  var run = run_with_measured(2)
+  planned = run.tour().visits
+  for (limit, room) in [(5, 3), (3, 1), (2, 0), (1, 0)] {
+    run.setup.max_stars = limit
+    expect run.tour().visits == planned[..room]
+  }
+}
+
+test "a skipped star is left off the tour, even if it's proposed" {
+  var run = run_with_measured(0)
+  planned = run.tour().visits
+  run.marks[planned[0].star.name] = :skipped
+  expect run.tour().visits == planned[1..]
+}
+
+test "a proposed star is left off the tour if the list lacks it, or has it somewhere else" {
+  var run = run_with_measured(0)
+  planned = run.tour().visits
+  run.stars = planned[1..].map(visit => visit.star)
+  run.stars[0].dec += 0.001
+  expect run.tour().visits == planned[2..]
+}

@@ -38,9 +38,8 @@ pub type Tour {
 pub fn Tour.new(conditions: Conditions, origin: Fix, proposed: [Visit]) -> Tour {
   require conditions.setup.mount.cable_allows(origin.pose.turn)
   claim identical(result.conditions, conditions) and result.origin == origin
-  claim every visit in result.visits {
-    any offered in proposed { offered.star.name == visit.star.name }
-  }
+  claim every visit in result.visits { any offered in proposed { identical(offered, visit) } }
+  claim result.visits.size <= proposed.size
 
   var tour = Tour { conditions, origin, visits: [] }
   for visit in proposed { tour.offer(visit) }
