@@ -57,6 +57,9 @@ pub fn Run.new(setup: Setup, stars: [Star]) -> Run {
 
 // Begins a new run with the same setup, stars, marks and cloud.
 pub fn Run.restart(edit self) {
+  claim @measured.is_empty() and @now == 0
+  claim identical((@setup, @stars, @marks, @clouds), old (@setup, @stars, @marks, @clouds))
+
   (@measured, @now, @proposed) = ([], 0, [])
   @replan()
 }
@@ -103,6 +106,37 @@ pub fn Run.apply(edit self, change: Change) fails Refusal {
     identical(@measured, old @measured + [(old self).tour().visits[0]])
   }
 
+  // Measuring the next star does record it, and naming any other star does nothing.
+  claim if change is :measure(name) {
+    if (old self).tour().visits.first() is some(next) and next.star.name == name {
+      identical(@measured, old @measured + [next]) and @now == next.departure.second
+    } else {
+      identical(self, old self)
+    }
+  }
+
+  // Every other change is in force afterward.
+  claim if change is :mark(name, mark) {
+    @marks.get(name) == mark and every other: Text {
+      other == name or @marks.get(other) == (old @marks).get(other)
+    }
+  }
+
+  claim if change is :wait_until(second) { @now == max(old @now, min(second, @setup.minutes * 60)) }
+  claim identical(@clouds, if change is :paint(clouds) { clouds } else { old @clouds })
+  claim identical(@stars, if change is :use_stars(stars) { stars } else { old @stars })
+  claim identical(@setup, if change is :set_up(setup) and succeeds { setup } else { old @setup })
+
+  // A pin or a skip lasts until it's changed, or its star leaves the list.
+  claim if change is not :mark(_, _) {
+    every star in @stars { @marks.get(star.name) == (old @marks).get(star.name) }
+  }
+
+  // Only a new start sets the clock back.
+  claim @now >= old @now or @setup.night.start != old @setup.night.start
+
+  // A setup is refused just when it contradicts what has already happened.
+  claim if change is :set_up(setup) { succeeds == (old self).agrees_with(setup) }
   claim if fails { change is :set_up(_) and identical(self, old self) }
 
   match change {
@@ -117,6 +151,14 @@ pub fn Run.apply(edit self, change: Change) fails Refusal {
   }
 
   @replan()
+}
+
+spec fn Run.agrees_with(self, setup: Setup) -> Bool {
+  @now <= setup.minutes * 60
+    and if @measured.last() is some(last) {
+      setup.night == @setup.night
+        and setup.mount.min_turn <= last.departure.pose.turn <= setup.mount.max_turn
+    }
 }
 
 fn Run.measure(edit self, name: Str) {

@@ -38,7 +38,10 @@ pub type Tour {
 pub fn Tour.new(conditions: Conditions, origin: Fix, proposed: [Visit]) -> Tour {
   require conditions.setup.mount.cable_allows(origin.pose.turn)
   claim identical(result.conditions, conditions) and result.origin == origin
-  claim every visit in result.visits { any offered in proposed { identical(offered, visit) } }
+  claim every visit in result.visits {
+    any offered in proposed { identical(offered, visit) }
+  }
+
   claim result.visits.size <= proposed.size
 
   var tour = Tour { conditions, origin, visits: [] }
