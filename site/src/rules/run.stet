@@ -37,11 +37,20 @@ pub type Run {
   proposed: List<Visit> = [],
 }
   claim @setup.mount.cable_allows(resting_pose(@setup, @measured).turn)
+  claim @measured.size <= 200
   // The record is in order of time, and the clock never goes back behind it.
-  claim every i in 1..@measured.size {
-    @measured[i - 1].departure.second <= @measured[i].arrival.second
+  claim every visit in @measured { visit.arrival.second < visit.departure.second <= @now }
+  // allow(slow-guard): a record has at most 200 visits.
+  claim every later in 0..@measured.size {
+    every earlier in 0..later {
+      @measured[earlier].departure.second <= @measured[later].arrival.second
+    }
   }
-  claim if @measured.last() is some(last) { last.departure.second <= @now }
+  // No star is measured twice.
+  // allow(slow-guard): a record has at most 200 visits.
+  claim every later in 0..@measured.size {
+    every earlier in 0..later { @measured[earlier].star.name != @measured[later].star.name }
+  }
 
 pub Run is Json
 

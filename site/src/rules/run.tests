@@ -130,3 +130,31 @@ test "a proposed star is left off the tour if the list lacks it, or has it somew
   run.stars[0].dec += 0.001
   expect run.tour().visits == planned[2..]
 }
+
+// Saves a run with another record in place of its own, as a hand or another version might.
+fn reads_back_with(run: Run, record: List<Visit>) -> Bool {
+  saved = json.encode(run).replace(json.encode(run.measured), json.encode(record))
+  json.try_decode<Run>(saved) is not none
+}
+
+test "a saved record is refused if a visit doesn't arrive before it departs" {
+  run = run_with_measured(5)
+  expect reads_back_with(run, run.measured)
+  var backward = copy run.measured
+  (backward[0].arrival.second, backward[0].departure.second) = (3000, 0)
+  expect not reads_back_with(run, backward)
+  for i in 0..5 {
+    var instant = copy run.measured
+    instant[i].arrival.second = instant[i].departure.second
+    expect not reads_back_with(run, instant)
+  }
+}
+
+test "a saved record is refused if it's out of order, repeats a star or is ahead of the clock" {
+  run = run_with_measured(3)
+  (first, second, third) = (run.measured[0], run.measured[1], run.measured[2])
+  expect reads_back_with(run, [first, third])
+  expect not reads_back_with(run, [second, first, third])
+  expect not reads_back_with(run, [first, second, Visit { ..third, star: first.star }])
+  expect not reads_back_with(run, [first, second, third, run.tour().visits[0]])
+}
