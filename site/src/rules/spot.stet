@@ -10,7 +10,12 @@ pub fn Spot.polar(azimuth_degrees: F64, radius: F64) -> Spot {
   Spot { x: -radius * angle.sin(), y: -radius * angle.cos() }
 }
 
+pub spec fn Spot.is_on_chart(self) -> Bool { -90.0 <= @x <= 90.0 and -90.0 <= @y <= 90.0 }
+
 pub fn Spot.showing(direction: Direction) -> Spot {
+  // The prover can't follow a sine.
+  tested claim if direction.altitude >= 0 { result.is_on_chart() }
+
   Spot.polar(in_degrees(direction.azimuth), 90.0 - in_degrees(direction.altitude))
 }
 
