@@ -86,3 +86,15 @@ test "a second finger doesn't end a stroke, and an interrupted touch paints noth
   tab.cancel_touch()
   expect tab.attribute(css(".cloud"), "d") == "" and tab.is_disabled("Undo")
 }
+
+// The cells whose middles are within 3° of (-19, -13) make a square from (-22, -16) to (-16, -10).
+// Sirius starts under it, at (-18.2, -12.2), and moves to the right.
+test "cloud is drawn where it's painted, and a star is put off until it has come out" {
+  tab = open_real_sky()
+  tab.click("Cloud")
+  tab.type("Brush size", "3")
+  click_at(tab, -19.0, -13.0)
+  expect tab.attribute(css(".cloud"), "d") == "M-22 -16h6v2h-6ZM-22 -14h6v2h-6ZM-22 -12h6v2h-6Z"
+  marker = tab.attribute(css("[data-star=Sirius] circle"), "cx") else ""
+  expect marker.to_float() is some(x) and x >= -16.0
+}

@@ -30,3 +30,47 @@ test "the strips that are drawn cover just what's hidden" (x: i8, y: i8, directi
 
   expect is_drawn == clouds.hide(direction)
 }
+
+type Coordinate = Int where -100 <= it <= 100
+type BrushSize = Int where 3 <= it <= 25
+
+// This shares no geometry with the code. It dabs along the stroke, at most 0.3° apart.
+fn distance_from_stroke(azimuth: Int, altitude: Int, from: Spot, to: Spot) -> F64 {
+  clockwise_from_right = F64(270 - azimuth).to_radians()
+  x = F64(90 - altitude) * clockwise_from_right.cos()
+  y = F64(90 - altitude) * clockwise_from_right.sin()
+  var least = 1e9
+  for dab in 0..=1000 {
+    share = F64(dab) / 1000.0
+    (across, down) = (from.x + (to.x - from.x) * share - x, from.y + (to.y - from.y) * share - y)
+    least = min(least, across * across + down * down)
+  }
+
+  least.sqrt()
+}
+
+// A cell goes by its middle, which is 1.42° from its corners.
+test "any stroke hides or clears the sky under it, to within 1.5° of its edge" (
+  start: (Coordinate, Coordinate),
+  end: (Coordinate, Coordinate),
+  size: BrushSize,
+  erases: Bool,
+  first_azimuth: u8,
+) {
+  (from, to) = (Spot { x: F64(start.0), y: F64(start.1) }, Spot { x: F64(end.0), y: F64(end.1) })
+  var clouds = Clouds {}
+  if erases { clouds.stroke(Brush { radius: 200.0 }, east, west) }
+  clouds.stroke(Brush { radius: F64(size), erases }, from, to)
+  for i in 0..364 {
+    (azimuth, altitude) = ((i * 137 + first_azimuth) % 360, i % 91)
+    beyond_edge = distance_from_stroke(azimuth, altitude, from, to) - F64(size)
+    if beyond_edge < -1.5 { expect clouds.hide(toward(azimuth, altitude)) != erases }
+    if beyond_edge > 1.5 { expect clouds.hide(toward(azimuth, altitude)) == erases }
+  }
+}
+
+test "an overcast sky is hidden right down to the horizon" {
+  var clouds = Clouds {}
+  clouds.stroke(Brush { radius: 200.0 }, east, west)
+  for azimuth in 0..360 { expect clouds.hide(toward(azimuth, 0)) }
+}
