@@ -51,6 +51,11 @@ pub type Run {
   claim every later in 0..@measured.size {
     every earlier in 0..later { @measured[earlier].star.name != @measured[later].star.name }
   }
+  // Only starting over takes anything from the record or alters it, whatever methods are added.
+  claim every method except [restart] {
+    @measured.size >= (old @measured).size
+      and every i in 0..(old @measured).size { identical(@measured[i], (old @measured)[i]) }
+  }
 
 pub Run is Json
 
@@ -84,7 +89,10 @@ pub fn Run.tour(self) -> Tour {
   // It goes on from the last star measured, with the cable wound as that star left it.
   claim result.origin.second == @now
   claim if @measured.last() is some(last) { result.origin.pose == last.departure.pose }
-  claim every visit in result.visits { not @has_measured(visit.star.name) }
+  claim if @measured.is_empty() { result.origin.pose == @setup.park }
+  claim every visit in result.visits {
+    every done in @measured { done.star.name != visit.star.name }
+  }
 
   // Each of its stars is in the list, with the coordinates given there, and hasn't been skipped.
   claim every visit in result.visits { @stars.has(visit.star) }

@@ -1,6 +1,6 @@
 // One visit to one star, and what makes it safe.
 import json { Json }
-import ./angles { Direction }
+import ./angles { Direction, full_turn, half_turn }
 import ./clouds { Clouds }
 import ./mount { Mount, Pose, Turn, unwrap }
 import ./setup { Second, Setup }
@@ -28,16 +28,26 @@ pub fn Conditions.is_open(self, direction: Direction) -> Bool {
 }
 
 pub fn Fix.can_reach(self, next: Fix, mount: Mount) -> Bool {
+  spec moving = next.second - @second - mount.settle_seconds
+  claim result
+    == (moving * mount.azimuth_speed >= (next.pose.turn - @pose.turn).abs()
+      and moving * mount.altitude_speed >= (next.pose.altitude - @pose.altitude).abs())
+
   @second + mount.slew_seconds(@pose, next.pose) <= next.second
 }
 
 // Following a star turns the mount too, so a visit that begins inside the cable's limit could end
 // outside it.
 pub fn Visit.turn_at(self, sky: Sky, second: Int) -> Int {
+  claim result.floor_mod(full_turn) == sky.locate(@star, second).azimuth
+  claim (result - @arrival.pose.turn).abs() <= half_turn
+
   unwrap(sky.locate(@star, second).azimuth, @arrival.pose.turn)
 }
 
 pub fn Visit.is_on_star(self, sky: Sky, fix: Fix) -> Bool {
+  claim if result { fix.pose.direction() == sky.locate(@star, fix.second) }
+
   fix.pose.turn == @turn_at(sky, fix.second)
     and fix.pose.altitude == sky.locate(@star, fix.second).altitude
 }
