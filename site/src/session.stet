@@ -26,13 +26,29 @@ pub live is_unreadable = @saved.is_unreadable
 pub live can_undo = @history.can_undo()
 pub live can_redo = @history.can_redo()
 
-pub fn apply(change: Change) {
-  before = copy @run
-  @saved.change(it => it.apply(change)) catch refusal {
-    toasts.show(refusal.reason, kind: :warning)
-  }
+// Undo goes back to what was saved, which may be newer than what this tab was showing.
+fn make_step<E>(make_change: pure fn(edit Run) fails E) fails E {
+  before = @saved.change(it => {
+    latest = copy it
+    make_change(edit it)
+    latest
+  })
 
   if @run != before { @history.record(before) }
+}
+
+fn restore(version: Run) {
+  shown = copy @run
+  if @saved.change(it => it.restore(version, shown)) { return }
+  @history.clear()
+  toasts.show(
+    "The run was changed in another tab, so that can't be undone or redone.",
+    kind: :warning,
+  )
+}
+
+pub fn apply(change: Change) {
+  make_step(it => it.apply(change)) catch refusal { toasts.show(refusal.reason, kind: :warning) }
 }
 
 pub fn toggle_pin(name: Str) {
@@ -40,17 +56,14 @@ pub fn toggle_pin(name: Str) {
   apply(:mark(name, if @run.is_pinned(name) { none } else { :pinned }))
 }
 
-pub fn restart() {
-  @history.record(copy @run)
-  @saved.change(it => it.restart())
-}
+pub fn restart() { make_step(it => it.restart()) }
 
 pub fn step_back() {
   var restored = copy @run
-  if @history.undo(edit restored) { @saved.set(restored) }
+  if @history.undo(edit restored) { restore(restored) }
 }
 
 pub fn step_forward() {
   var restored = copy @run
-  if @history.redo(edit restored) { @saved.set(restored) }
+  if @history.redo(edit restored) { restore(restored) }
 }

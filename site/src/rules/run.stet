@@ -51,8 +51,8 @@ pub type Run {
   claim every later in 0..@measured.size {
     every earlier in 0..later { @measured[earlier].star.name != @measured[later].star.name }
   }
-  // Only starting over takes anything from the record or alters it, whatever methods are added.
-  claim every method except [restart] {
+  // Only New run, Undo and Redo take anything from the record, whatever methods are added.
+  claim every method except [restart, restore] {
     @measured.size >= (old @measured).size
       and every i in 0..(old @measured).size { identical(@measured[i], (old @measured)[i]) }
   }
@@ -76,6 +76,24 @@ pub fn Run.restart(edit self) {
 
   (@measured, @now, @proposed) = ([], 0, [])
   @replan()
+}
+
+// Undo and Redo put another version in place of the run that's `shown`. That's refused if the run
+// has changed since it was shown, or if the two records disagree.
+pub fn Run.restore(edit self, version: Run, shown: Run) -> Bool {
+  spec both = min((old @measured).size, version.measured.size)
+  claim result == (old self == shown and (old @measured)[..both] == version.measured[..both])
+  claim identical(self, if result { version } else { old self })
+
+  // The record only gains or loses visits at its end.
+  claim if result {
+    every i in 0..both { @measured[i] == (old @measured)[i] }
+  }
+
+  common = min(@measured.size, version.measured.size)
+  if self != shown or @measured[..common] != version.measured[..common] { return false }
+  self = version
+  true
 }
 
 pub fn Run.has_measured(self, name: Str) -> Bool { @measured.any(visit => visit.star.name == name) }
@@ -111,7 +129,7 @@ fn Run.is_wanted(self, star: Star) -> Bool {
   @marks.get(star.name) != :skipped and not @has_measured(star.name)
 }
 
-// Short of starting over, this is the only way to change a run.
+// Short of starting over or restoring, this is the only way to change a run.
 pub fn Run.apply(edit self, change: Change) fails Refusal {
   // Measured stars keep their records and their order, and only measuring adds to them.
   claim @measured.size >= (old @measured).size

@@ -158,3 +158,13 @@ test "a saved record is refused if it's out of order, repeats a star or is ahead
   expect not reads_back_with(run, [first, second, Visit { ..third, star: first.star }])
   expect not reads_back_with(run, [first, second, third, run.tour().visits[0]])
 }
+
+test "a version is restored only over the run that was shown, and never reorders the record" {
+  (earlier, later) = (run_with_measured(1), run_with_measured(2))
+  var run = copy later, other = run_with_measured(0)
+  other.apply(:mark(later.measured[0].star.name, :skipped))
+  other.apply(:measure(other.tour().visits[0].star.name))
+  expect not run.restore(other, later) and not run.restore(earlier, other) and run == later
+  expect run.restore(earlier, later) and run == earlier
+  expect run.restore(later, earlier) and run == later
+}
