@@ -10,8 +10,10 @@ import ./rules/run { Change, Run }
 var first_run = example.tonight(Clock.now())
 var history = undo.History<Run>.new(max_steps: 50)
 
-// Undo mustn't erase what another tab has recorded.
-live saved = storage.slot("run", @first_run, on.outside_change: @history.clear())
+// Undo mustn't erase what another tab has recorded. The page draws its own notice of a failed save,
+// since the slot's can be dismissed, and then stays away while more saves fail.
+live saved =
+  storage.slot("run", @first_run, shows_notice: false, on.outside_change: @history.clear())
 
 pub live run = @saved.value
 pub live setup = @run.setup
@@ -23,6 +25,7 @@ pub live visits = @run.measured + @tour.visits
 pub live covered = coverage.measure(@setup, @visits.map(coverage.sampled_point))
 
 pub live is_unreadable = @saved.is_unreadable
+pub live is_unsaved = @saved.has_failed
 pub live can_undo = @history.can_undo()
 pub live can_redo = @history.can_redo()
 

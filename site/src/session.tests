@@ -4,7 +4,7 @@ import ./page_helpers { open_real_sky }
 
 with test_tabs
 
-const save_failed = "Your changes couldn't be saved on this device."
+const save_failed = "Your latest changes aren't saved. Download the CSV before you leave."
 const out_of_date = "The run was changed in another tab, so that can't be undone or redone."
 
 fn saved_run(tab: BrowserTab) -> Run { json.decode<Run>(tab.stored(:local, "run") else "") }
@@ -44,6 +44,37 @@ test "undoing a change keeps an unheard measurement that came before it" {
   if button == "New run" { tab.click("Start over") }
   tab.click("Undo")
   expect saved_record(tab) == ["Sirius", "Canopus"] and tab.is_disabled("Undo")
+}
+
+test "while saves fail, the page says so and keeps the record, which the next save then has" {
+  tab = open_real_sky()
+  tab.click("Measured")
+  expect not tab.is_visible(save_failed)
+  tab.set_storage_full(true)
+  for button in ["Measured", "Measured", "Undo", "Redo"] {
+    tab.click(button)
+    expect tab.is_visible(save_failed) and saved_record(tab) == ["Sirius"]
+  }
+
+  tab.click("Download as CSV")
+  expect tab.downloads()[0].text().lines().count(line => line.contains("measured")) == 3
+  tab.set_storage_full(false)
+  tab.click("Measured")
+  expect not tab.is_visible(save_failed)
+  tab.reload()
+  expect shown_record(tab) == ["Sirius", "Canopus", "Achernar", "Diphda"]
+}
+
+test "a saved record that's out of order is reported, and set aside by the next save" {
+  tab = open_real_sky()
+  for _ in 0..2 { tab.click("Measured") }
+  damaged = json.encode(saved_run(tab)).replace(`"second":34,`, `"second":3000,`)
+  tab.store(:local, "run", damaged)
+  tab.reload()
+  expect tab.is_visible("The run saved in this browser couldn't be read.")
+  expect shown_record(tab) == []
+  tab.click("Measured")
+  expect tab.stored(:local, "run.unread") == damaged
 }
 
 test "a tab whose save failed doesn't erase what another has measured since" {

@@ -12,6 +12,11 @@ pub view Notices() {
   if session.is_unreadable {
     <p class="alert danger" role="alert">"The run saved in this browser couldn't be read."</p>
   }
+  if session.is_unsaved {
+    <p class="alert danger" role="alert">
+      "Your latest changes aren't saved. Download the CSV before you leave."
+    </p>
+  }
   if @sun > -degree {
     <p class="alert danger" role="alert">
       "The Sun is up during this run, and the tour doesn't avoid it."
