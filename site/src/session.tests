@@ -1,4 +1,5 @@
 import json
+import random
 import test_tabs { BrowserTab, css, open_tab }
 import ./page_helpers { open_real_sky }
 
@@ -13,10 +14,8 @@ fn saved_record(tab: BrowserTab) -> List<Text> {
   saved_run(tab).measured.map(visit => visit.star.name)
 }
 
-fn shown_rows(tab: BrowserTab) -> List<Text> { tab.texts(css(".tour tbody tr:has(.measured)")) }
-
 fn shown_record(tab: BrowserTab) -> List<Text> {
-  shown_rows(tab).map(row => Text(row.words().list()[1]))
+  tab.texts(css(".tour tbody tr:has(.measured)")).map(row => Text(row.words().list()[1]))
 }
 
 // A tab that the browser has frozen doesn't hear what another one saves.
@@ -94,4 +93,99 @@ test "a tab whose save failed doesn't erase what another has measured since" {
   // Once it has nothing unsaved, it takes the other tab's run.
   for _ in 0..3 { first.click("Undo") }
   expect shown_record(first) == ["Sirius"] and not first.is_visible(save_failed)
+}
+
+type Step =
+  | measure
+  | skip
+  | undo
+  | redo
+  | new_run
+  | reload
+  | fill_or_free_storage
+  | measure_elsewhere
+
+// Every version of the run that Undo and Redo can reach, and the one that a reload would bring.
+type Model { versions: List<Run>, at: Int = 0, stored: Run, is_full: Bool = false }
+
+fn Model.shown(self) -> read Run { @versions[@at] }
+
+fn Model.go_to(edit self, at: Int) {
+  if not (0 <= at < @versions.size) { return }
+  @at = at
+  if not @is_full { @stored = @versions[at] }
+}
+
+fn Model.add(edit self, version: Run) {
+  @versions = @versions[..@at + 1] + [version]
+  @go_to(@at + 1)
+}
+
+fn Model.load(edit self) { (@versions, @at) = ([@stored], 0) }
+
+// Takes the step on the page and in the model, if there's a button for it.
+fn take_step(tab: BrowserTab, edit model: Model, step: Step) {
+  var next = copy model.shown()
+  star = copy next.tour().visits.first()?.star.name
+  match step {
+    :measure => {
+      next.apply(:measure(star else return))
+      tab.click("Measured")
+      model.add(next)
+    }
+    :skip => {
+      next.apply(:mark(star else return, :skipped))
+      tab.click("Skip")
+      model.add(next)
+    }
+    :undo => {
+      tab.press("ctrl+z")
+      model.go_to(model.at - 1)
+    }
+    :redo => {
+      tab.press("ctrl+shift+z")
+      model.go_to(model.at + 1)
+    }
+    :new_run => if next.now > 0 {
+      next.restart()
+      tab.click("New run")
+      tab.click("Start over")
+      model.add(next)
+    }
+    :reload => {
+      tab.reload()
+      tab.set_storage_full(model.is_full)
+      model.load()
+    }
+    :fill_or_free_storage => {
+      model.is_full = not model.is_full
+      tab.set_storage_full(model.is_full)
+    }
+    // A tab with unsaved changes doesn't follow another, which has its own test above.
+    :measure_elsewhere => if next == model.stored and not model.is_full {
+      model.stored.apply(:measure(star else return))
+      tab.store(:local, "run", json.encode(model.stored))
+      model.load()
+    }
+  }
+}
+
+test "through Undo, Redo, reloads and failed saves, the page agrees with a list of versions" {
+  set_time_limit(300s)
+  var rng = random.new(each(0..12))
+  tab = open_real_sky()
+  var model = Model { versions: [saved_run(tab)], stored: saved_run(tab) }
+
+  // Some steps come more often, so that there's a history to go back and forth in.
+  var steps: List<Step> = Step.all[..] + Step.all
+  for _ in 0..4 { steps += [:measure, :undo, :undo, :redo] }
+  rng.shuffle(edit steps)
+  for step in steps {
+    take_step(tab, edit model, step)
+    expect shown_record(tab) == model.shown().measured.map(visit => visit.star.name)
+    expect saved_run(tab) == model.stored
+    expect tab.is_visible(save_failed) == (model.shown() != model.stored)
+    expect tab.is_enabled("Undo") == (model.at > 0)
+    expect tab.is_enabled("Redo") == (model.at < model.versions.size - 1)
+  }
 }

@@ -1,8 +1,10 @@
+import time
 import ./angles { degree }
 import ./clouds { Brush }
 import ./coverage
 import ./invented
 import ./samples { plain_setup }
+import ./sky { Latitude }
 import ./spot { Spot }
 
 fn run_with_measured(count: Int) -> Run {
@@ -49,6 +51,20 @@ test "a run reads back as it was saved" {
   expect json.decode<Run>(json.encode(run)) == run
 }
 
+test "a run reads back whatever its stars are called, and whatever its site and date" (
+  stars: List<Star>,
+  latitude: Latitude,
+  day: time.Date,
+) {
+  var setup = Setup { ..plain_setup(), minutes: 5 }
+  (setup.night.latitude, setup.night.start) = (latitude, day.start_of_day())
+
+  // The list's reader refuses a magnitude that isn't finite.
+  var run = Run(setup, stars.filter(star => (star.magnitude else 0.0).is_finite()))
+  for visit in run.tour().visits { run.apply(:measure(visit.star.name)) }
+  expect json.decode<Run>(json.encode(run)) == run
+}
+
 type Step = measure | pin(u8) | skip | cloud(u8) | wait(u8) | shorten_cable(u8)
 
 fn change_for(run: Run, step: Step) -> Change? {
@@ -75,6 +91,7 @@ test "whatever happens, all that's proposed is safe, and the record stays in ord
   for step in steps[..min(steps.size, 10)] {
     run.apply(change_for(run, step) else continue) catch :beyond_cable {}
     expect run.tour().visits == run.proposed
+    expect json.decode<Run>(json.encode(run)) == run
     whole = run.measured + run.tour().visits
     expect Set.of(whole.map(visit => visit.star.name)).size == whole.size
     for i in 1..whole.size {

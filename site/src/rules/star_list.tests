@@ -26,6 +26,11 @@ test "a mistake is reported with its line" {
   expect problem("name,ra,dec\n") == "There are no stars in that list."
 }
 
+test "a magnitude that couldn't be saved is refused" {
+  magnitude = each("nan", "inf", "-inf", "1e999")
+  expect problem("A,1,2,{magnitude}") == "Line 1: “{magnitude}” isn't a magnitude."
+}
+
 test "a list has a largest size" {
   rows = List.filled_by(max_stars + 1, i => "S{i},1,2")
   expect read(rows[1..].join("\n")).size == max_stars
