@@ -16,7 +16,18 @@ import ./panels/setup_forms { NightForm, TelescopeForm }
 import ./panels/star_table { StarTable }
 import ./panels/summary { Summary }
 import ./panels/tour_table { TourTable }
+import ./session
 import ./top_bar { TopBar }
+
+// No handler starts a new run without a yes, or saves except by these four functions.
+claim before session.restart() { dialog.confirm returned true }
+
+claim never uses Storage.set except [
+  session.apply,
+  session.restart,
+  session.step_back,
+  session.step_forward,
+]
 
 view Page() {
   <div class="app dark" on.keydown={keyboard.press(event)}>
