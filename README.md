@@ -21,13 +21,31 @@ Each change replans from the last star measured, and can be undone. The run is k
 
 ## The rules, and what's proved
 
-The planner is a heuristic, and only proposes visits. Before a tour is shown, each visit is checked against the setup and the cloud as they are then, and left out if it fails. It's proved that what comes through keeps these rules.
+The planner is a heuristic, and only proposes visits. Each time that a tour is made, its visits are checked against the run as it is then, and any that fails is left out. It's proved that what comes through keeps these rules.
 
-- **Every star is in view when it's visited.** At each whole second of its visit, it's within the altitude limits, above every obstruction and clear of painted cloud. Where a star is, and which square of cloud a direction falls in, are only tested.
+- **Every star is in view when it's visited.** At each whole second of its visit, it's within the altitude limits, above every obstruction and clear of painted cloud.
 - **The telescope never turns beyond its cable limit,** at any whole second of slewing, waiting or following a star. Each slew has the time that both motors need, even the long way around, and every visit ends within the run.
-- **Measured stars keep their recorded order.** No change to a run alters the record, except that measuring adds the tour's first visit to its end. The rest of the tour starts as that star left the telescope, and never repeats a star. Undo, Redo, New run and saving are only tested.
+- **The tour has only the stars that were asked for.** Each is in the current list, and hasn't been skipped, measured or visited earlier. With the measured stars, they come to no more than **At most**. If that's lowered past the number measured, the tour is empty.
 
-An empty tour would keep those rules too, so it's only tested that the planner fills the hour, covers the sky evenly and fits in the pins. Reading a star list, the figures, the CSV and all that the page draws are also only tested.
+These are proved of the run itself.
+
+- **Measured stars keep their recorded order.** Measuring the tour's first star adds its visit to the end of the record, and the tour goes on as that star left the telescope. Only New run, Undo and Redo change the record otherwise. Each recorded visit arrives before it departs, none begins until the earlier ones are over, and no star is there twice.
+- **A change takes effect.** Cloud, a list, a pin, a skip, a wait or an accepted setup is then in force. A setup is refused just when it would end the run before the present, or, once a star is measured, change the site or the start or leave the telescope beyond its cable. A refusal changes nothing.
+- **The cloud that's painted is the cloud that's avoided.** A stroke paints or erases just the squares that it touches. A direction on the chart counts as cloudy just when its place there is in a painted square, and the rectangles that the chart is given to draw cover just those squares.
+- **New run happens only after a yes,** and only a change, New run, Undo or Redo saves anything. This rests on Stet's experimental model of a page.
+
+### Checked as the page runs
+
+- Each Undo and Redo checks that the record only gains or loses visits at its end, and that the saved run is still the one on the screen. Otherwise it's refused.
+- A saved run is checked as it's read, for the record's order and repeats, and for a telescope within its cable. If it fails, the page says so and opens the example. Nothing checks that a recorded star was really where the record says.
+
+### Only tested
+
+- **Where a star is,** on which every rule about the view depends. A second method with other constants agrees to 0.002°, for generated stars, sites and nights from 1900 to 2100. The page takes other years too, but their places aren't compared, and get worse with the centuries.
+- **The chart's geometry:** where a direction falls on it, that all the sky above the horizon does, and which squares a brush touches. Generated strokes are compared with a separate calculation.
+- **That Undo and Redo bring back the right version, and saving.** The page is compared with a plain list of versions through shuffled steps, which include reloads, failed saves and another tab's measurements.
+- **That there's a good tour.** An empty one would keep the rules too, so tests see that the planner fills the hour, covers the sky evenly and fits in the pins.
+- Reading a star list, which change each control asks for, the figures, the CSV and all that the page draws.
 
 ## What the brief left open
 
@@ -35,9 +53,11 @@ An empty tour would keep those rules too, so it's only tested that the planner f
 - A run is an hour unless you change that, and can have up to 180 minutes, 200 visits and a list of 10,000 stars.
 - **Measured** records the visit at its planned time, and not at the time of the click.
 - Undo can take back the latest measurements, and New run clears them all after asking. Nothing reorders them.
+- Tabs share one run, and none can undo another's work.
+- If a save fails, the run goes on, and the page says so until one succeeds. If another tab saves meanwhile, its run is the one that's kept.
 - Once a star is measured, the site and the start are fixed, and the cable's limits can't be moved past where the telescope stands.
 - The rules come before a pin. The page names any pinned star that it leaves out.
-- Cloud is painted in squares 2° wide on the chart, and doesn't drift.
+- Cloud is painted in squares 2° wide on the chart, so its edge may be up to 1.5° from the brush's. It doesn't drift.
 - Sky counts as sampled within 12° of a visit, which you can change. *Sky sampled* is a share of all that the telescope could see on a clear night, and *Widest gap* is the farthest that any of it is from a visit. Both are estimated from 2,000 directions, so the gap can read a degree or two low.
 - Coordinates are J2000, and are precessed to the night. Refraction, nutation, aberration and proper motion are ignored. The page warns of daylight, but avoids neither the Sun nor the Moon.
 
@@ -47,7 +67,7 @@ Everything is in site/src.
 
 | Where | What |
 |-|-|
-| rules/ | The sky, the mount and the run. The main claims are in tour.stet and run.stet |
+| rules/ | The sky, the mount and the run. The main claims are in tour.stet, run.stet and clouds.stet |
 | planner/ | Spreads places over the open sky, orders them along the cable, and finds a star for each |
 | session.stet, preview.stet | The page's state |
 | chart/, panels/ | The views |
