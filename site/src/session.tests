@@ -2,6 +2,7 @@ import json
 import random
 import test_tabs { BrowserTab, css, open_tab }
 import ./page_helpers { open_real_sky }
+import ./rules/clouds { Clouds }
 
 with test_tabs
 
@@ -19,10 +20,24 @@ fn shown_record(tab: BrowserTab) -> List<Text> {
 }
 
 // A tab that the browser has frozen doesn't hear what another one saves.
-fn measure_unheard(tab: BrowserTab, name: Str) {
+fn change_elsewhere(tab: BrowserTab, change: Change, is_heard: Bool = false) {
   var elsewhere = saved_run(tab)
-  elsewhere.apply(:measure(name))
-  tab.store(:local, "run", json.encode(elsewhere), is_heard: false)
+  elsewhere.apply(change)
+  tab.store(:local, "run", json.encode(elsewhere), is_heard: is_heard)
+}
+
+fn measure_unheard(tab: BrowserTab, name: Str) { change_elsewhere(tab, :measure(name)) }
+
+test "a stroke keeps the cloud that another tab has painted meanwhile" {
+  set_time_limit(120s)
+  tab = open_real_sky()
+  tab.click("Cloud")
+  tab.point_at(css("#chart"), 41.0, 41.0)
+  tab.pointer_down()
+  change_elsewhere(tab, :paint(Clouds { cells: Set.of([(-10, -7)]) }), is_heard: each(false, true))
+  tab.pointer_up()
+  expect saved_run(tab).clouds.cells.has((20, 20))
+  expect saved_run(tab).clouds.cells.has((-10, -7))
 }
 
 test "Undo and Redo don't erase a measurement that this tab hasn't heard of" {
