@@ -158,9 +158,17 @@ pub fn Run.apply(edit self, change: Change) fails Refusal {
   }
 
   claim if change is :wait_until(second) { @now == max(old @now, min(second, @setup.minutes * 60)) }
-  claim identical(@clouds, if change is :paint(clouds) { clouds } else { old @clouds })
   claim identical(@stars, if change is :use_stars(stars) { stars } else { old @stars })
   claim identical(@setup, if change is :set_up(setup) and succeeds { setup } else { old @setup })
+
+  // Painted cloud stays, whoever painted it.
+  claim every cell: (Int, Int) {
+    was_cloudy = (old @clouds).cells.has(cell)
+    @clouds.cells.has(cell) == match change {
+      :paint(patch) => was_cloudy or patch.cells.has(cell)
+      else => was_cloudy
+    }
+  }
 
   // A pin or a skip lasts until it's changed, or its star leaves the list.
   claim if change is not :mark(_, _) {
