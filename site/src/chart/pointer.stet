@@ -14,15 +14,22 @@ pub table Tool | label: Str | hint: Str {
   erase        | "Erase"    | "Drag over cloud to rub it out."
 }
 
-// A stroke paints its own copy of the cloud, so the tour is replanned only once, when it ends.
-data Stroke { pointer_id: Int, brush: Brush, last: Spot, clouds: Clouds }
+// A stroke gathers the squares that it touches, so the tour is replanned only once, when it ends.
+data Stroke { pointer_id: Int, brush: Brush, erases: Bool, last: Spot, patch: Clouds = Clouds {} }
 
 pub var tool = Tool.pin
 pub var brush_radius = 9
 pub var position: Spot? = none
 var stroke: Stroke? = none
 
-pub live clouds = @stroke?.clouds else session.run.clouds
+pub live clouds = {
+  var shown = copy session.run.clouds
+  if @stroke is some(current) {
+    if current.erases { shown.remove(current.patch) } else { shown.add(current.patch) }
+  }
+
+  shown
+}
 
 pub live hovered: (Star, Spot)? = if @tool == :pin and @position is some(spot) {
   star_at(spot)
@@ -57,8 +64,8 @@ pub fn click(event: PointerEvent) {
 
 pub fn press(event: PointerEvent) {
   if @tool == :pin or event.button != 0 or @stroke is not none { return }
-  brush = Brush { radius: F64(@brush_radius), erases: @tool == :erase }
-  @stroke = Stroke { pointer_id: event.id, brush, last: spot_of(event), clouds: session.run.clouds }
+  brush = Brush { radius: F64(@brush_radius) }
+  @stroke = Stroke { pointer_id: event.id, brush, erases: @tool == :erase, last: spot_of(event) }
   move(event)
 }
 
@@ -66,14 +73,15 @@ pub fn move(event: PointerEvent) {
   spot = spot_of(event)
   @position = spot
   if edit @stroke is some(current) and current.pointer_id == event.id {
-    current.clouds.stroke(current.brush, current.last, spot)
+    current.patch.stroke(current.brush, current.last, spot)
     current.last = spot
   }
 }
 
 pub fn release(event: PointerEvent) {
   if @stroke?.pointer_id != event.id { return }
-  if @stroke.take() is some(finished) { session.apply(:paint(finished.clouds)) }
+  finished = @stroke.take() else return
+  session.apply(if finished.erases { :erase(finished.patch) } else { :paint(finished.patch) })
 }
 
 pub fn cancel_stroke() { @stroke = none }

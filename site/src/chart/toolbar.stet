@@ -1,5 +1,4 @@
 import icons { Icon }
-import ../rules/clouds { Clouds }
 import ../session
 import ./pointer { Tool }
 
@@ -31,7 +30,7 @@ pub view Toolbar() {
       <button
         class="small"
         disabled={session.run.clouds.cells.is_empty()}
-        on.click={session.apply(:paint(Clouds {}))}
+        on.click={session.apply(:erase(session.run.clouds))}
       >
         "Clear the sky"
       </button>

@@ -10,7 +10,7 @@ const cells_to_horizon = 90 / cell_width
 pub data Clouds { cells: Set<(Int, Int)> = Set() }
 pub Clouds is Json
 
-pub data Brush { radius: F64, erases: Bool = false }
+pub data Brush { radius: F64 }
 
 type Index = Int where -cells_to_horizon <= it <= cells_to_horizon
 type Cell = (Index, Index)
@@ -64,28 +64,42 @@ spec fn is_before(cell: Cell, column: Int, row: Int) -> Bool {
 
 // Drags the brush along a line, so that a fast pointer leaves no gaps.
 pub fn Clouds.stroke(edit self, brush: Brush, from: Spot, to: Spot) {
-  // It paints or erases each cell that it touches, and no other.
+  // It paints each cell that it touches, and no other.
   claim every cell: Cell {
-    @cells.has(cell)
-      == if brush.touches(from, to, cell) { not brush.erases } else { (old @cells).has(cell) }
+    @cells.has(cell) == (brush.touches(from, to, cell) or (old @cells).has(cell))
   }
 
   for row in -cells_to_horizon..=cells_to_horizon {
     invariant every cell: Cell {
       is_done = cell.1 < row and brush.touches(from, to, cell)
-      @cells.has(cell) == if is_done { not brush.erases } else { (old @cells).has(cell) }
+      @cells.has(cell) == (is_done or (old @cells).has(cell))
     }
 
     for column in -cells_to_horizon..=cells_to_horizon {
       invariant every cell: Cell {
         is_done = is_before(cell, column, row) and brush.touches(from, to, cell)
-        @cells.has(cell) == if is_done { not brush.erases } else { (old @cells).has(cell) }
+        @cells.has(cell) == (is_done or (old @cells).has(cell))
       }
 
-      if not brush.touches(from, to, (column, row)) { continue }
-      if brush.erases { @cells.swap_remove((column, row)) } else { @cells.add((column, row)) }
+      if brush.touches(from, to, (column, row)) { @cells.add((column, row)) }
     }
   }
+}
+
+pub fn Clouds.add(edit self, patch: Clouds) {
+  claim every cell: (Int, Int) {
+    @cells.has(cell) == ((old @cells).has(cell) or patch.cells.has(cell))
+  }
+
+  for cell in patch.cells { @cells.add(cell) }
+}
+
+pub fn Clouds.remove(edit self, patch: Clouds) {
+  claim every cell: (Int, Int) {
+    @cells.has(cell) == ((old @cells).has(cell) and not patch.cells.has(cell))
+  }
+
+  for cell in patch.cells { @cells.swap_remove(cell) }
 }
 
 // An unbroken stretch of cloudy cells in one row, in the chart's units.

@@ -3,6 +3,12 @@ import ./samples { toward }
 const east = Spot { x: -45.0, y: 0.0 }
 const west = Spot { x: 45.0, y: 0.0 }
 
+fn stroked(radius: F64, from: Spot, to: Spot) -> Clouds {
+  var patch = Clouds {}
+  patch.stroke(Brush { radius }, from, to)
+  patch
+}
+
 test "a dab hides the sky under it, and east is on the left" {
   var clouds = Clouds {}
   clouds.stroke(Brush { radius: 10.0 }, east, east)
@@ -14,14 +20,14 @@ test "a fast stroke leaves no gaps, and the eraser takes only what it touches" {
   var clouds = Clouds {}
   clouds.stroke(Brush { radius: 4.0 }, east, west)
   for altitude in 45..=90 { expect clouds.hide(toward(90, altitude)) }
-  clouds.stroke(Brush { radius: 6.0, erases: true }, west, west)
+  clouds.remove(stroked(6.0, west, west))
   expect not clouds.hide(toward(270, 45)) and clouds.hide(toward(270, 55))
 }
 
 test "the strips that are drawn cover just what's hidden" (x: i8, y: i8, direction: Direction) {
   var clouds = Clouds {}
   clouds.stroke(Brush { radius: 40.0 }, east, Spot { x: F64(x), y: F64(y) })
-  clouds.stroke(Brush { radius: 15.0, erases: true }, east, east)
+  clouds.remove(stroked(15.0, east, east))
   spot = Spot.showing(direction)
   is_drawn = clouds.strips().any(strip => {
     F64(strip.left) <= spot.x < F64(strip.left + strip.width)
@@ -58,9 +64,9 @@ test "any stroke hides or clears the sky under it, to within 1.5° of its edge" 
   first_azimuth: u8,
 ) {
   (from, to) = (Spot { x: F64(start.0), y: F64(start.1) }, Spot { x: F64(end.0), y: F64(end.1) })
-  var clouds = Clouds {}
-  if erases { clouds.stroke(Brush { radius: 200.0 }, east, west) }
-  clouds.stroke(Brush { radius: F64(size), erases }, from, to)
+  patch = stroked(F64(size), from, to)
+  var clouds = if erases { stroked(200.0, east, west) } else { Clouds {} }
+  if erases { clouds.remove(patch) } else { clouds.add(patch) }
   for i in 0..364 {
     (azimuth, altitude) = ((i * 137 + first_azimuth) % 360, i % 91)
     beyond_edge = distance_from_stroke(azimuth, altitude, from, to) - F64(size)

@@ -15,7 +15,8 @@ pub type Change =
   // Records the next star, but only if it has this name, since the tour may just have changed.
   | measure(name: Text)
   | mark(name: Text, mark: Mark?)
-  | paint(Clouds)
+  | paint(patch: Clouds)
+  | erase(patch: Clouds)
   | wait_until(Second)
   | set_up(Setup)
   | use_stars(List<Star>)
@@ -161,11 +162,12 @@ pub fn Run.apply(edit self, change: Change) fails Refusal {
   claim identical(@stars, if change is :use_stars(stars) { stars } else { old @stars })
   claim identical(@setup, if change is :set_up(setup) and succeeds { setup } else { old @setup })
 
-  // Painted cloud stays, whoever painted it.
+  // Painted cloud stays until it's erased, whoever painted it.
   claim every cell: (Int, Int) {
     was_cloudy = (old @clouds).cells.has(cell)
     @clouds.cells.has(cell) == match change {
       :paint(patch) => was_cloudy or patch.cells.has(cell)
+      :erase(patch) => was_cloudy and not patch.cells.has(cell)
       else => was_cloudy
     }
   }
@@ -187,7 +189,8 @@ pub fn Run.apply(edit self, change: Change) fails Refusal {
     :measure(name) => return @measure(name)
     :mark(name, some(mark)) => @marks[name] = mark
     :mark(name, none) => @marks.retain((other, _) => other != name)
-    :paint(clouds) => @clouds = clouds
+    :paint(patch) => @clouds.add(patch)
+    :erase(patch) => @clouds.remove(patch)
     :wait_until(second) => @now = max(@now, min(second, @setup.seconds()))
     :set_up(setup) => @set_up(setup)
     :use_stars(stars) => @use_stars(stars)

@@ -65,7 +65,7 @@ test "a run reads back whatever its stars are called, and whatever its site and 
   expect json.decode<Run>(json.encode(run)) == run
 }
 
-type Step = measure | pin(u8) | skip | cloud(u8) | wait(u8) | shorten_cable(u8)
+type Step = measure | pin(u8) | skip | cloud(u8) | clear_sky | wait(u8) | shorten_cable(u8)
 
 fn change_for(run: Run, step: Step) -> Change? {
   visits = run.tour().visits
@@ -74,6 +74,7 @@ fn change_for(run: Run, step: Step) -> Change? {
     :pin(n) => :mark(run.stars[n].name, :pinned)
     :skip => :mark((try visits.first()).star.name, :skipped)
     :cloud(n) => :paint(cloud_over(try (run.measured + visits).get(n % 8)))
+    :clear_sky => :erase(run.clouds)
     :wait(seconds) => :wait_until(run.now + seconds)
     :shorten_cable(limit) => {
       var setup = run.setup
