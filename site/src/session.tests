@@ -1,8 +1,10 @@
 import json
 import random
 import test_tabs { BrowserTab, css, open_tab }
-import ./page_helpers { open_real_sky }
+import ./page_helpers { fill_in, open_real_sky }
+import ./rules/angles { degree }
 import ./rules/clouds { Clouds }
+import ./rules/samples { plain_setup }
 
 with test_tabs
 
@@ -38,6 +40,16 @@ test "a stroke keeps the cloud that another tab has painted meanwhile" {
   tab.pointer_up()
   expect saved_run(tab).clouds.cells.has((20, 20))
   expect saved_run(tab).clouds.cells.has((-10, -7))
+}
+
+test "an entry doesn't put back a cable limit that another tab has lowered" {
+  tab = open_real_sky()
+  tab.click("Telescope")
+  var shorter = plain_setup()
+  shorter.mount.max_turn = 100 * degree
+  change_elsewhere(tab, :set_up(shorter))
+  fill_in(tab, "Settling time", "6")
+  expect saved_run(tab).setup.mount.max_turn == 100 * degree and tab.value("Cable to") == "100"
 }
 
 test "Undo and Redo don't erase a measurement that this tab hasn't heard of" {
