@@ -1,10 +1,11 @@
 import json
 import random
-import test_tabs { BrowserTab, css, open_tab }
+import test_tabs { BrowserTab, css, open_tab, wait }
 import ./page_helpers { fill_in, open_real_sky }
 import ./rules/angles { degree }
 import ./rules/clouds { Clouds }
 import ./rules/samples { plain_setup }
+import ./rules/setup { Obstruction }
 
 with test_tabs
 
@@ -50,6 +51,40 @@ test "an entry doesn't put back a cable limit that another tab has lowered" {
   change_elsewhere(tab, :set_up(shorter))
   fill_in(tab, "Settling time", "6")
   expect saved_run(tab).setup.mount.max_turn == 100 * degree and tab.value("Cable to") == "100"
+}
+
+// A control with nothing to type is a button.
+table Entry    | panel: Str      | control: Str                    | typed: Str {
+  site         | "Site and time" | "Latitude"                      | "-24"
+  date         | "Site and time" | "Date"                          | "2027-01-10"
+  hour         | "Site and time" | "Time"                          | "04:00"
+  start_now    | "Site and time" | "Start now"                     | ""
+  motor        | "Telescope"     | "Azimuth speed"                 | "3"
+  add_ridge    | "Horizon"       | "Add an obstruction"            | ""
+  raise_ridge  | "Horizon"       | "Up to altitude, obstruction 1" | "35"
+  remove_ridge | "Horizon"       | "Remove obstruction 1"          | ""
+}
+
+fn Entry.make(self, tab: BrowserTab) {
+  if @typed == "" { tab.click(@control) } else { fill_in(tab, @control, @typed) }
+}
+
+test "no control changes a setup until this tab has shown it" {
+  set_time_limit(120s)
+  entry = Entry.all[each(0..Entry.all.size)]
+  var older = plain_setup()
+  older.obstructions = [Obstruction { from: 0, to: 10 * degree, height: 30 * degree }]
+  tab = open_real_sky(setup: older)
+  tab.click(entry.panel)
+
+  var newer = copy older
+  newer.obstructions.insert(0, Obstruction { from: 0, to: 360 * degree, height: 25 * degree })
+  change_elsewhere(tab, :set_up(newer))
+  entry.make(tab)
+  expect saved_run(tab).setup == newer and tab.screen().contains("changed in another tab")
+  wait(1s)
+  entry.make(tab)
+  expect saved_run(tab).setup != newer
 }
 
 test "Undo and Redo don't erase a measurement that this tab hasn't heard of" {
