@@ -6,6 +6,7 @@ import ./rules/coverage
 import ./rules/example
 import ./rules/itinerary
 import ./rules/run { Change, Run }
+import ./rules/setup { Setup }
 
 var first_run = example.tonight(Clock.now())
 var history = undo.History<Run>.new(max_steps: 50)
@@ -53,6 +54,8 @@ fn restore(version: Run) {
 pub fn apply(change: Change) {
   make_step(it => it.apply(change)) catch refusal { toasts.show(refusal.reason, kind: :warning) }
 }
+
+pub fn set_up(wanted: Setup) { apply(:set_up(wanted, @setup)) }
 
 pub fn toggle_pin(name: Str) {
   if @run.has_measured(name) { return toasts.show("{name} has already been measured.") }

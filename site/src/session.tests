@@ -48,25 +48,20 @@ test "an entry doesn't put back a cable limit that another tab has lowered" {
   tab.click("Telescope")
   var shorter = plain_setup()
   shorter.mount.max_turn = 100 * degree
-  change_elsewhere(tab, :set_up(shorter))
+  change_elsewhere(tab, :set_up(shorter, plain_setup()))
   fill_in(tab, "Settling time", "6")
   expect saved_run(tab).setup.mount.max_turn == 100 * degree and tab.value("Cable to") == "100"
 }
 
-// A control with nothing to type is a button.
-table Entry    | panel: Str      | control: Str                    | typed: Str {
-  site         | "Site and time" | "Latitude"                      | "-24"
-  date         | "Site and time" | "Date"                          | "2027-01-10"
-  hour         | "Site and time" | "Time"                          | "04:00"
-  start_now    | "Site and time" | "Start now"                     | ""
-  motor        | "Telescope"     | "Azimuth speed"                 | "3"
-  add_ridge    | "Horizon"       | "Add an obstruction"            | ""
-  raise_ridge  | "Horizon"       | "Up to altitude, obstruction 1" | "35"
-  remove_ridge | "Horizon"       | "Remove obstruction 1"          | ""
-}
-
-fn Entry.make(self, tab: BrowserTab) {
-  if @typed == "" { tab.click(@control) } else { fill_in(tab, @control, @typed) }
+table Entry    | panel: Str      | control: Str                    | stroke: Str {
+  site         | "Site and time" | "Latitude"                      | "up"
+  date         | "Site and time" | "Date"                          | "up"
+  hour         | "Site and time" | "Time"                          | "up"
+  start_now    | "Site and time" | "Start now"                     | "enter"
+  motor        | "Telescope"     | "Azimuth speed"                 | "up"
+  add_ridge    | "Horizon"       | "Add an obstruction"            | "enter"
+  raise_ridge  | "Horizon"       | "Up to altitude, obstruction 1" | "up"
+  remove_ridge | "Horizon"       | "Remove obstruction 1"          | "enter"
 }
 
 test "no control changes a setup until this tab has shown it" {
@@ -79,11 +74,11 @@ test "no control changes a setup until this tab has shown it" {
 
   var newer = copy older
   newer.obstructions.insert(0, Obstruction { from: 0, to: 360 * degree, height: 25 * degree })
-  change_elsewhere(tab, :set_up(newer))
-  entry.make(tab)
+  change_elsewhere(tab, :set_up(newer, older))
+  tab.press_in(entry.control, entry.stroke)
   expect saved_run(tab).setup == newer and tab.screen().contains("changed in another tab")
   wait(1s)
-  entry.make(tab)
+  tab.press_in(entry.control, entry.stroke)
   expect saved_run(tab).setup != newer
 }
 

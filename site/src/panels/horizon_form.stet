@@ -25,7 +25,7 @@ fn angle_of(obstruction: Obstruction, edge: Edge) -> Int {
 fn change(make_change: fn(edit List<Obstruction>)) {
   var setup = copy session.setup
   make_change(edit setup.obstructions)
-  session.apply(:set_up(setup))
+  session.set_up(setup)
 }
 
 fn move_edge(index: Int, edge: Edge, degrees: F64) {

@@ -12,13 +12,13 @@ fn enter(setting: Setting, value: F64) {
     return toasts.show(bad.reason, kind: :warning)
   }
 
-  session.apply(:set_up(setup))
+  session.set_up(setup)
 }
 
 fn start_at(start: Moment) {
   var setup = copy session.setup
   setup.night.start = start
-  session.apply(:set_up(setup))
+  session.set_up(setup)
 }
 
 fn start_next_minute() {

@@ -18,13 +18,15 @@ pub type Change =
   | paint(patch: Clouds)
   | erase(patch: Clouds)
   | wait_until(Second)
-  | set_up(Setup)
+  // `shown` is the setup that was edited, which another tab may since have replaced.
+  | set_up(wanted: Setup, shown: Setup)
   | use_stars(List<Star>)
 
 pub table Refusal | reason: Str {
   night_has_begun | "Stars have been measured, so the site and the start can't change until a new run."
   beyond_cable    | "That would leave the telescope beyond its cable limit."
   time_has_passed | "More of the run than that has already gone."
+  setup_is_newer  | "The setup was changed in another tab. Check it, and make your entry again."
 }
 
 // `proposed` is only the planner's word, so everything else reads it through `tour`.
@@ -160,7 +162,7 @@ pub fn Run.apply(edit self, change: Change) fails Refusal {
 
   claim if change is :wait_until(second) { @now == max(old @now, min(second, @setup.minutes * 60)) }
   claim identical(@stars, if change is :use_stars(stars) { stars } else { old @stars })
-  claim identical(@setup, if change is :set_up(setup) and succeeds { setup } else { old @setup })
+  claim identical(@setup, if change is :set_up(setup, _) and succeeds { setup } else { old @setup })
 
   // Painted cloud stays until it's erased, whoever painted it.
   claim every cell: (Int, Int) {
@@ -180,9 +182,12 @@ pub fn Run.apply(edit self, change: Change) fails Refusal {
   // Only a new start sets the clock back.
   claim @now >= old @now or @setup.night.start != old @setup.night.start
 
-  // A setup is refused just when it contradicts what has already happened.
-  claim if change is :set_up(setup) { succeeds == (old self).agrees_with(setup) }
-  claim if fails { change is :set_up(_) and identical(self, old self) }
+  // A setup is refused just when it would replace an unseen one, or contradicts what has happened.
+  claim if change is :set_up(setup, shown) {
+    succeeds == (shown == old @setup and (old self).agrees_with(setup))
+  }
+
+  claim if fails { change is :set_up(_, _) and identical(self, old self) }
 
   match change {
     // The rest of the tour stands, so that it doesn't shift under people who are following it.
@@ -192,7 +197,7 @@ pub fn Run.apply(edit self, change: Change) fails Refusal {
     :paint(patch) => @clouds.add(patch)
     :erase(patch) => @clouds.remove(patch)
     :wait_until(second) => @now = max(@now, min(second, @setup.seconds()))
-    :set_up(setup) => @set_up(setup)
+    :set_up(setup, shown) => @set_up(setup, shown)
     :use_stars(stars) => @use_stars(stars)
   }
 
@@ -215,7 +220,8 @@ fn Run.measure(edit self, name: Str) {
   @proposed = visits[1..]
 }
 
-fn Run.set_up(edit self, setup: Setup) {
+fn Run.set_up(edit self, setup: Setup, shown: Setup) {
+  if shown != @setup { fail Refusal.setup_is_newer }
   if not @measured.is_empty() and setup.night != @setup.night { fail Refusal.night_has_begun }
   if not setup.mount.cable_allows(resting_pose(setup, @measured).turn) { fail Refusal.beyond_cable }
   if setup.seconds() < @now { fail Refusal.time_has_passed }

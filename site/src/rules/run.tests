@@ -40,9 +40,11 @@ test "a setup that contradicts what's been measured is refused" {
   var moved = plain_setup(), tight = plain_setup()
   moved.night.latitude = 10.0
   (tight.mount.min_turn, tight.mount.max_turn) = (-degree, degree)
-  expect run.apply(:set_up(moved)) fails Refusal.night_has_begun
-  expect run.apply(:set_up(tight)) fails Refusal.beyond_cable
-  expect run.apply(:set_up(Setup { ..plain_setup(), minutes: 10 })) fails Refusal.time_has_passed
+  expect run.apply(:set_up(moved, run.setup)) fails Refusal.night_has_begun
+  expect run.apply(:set_up(tight, run.setup)) fails Refusal.beyond_cable
+  expect run.apply(
+    :set_up(Setup { ..plain_setup(), minutes: 10 }, run.setup)
+  ) fails Refusal.time_has_passed
 }
 
 test "a run reads back as it was saved" {
@@ -79,7 +81,7 @@ fn change_for(run: Run, step: Step) -> Change? {
     :shorten_cable(limit) => {
       var setup = run.setup
       (setup.mount.min_turn, setup.mount.max_turn) = (-degree * limit, degree * limit)
-      :set_up(setup)
+      :set_up(setup, run.setup)
     }
   }
 }
@@ -105,14 +107,14 @@ test "a new start forgets the time that was spent waiting" {
   var run = run_with_measured(0), later = plain_setup()
   later.night.start += 1h
   run.apply(:wait_until(600))
-  run.apply(:set_up(later))
+  run.apply(:set_up(later, run.setup))
   expect run.now == 0
 }
 
 test "a run that's out of time or out of room proposes nothing" {
   var late = run_with_measured(3), full = run_with_measured(3)
   late.apply(:wait_until(9000))
-  full.apply(:set_up(Setup { ..plain_setup(), max_stars: 1 }))
+  full.apply(:set_up(Setup { ..plain_setup(), max_stars: 1 }, full.setup))
   expect late.now == 3600 and late.tour().visits == []
   expect full.measured.size == 3 and full.tour().visits == []
 }
