@@ -82,6 +82,19 @@ test "no control changes a setup until this tab has shown it" {
   expect saved_run(tab).setup != newer
 }
 
+test "Measured doesn't record a visit that another tab has moved" {
+  set_time_limit(120s)
+  tab = open_real_sky()
+  var later = plain_setup()
+  later.night.start += 10m
+  change_elsewhere(tab, :set_up(later, plain_setup()))
+  if each(true, false) { tab.click("Measured") } else { tab.press("m") }
+  expect saved_record(tab) == [] and tab.screen().contains("so nothing was recorded")
+  expect tab.texts(css(".where")) == ["03:10:31 UTC · azimuth 51.4° · altitude 69.9°"]
+  tab.click("Measured")
+  expect saved_record(tab) == ["Sirius"]
+}
+
 test "Undo and Redo don't erase a measurement that this tab hasn't heard of" {
   tab = open_real_sky()
   for button in ["Measured", "Wait 1 min", "Undo"] { tab.click(button) }
