@@ -35,6 +35,5 @@ pub fn press(event: KeyEvent) {
 }
 
 fn measure_next() {
-  name = copy (session.tour.visits.first()?.star.name else return)
-  session.apply(:measure(name))
+  session.apply(:measure(session.tour.visits.first() else return))
 }

@@ -29,7 +29,9 @@ fn change_elsewhere(tab: BrowserTab, change: Change, is_heard: Bool = false) {
   tab.store(:local, "run", json.encode(elsewhere), is_heard: is_heard)
 }
 
-fn measure_unheard(tab: BrowserTab, name: Str) { change_elsewhere(tab, :measure(name)) }
+fn measure_unheard(tab: BrowserTab) {
+  change_elsewhere(tab, :measure(saved_run(tab).tour().visits[0]))
+}
 
 test "a stroke keeps the cloud that another tab has painted meanwhile" {
   set_time_limit(120s)
@@ -98,7 +100,7 @@ test "Measured doesn't record a visit that another tab has moved" {
 test "Undo and Redo don't erase a measurement that this tab hasn't heard of" {
   tab = open_real_sky()
   for button in ["Measured", "Wait 1 min", "Undo"] { tab.click(button) }
-  measure_unheard(tab, "Canopus")
+  measure_unheard(tab)
   tab.click(each("Undo", "Redo"))
   expect saved_record(tab) == ["Sirius", "Canopus"] and shown_record(tab) == ["Sirius", "Canopus"]
   expect tab.is_visible(out_of_date) and tab.is_disabled("Undo") and tab.is_disabled("Redo")
@@ -107,7 +109,7 @@ test "Undo and Redo don't erase a measurement that this tab hasn't heard of" {
 test "undoing a change keeps an unheard measurement that came before it" {
   tab = open_real_sky()
   tab.click("Measured")
-  measure_unheard(tab, "Canopus")
+  measure_unheard(tab)
   button = each("Skip", "New run")
   tab.click(button)
   if button == "New run" { tab.click("Start over") }
@@ -196,15 +198,15 @@ fn Model.load(edit self) { (@versions, @at) = ([@stored], 0) }
 // Takes the step on the page and in the model, if there's a button for it.
 fn take_step(tab: BrowserTab, edit model: Model, step: Step) {
   var next = copy model.shown()
-  star = copy next.tour().visits.first()?.star.name
+  visit = copy next.tour().visits.first()
   match step {
     :measure => {
-      next.apply(:measure(star else return))
+      next.apply(:measure(visit else return))
       tab.click("Measured")
       model.add(next)
     }
     :skip => {
-      next.apply(:mark(star else return, :skipped))
+      next.apply(:mark(visit?.star.name else return, :skipped))
       tab.click("Skip")
       model.add(next)
     }
@@ -233,7 +235,7 @@ fn take_step(tab: BrowserTab, edit model: Model, step: Step) {
     }
     // A tab with unsaved changes doesn't follow another, which has its own test above.
     :measure_elsewhere => if next == model.stored and not model.is_full {
-      model.stored.apply(:measure(star else return))
+      model.stored.apply(:measure(visit else return))
       tab.store(:local, "run", json.encode(model.stored))
       model.load()
     }

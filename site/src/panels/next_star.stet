@@ -57,7 +57,7 @@ view Target(visit: Visit) {
   // Taking the focus from a half-finished entry would replan, and change the star under the click.
   <div class="row" on.mousedown={event.prevent_default()}>
     // The second half of a double click would land on the following star.
-    <button class="primary" on.click={if event.click_count != 2 { session.apply(:measure(name)) }}>
+    <button class="primary" on.click={if event.click_count != 2 { session.apply(:measure(visit)) }}>
       <Icon name={icons.check}/>"Measured"
     </button>
     <button

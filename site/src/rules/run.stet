@@ -12,8 +12,8 @@ import ./visit { Conditions, Fix, Visit }
 pub type Mark = pinned | skipped
 
 pub type Change =
-  // Records the next star, but only if it has this name, since the tour may just have changed.
-  | measure(name: Text)
+  // This carries the visit that was shown, since the tour may just have changed.
+  | measure(Visit)
   | mark(name: Text, mark: Mark?)
   | paint(patch: Clouds)
   | erase(patch: Clouds)
@@ -144,9 +144,9 @@ pub fn Run.apply(edit self, change: Change) fails Refusal {
     identical(@measured, old @measured + [(old self).tour().visits[0]])
   }
 
-  // Measuring the next star does record it, and naming any other star does nothing.
-  claim if change is :measure(name) {
-    if (old self).tour().visits.first() is some(next) and next.star.name == name {
+  // Measuring the next visit does record it, and one at any other time or place does nothing.
+  claim if change is :measure(shown) {
+    if (old self).tour().visits.first() is some(next) and next == shown {
       identical(@measured, old @measured + [next]) and @now == next.departure.second
     } else {
       identical(self, old self)
@@ -191,7 +191,7 @@ pub fn Run.apply(edit self, change: Change) fails Refusal {
 
   match change {
     // The rest of the tour stands, so that it doesn't shift under people who are following it.
-    :measure(name) => return @measure(name)
+    :measure(shown) => return @measure(shown.star.name)
     :mark(name, some(mark)) => @marks[name] = mark
     :mark(name, none) => @marks.retain((other, _) => other != name)
     :paint(patch) => @clouds.add(patch)

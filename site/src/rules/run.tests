@@ -9,7 +9,7 @@ import ./spot { Spot }
 
 fn run_with_measured(count: Int) -> Run {
   var run = Run(plain_setup(), invented.stars())
-  for visit in run.tour().visits[..count] { run.apply(:measure(visit.star.name)) }
+  for visit in run.tour().visits[..count] { run.apply(:measure(visit)) }
   run
 }
 
@@ -23,7 +23,7 @@ fn cloud_over(visit: Visit) -> Clouds {
 test "measuring records only the next star, and leaves the rest of the tour as it was" {
   var run = Run(plain_setup(), invented.stars())
   planned = run.tour().visits
-  for i in [0, 1, 2, 2, 7] { run.apply(:measure(planned[i].star.name)) }
+  for i in [0, 1, 2, 2, 7] { run.apply(:measure(planned[i])) }
   expect run.measured == planned[..3] and run.tour().visits == planned[3..]
   expect run.now == planned[2].departure.second
 }
@@ -63,7 +63,7 @@ test "a run reads back whatever its stars are called, and whatever its site and 
 
   // The list's reader refuses a magnitude that isn't finite.
   var run = Run(setup, stars.filter(star => (star.magnitude else 0.0).is_finite()))
-  for visit in run.tour().visits { run.apply(:measure(visit.star.name)) }
+  for visit in run.tour().visits { run.apply(:measure(visit)) }
   expect json.decode<Run>(json.encode(run)) == run
 }
 
@@ -72,7 +72,7 @@ type Step = measure | pin(u8) | skip | cloud(u8) | clear_sky | wait(u8) | shorte
 fn change_for(run: Run, step: Step) -> Change? {
   visits = run.tour().visits
   match step {
-    :measure => :measure((try visits.first()).star.name)
+    :measure => :measure(try visits.first())
     :pin(n) => :mark(run.stars[n].name, :pinned)
     :skip => :mark((try visits.first()).star.name, :skipped)
     :cloud(n) => :paint(cloud_over(try (run.measured + visits).get(n % 8)))
@@ -183,7 +183,7 @@ test "a version is restored only over the run that was shown, and never reorders
   (earlier, later) = (run_with_measured(1), run_with_measured(2))
   var run = copy later, other = run_with_measured(0)
   other.apply(:mark(later.measured[0].star.name, :skipped))
-  other.apply(:measure(other.tour().visits[0].star.name))
+  other.apply(:measure(other.tour().visits[0]))
   expect not run.restore(other, later) and not run.restore(earlier, other) and run == later
   expect run.restore(earlier, later) and run == earlier
   expect run.restore(later, earlier) and run == later
