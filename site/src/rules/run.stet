@@ -27,6 +27,7 @@ pub table Refusal | reason: Str {
   beyond_cable    | "That would leave the telescope beyond its cable limit."
   time_has_passed | "More of the run than that has already gone."
   setup_is_newer  | "The setup was changed in another tab. Check it, and make your entry again."
+  tour_is_newer   | "The tour has just changed, so nothing was recorded. Check the next star."
 }
 
 // `proposed` is only the planner's word, so everything else reads it through `tour`.
@@ -144,12 +145,12 @@ pub fn Run.apply(edit self, change: Change) fails Refusal {
     identical(@measured, old @measured + [(old self).tour().visits[0]])
   }
 
-  // Measuring the next visit does record it, and one at any other time or place does nothing.
+  // Measuring the next visit does record it, and one at any other time or place is refused.
   claim if change is :measure(shown) {
     if (old self).tour().visits.first() is some(next) and next == shown {
       identical(@measured, old @measured + [next]) and @now == next.departure.second
     } else {
-      identical(self, old self)
+      fails
     }
   }
 
@@ -187,11 +188,13 @@ pub fn Run.apply(edit self, change: Change) fails Refusal {
     succeeds == (shown == old @setup and (old self).agrees_with(setup))
   }
 
-  claim if fails { change is :set_up(_, _) and identical(self, old self) }
+  claim if fails {
+    change is :set_up(_, _) | :measure(_) and identical(self, old self)
+  }
 
   match change {
     // The rest of the tour stands, so that it doesn't shift under people who are following it.
-    :measure(shown) => return @measure(shown.star.name)
+    :measure(shown) => return @measure(shown)
     :mark(name, some(mark)) => @marks[name] = mark
     :mark(name, none) => @marks.retain((other, _) => other != name)
     :paint(patch) => @clouds.add(patch)
@@ -212,9 +215,9 @@ spec fn Run.agrees_with(self, setup: Setup) -> Bool {
     }
 }
 
-fn Run.measure(edit self, name: Str) {
+fn Run.measure(edit self, shown: Visit) {
   visits = @tour().visits
-  if visits.first()?.star.name != name { return }
+  if visits.first() != shown { fail Refusal.tour_is_newer }
   @measured.push(visits[0])
   @now = visits[0].departure.second
   @proposed = visits[1..]

@@ -23,7 +23,11 @@ fn cloud_over(visit: Visit) -> Clouds {
 test "measuring records only the next star, and leaves the rest of the tour as it was" {
   var run = Run(plain_setup(), invented.stars())
   planned = run.tour().visits
-  for i in [0, 1, 2, 2, 7] { run.apply(:measure(planned[i])) }
+  for i in 0..3 { run.apply(:measure(planned[i])) }
+  for i in [2, 7] {
+    expect run.apply(:measure(planned[i])) fails Refusal.tour_is_newer
+  }
+
   expect run.measured == planned[..3] and run.tour().visits == planned[3..]
   expect run.now == planned[2].departure.second
 }
