@@ -117,6 +117,13 @@ test "undoing a change keeps an unheard measurement that came before it" {
   expect saved_record(tab) == ["Sirius", "Canopus"] and tab.is_disabled("Undo")
 }
 
+// A test can't kill the browser, but only this area is copied to where a crash can't reach it.
+test "a measurement is saved where it outlasts a crash" {
+  tab = open_real_sky()
+  tab.click("Measured")
+  expect json.try_decode<Run>(tab.stored(:unsent, "run") else "")?.measured.size == 1
+}
+
 test "while saves fail, the page says so and keeps the record, which the next save then has" {
   tab = open_real_sky()
   tab.click("Measured")
