@@ -1,6 +1,6 @@
 // What the page tests share.
 import json
-import test_tabs { BrowserTab, css, open_blank_tab }
+import test_tabs { BrowserTab, css, open_tab }
 import ./rules/run { Run }
 import ./rules/samples { plain_setup }
 import ./rules/setup { Setup }
@@ -18,9 +18,8 @@ pub const real_stars = """
   """
 
 pub fn open_real_sky(setup: Setup = plain_setup()) -> BrowserTab {
-  tab = open_blank_tab()
-  tab.store(:local, "run", json.encode(Run(setup, star_list.read(real_stars))))
-  tab.visit("/")
+  tab = open_tab("/")
+  tab.store(:unsent, "run", json.encode(Run(setup, star_list.read(real_stars))))
   tab
 }
 

@@ -11,10 +11,18 @@ import ./rules/setup { Setup }
 var first_run = example.tonight(Clock.now())
 var history = undo.History<Run>.new(max_steps: 50)
 
+// Earlier versions kept the run here, where a crash can lose a minute of it. This is only read.
+live inherited = storage.slot("run", @first_run)
+
 // Undo mustn't erase what another tab has recorded. The page draws its own notice of a failed save,
 // since the slot's can be dismissed, and then stays away while more saves fail.
-live saved =
-  storage.slot("run", @first_run, shows_notice: false, on.outside_change: @history.clear())
+live saved = storage.slot(
+  "run",
+  @inherited.value,
+  area: :unsent,
+  shows_notice: false,
+  on.outside_change: @history.clear(),
+)
 
 pub live run = @saved.value
 pub live setup = @run.setup
@@ -25,7 +33,7 @@ pub live stops = itinerary.stops(@run, @tour)
 pub live visits = @run.measured + @tour.visits
 pub live covered = coverage.measure(@setup, @visits.map(coverage.sampled_point))
 
-pub live is_unreadable = @saved.is_unreadable
+pub live is_unreadable = @saved.is_unreadable or (@saved.found is none and @inherited.is_unreadable)
 pub live is_unsaved = @saved.has_failed
 pub live can_undo = @history.can_undo()
 pub live can_redo = @history.can_redo()

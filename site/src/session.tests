@@ -1,18 +1,20 @@
 import json
 import random
-import test_tabs { BrowserTab, css, open_tab, wait }
-import ./page_helpers { fill_in, open_real_sky }
+import test_tabs { BrowserTab, css, open_blank_tab, open_tab, wait }
+import ./page_helpers { fill_in, open_real_sky, real_stars }
 import ./rules/angles { degree }
 import ./rules/clouds { Clouds }
 import ./rules/samples { plain_setup }
 import ./rules/setup { Obstruction }
+import ./rules/star_list
 
 with test_tabs
 
 const save_failed = "Your latest changes aren't saved. Download the CSV before you leave."
+const unreadable = "The run saved in this browser couldn't be read."
 const out_of_date = "The run was changed in another tab, so that can't be undone or redone."
 
-fn saved_run(tab: BrowserTab) -> Run { json.decode<Run>(tab.stored(:local, "run") else "") }
+fn saved_run(tab: BrowserTab) -> Run { json.decode<Run>(tab.stored(:unsent, "run") else "") }
 
 fn saved_record(tab: BrowserTab) -> List<Text> {
   saved_run(tab).measured.map(visit => visit.star.name)
@@ -26,7 +28,7 @@ fn shown_record(tab: BrowserTab) -> List<Text> {
 fn change_elsewhere(tab: BrowserTab, change: Change, is_heard: Bool = false) {
   var elsewhere = saved_run(tab)
   elsewhere.apply(change)
-  tab.store(:local, "run", json.encode(elsewhere), is_heard: is_heard)
+  tab.store(:unsent, "run", json.encode(elsewhere), is_heard: is_heard)
 }
 
 fn measure_unheard(tab: BrowserTab) {
@@ -124,6 +126,28 @@ test "a measurement is saved where it outlasts a crash" {
   expect json.try_decode<Run>(tab.stored(:unsent, "run") else "")?.measured.size == 1
 }
 
+test "a run that an earlier version saved is carried on" {
+  var earlier = Run(plain_setup(), star_list.read(real_stars))
+  earlier.apply(:measure(earlier.tour().visits[0]))
+  tab = open_blank_tab()
+  tab.store(:local, "run", json.encode(earlier))
+  tab.visit("/")
+  expect shown_record(tab) == ["Sirius"]
+  tab.click("Measured")
+  tab.reload()
+  expect shown_record(tab) == ["Sirius", "Canopus"]
+}
+
+test "if an earlier version's run can't be read, the page says so until another is saved" {
+  set_time_limit(120s)
+  tab = open_blank_tab()
+  tab.store(:local, "run", "damaged")
+  tab.visit("/")
+  expect tab.is_visible(unreadable)
+  tab.click("Measured")
+  expect not tab.is_visible(unreadable) and tab.stored(:local, "run") == "damaged"
+}
+
 test "while saves fail, the page says so and keeps the record, which the next save then has" {
   tab = open_real_sky()
   tab.click("Measured")
@@ -147,12 +171,12 @@ test "a saved record that's out of order is reported, and set aside by the next 
   tab = open_real_sky()
   for _ in 0..2 { tab.click("Measured") }
   damaged = json.encode(saved_run(tab)).replace(`"second":34,`, `"second":3000,`)
-  tab.store(:local, "run", damaged)
+  tab.store(:unsent, "run", damaged)
   tab.reload()
-  expect tab.is_visible("The run saved in this browser couldn't be read.")
+  expect tab.is_visible(unreadable)
   expect shown_record(tab) == []
   tab.click("Measured")
-  expect tab.stored(:local, "run.unread") == damaged
+  expect tab.stored(:unsent, "run.unread") == damaged
 }
 
 test "a tab whose save failed doesn't erase what another has measured since" {
@@ -243,7 +267,7 @@ fn take_step(tab: BrowserTab, edit model: Model, step: Step) {
     // A tab with unsaved changes doesn't follow another, which has its own test above.
     :measure_elsewhere => if next == model.stored and not model.is_full {
       model.stored.apply(:measure(visit else return))
-      tab.store(:local, "run", json.encode(model.stored))
+      tab.store(:unsent, "run", json.encode(model.stored))
       model.load()
     }
   }

@@ -17,7 +17,7 @@ test "a run in twilight or daylight gets a warning" {
 test "the page says whose stars they are, and if it couldn't read the saved run" {
   tab = open_real_sky()
   expect tab.has_text(css("header"), "at 30.2° S on 2027-01-09, with your stars")
-  tab.store(:local, "run", "damaged")
+  tab.store(:unsent, "run", "damaged")
   tab.reload()
   expect tab.has_text(css("header"), "with invented stars")
   expect tab.is_visible("The run saved in this browser couldn't be read.")
