@@ -167,6 +167,18 @@ test "while saves fail, the page says so and keeps the record, which the next sa
   expect shown_record(tab) == ["Sirius", "Canopus", "Achernar", "Diphda"]
 }
 
+test "the browser asks before the page is left, just while a change isn't saved" {
+  set_time_limit(120s)
+  tab = open_real_sky()
+  tab.set_storage_full(true)
+  tab.click("Measured")
+  is_still_full = each(true, false)
+  tab.set_storage_full(is_still_full)
+  tab.click("Measured")
+  tab.reload()
+  expect tab.browser_messages().has("Leave site?") == is_still_full
+}
+
 test "a saved record that's out of order is reported, and set aside by the next save" {
   tab = open_real_sky()
   for _ in 0..2 { tab.click("Measured") }
