@@ -1,4 +1,5 @@
 // The run that the page is showing, which is kept in the browser.
+import router
 import storage
 import extra/undo
 import widgets/toasts
@@ -37,6 +38,12 @@ pub live is_unreadable = @saved.is_unreadable or (@saved.found is none and @inhe
 pub live is_unsaved = @saved.has_failed
 pub live can_undo = @history.can_undo()
 pub live can_redo = @history.can_redo()
+
+task guard_unsaved_changes {
+  run while @is_unsaved
+
+  await router.ask_before_leaving("Leave, and lose the changes that aren't saved?")
+}
 
 // Undo goes back to what was saved, which may be newer than what this tab was showing.
 fn make_step<E>(make_change: pure fn(edit Run) fails E) fails E {
