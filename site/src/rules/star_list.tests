@@ -26,6 +26,11 @@ test "a mistake is reported with its line" {
   expect problem("name,ra,dec\n") == "There are no stars in that list."
 }
 
+test "decimal commas don't put a star somewhere else" {
+  expect problem("Sirius, 101,28, -16,71").starts_with("Line 1: it has 5 values for 4 columns.")
+  expect problem("name,ra,dec\nSirius,06:45:09,-16,71").starts_with("Line 2: it has 4 values for 3")
+}
+
 test "a magnitude that couldn't be saved is refused" {
   magnitude = each("nan", "inf", "-inf", "1e999")
   expect problem("A,1,2,{magnitude}") == "Line 1: “{magnitude}” isn't a magnitude."
