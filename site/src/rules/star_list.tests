@@ -31,6 +31,39 @@ test "decimal commas don't put a star somewhere else" {
   expect problem("name,ra,dec\nSirius,06:45:09,-16,71").starts_with("Line 2: it has 4 values for 3")
 }
 
+type Hours = Int where 0 <= it < 24
+type Degrees = Int where 0 <= it < 90
+type Sixtieths = Int where 0 <= it < 60
+
+test "however a position is punctuated, it's read as that position or refused" (
+  ra: (Hours, Sixtieths),
+  dec: (Degrees, Sixtieths),
+  is_south: Bool,
+) {
+  sign = if is_south { "-" } else { "+" }
+  (around, up) = (15.0 * F64(ra.0) + F64(ra.1) / 4.0, F64(dec.0) + F64(dec.1) / 60.0)
+  usual: List<Text> = [
+    "A|{around.to_fixed(4)}|{sign}{up.to_fixed(4)}",
+    "A|{ra.0}:{ra.1}|{sign}{dec.0}:{dec.1}",
+  ]
+
+  for row in usual {
+    for list in [row, "{row}|2", "name|ra|dec\n{row}", "name|ra|dec|mag|notes\n{row}||"] {
+      for separator in [",", ", ", ";", "\t"] {
+        for spelling in [list, list.replace(".", ","), list.replace(":", "|")] {
+          stars = read(spelling.replace("|", separator)) catch _ {
+            expect spelling != list
+            continue
+          }
+
+          expect stars.size == 1 and stars[0].ra.is_near(around, 0.0001)
+          expect stars[0].dec.is_near(if is_south { -up } else { up }, 0.0001)
+        }
+      }
+    }
+  }
+}
+
 test "a magnitude that couldn't be saved is refused" {
   magnitude = each("nan", "inf", "-inf", "1e999")
   expect problem("A,1,2,{magnitude}") == "Line 1: “{magnitude}” isn't a magnitude."
