@@ -8,7 +8,7 @@ pub const max_stars = 10_000
 pub data BadList { reason: Text }
 
 // Where each value is in a row.
-type Columns { name: Int = 0, ra: Int = 1, dec: Int = 2, magnitude: Int? = 3 }
+type Columns { count: Int = 4, name: Int = 0, ra: Int = 1, dec: Int = 2, magnitude: Int? = 3 }
 
 // Each row is a name, a right ascension, a declination and perhaps a magnitude. A header may put
 // them in another order. One bad row refuses the whole list, so that no star goes missing unseen.
@@ -49,6 +49,7 @@ fn split_cells(line: Str) -> List<Text> {
 fn read_header(cells: [Text]) -> Columns? {
   titles = cells.map(cell => cell.lower_ascii())
   Columns {
+    count: titles.size,
     name: titles.find_where(title => title is "name" | "star" | "id") else 0,
     ra: try titles.find_where(title => title is "ra" | "raj2000" | "right ascension"),
     dec: try titles.find_where(title => title is "dec" | "dej2000" | "declination"),
@@ -59,6 +60,14 @@ fn read_header(cells: [Text]) -> Columns? {
 fn read_star(cells: [Text], columns: Columns) -> Star {
   if cells.size <= max(columns.name, max(columns.ra, columns.dec)) or cells[columns.name] == "" {
     refuse("a star needs a name, a right ascension and a declination, with commas between them.")
+  }
+
+  // A stray comma moves every later value to the wrong column, where it may still be a number.
+  if cells.size > columns.count {
+    refuse(
+      "it has {cells.size} values for {columns.count} columns. "
+        + "Write decimals with a point, and name any other columns in a header."
+    )
   }
 
   (name, ra, dec) = (cells[columns.name], cells[columns.ra], cells[columns.dec])
