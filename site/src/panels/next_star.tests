@@ -83,3 +83,10 @@ test "a half-finished entry doesn't change which star Measured records" {
   tab.click("Measured")
   expect tab.attribute(css(".marker.measured"), "data-star") == "Sirius"
 }
+
+// From Diphda, at 262°, the short way to Regulus would wind the cable to 422°.
+test "the card says when the next star has to be reached the long way around" {
+  tab = open_real_sky()
+  for _ in 0..4 { tab.click("Measured") }
+  expect tab.has_text(css(".next"), "Wind the cable to 62.2°, the long way around.")
+}
