@@ -1,6 +1,6 @@
 import test_tabs { css, open_tab, wait }
 import ../page_helpers { figures, open_real_sky }
-import ../rules/samples { plain_setup }
+import ../rules/samples { plain_setup, pose }
 
 with test_tabs
 
@@ -89,4 +89,26 @@ test "the card says when the next star has to be reached the long way around" {
   tab = open_real_sky()
   for _ in 0..4 { tab.click("Measured") }
   expect tab.has_text(css(".next"), "Wind the cable to 62.2°, the long way around.")
+}
+
+test "someone who goes by the card alone faces each star, and stays within the cable" {
+  set_time_limit(120s)
+  turn = each(-260, -100, 260)
+  var setup = plain_setup()
+  setup.park = pose(turn, 80)
+  tab = open_real_sky(setup: setup)
+  var wound = F64(turn)
+  for _ in 0..5 {
+    card = tab.texts(css(".next"))[0]
+    (azimuth, cable) = (angle_after(card, "azimuth "), angle_after(card, "cable to "))
+    expect cable.abs() <= 270.0 and cable.floor_mod(360.0).is_near(azimuth, 0.11)
+    expect card.contains("the long way around") == ((cable - wound).abs() > 180.0)
+    wound = cable
+    tab.click("Measured")
+  }
+}
+
+fn angle_after(card: Str, words: Str) -> F64 {
+  rest = card.cut_text(words).1 else panic("the card doesn't say “{words}”")
+  rest.cut_text("°").0.to_float() else panic("an angle follows “{words}”")
 }
