@@ -10,4 +10,5 @@
 h2 { margin: 0; font-size: 1.35rem; overflow-wrap: anywhere }
 h2 small { margin-left: 0.4rem; color: var(--planned); font-size: 0.8rem; font-weight: 500 }
 p { margin: 0; color: #c9d4ee; font-variant-numeric: tabular-nums }
+strong { color: var(--limit) }
 .origin { color: var(--muted-foreground) }

@@ -1,7 +1,7 @@
 // What to point at next, and the buttons that move the run along.
 import icons { Icon }
+import ../rules/itinerary { Stop }
 import ../rules/setup { Second }
-import ../rules/visit { Visit }
 import ../session
 import ../wording { clock, degrees }
 
@@ -26,8 +26,8 @@ fn wait_a_minute() {
 
 pub view NextStar() {
   <section class="next" aria-label="Next star" tabindex="-1">
-    if session.tour.visits.first() is some(visit) {
-      <Target visit={visit}/>
+    if session.stops.get(session.run.measured.size) is some(stop) {
+      <Target stop={stop}/>
     } else {
       <NothingLeft/>
     }
@@ -43,14 +43,20 @@ pub view NextStar() {
   </section>
 }
 
-view Target(visit: Visit) {
+view Target(stop: Stop) {
+  visit = stop.visit
   (name, place) = (visit.star.name, visit.arrival.pose.direction())
 
   <hgroup aria-live="polite">
-    <h2>{name} <small>" Next, {session.run.measured.size + 1} of {session.stops.size}"</small></h2>
+    <h2>{name} <small>" Next, {stop.number} of {session.stops.size}"</small></h2>
     <p class="where">
       "{clock(session.setup.night.start, visit.arrival.second)} UTC · "
       "azimuth {degrees(place.azimuth)} · altitude {degrees(place.altitude)}"
+    </p>
+    <p>
+      "Wind the cable to {degrees(visit.arrival.pose.turn)}"
+      if stop.goes_long_way() { ", " <strong>"the long way around"</strong> }
+      "."
     </p>
   </hgroup>
 
