@@ -73,3 +73,12 @@ test "a pin that there's no room for is explained" {
   expect tab.is_visible("Sirius is pinned, but couldn't be fitted in while it's in view.")
   expect is_on_tour(tab, "Diphda") and figures(tab)[0] == "1"
 }
+
+test "a list that's half typed is still there after Escape" {
+  tab = open_star_list()
+  tab.click("Change list")
+  tab.type("One star to a line", "Procyon, 07:39")
+  tab.press("escape")
+  tab.click("Change list")
+  expect tab.value("One star to a line") == "Procyon, 07:39"
+}
