@@ -74,11 +74,14 @@ test "a pin that there's no room for is explained" {
   expect is_on_tour(tab, "Diphda") and figures(tab)[0] == "1"
 }
 
-test "a list that's half typed is still there after Escape" {
+test "a list that's half typed is still there, however its dialog was left" {
+  set_time_limit(120s)
   tab = open_star_list()
   tab.click("Change list")
   tab.type("One star to a line", "Procyon, 07:39")
-  tab.press("escape")
+  way_out = each("Escape", "Cancel", "Use invented stars")
+  if way_out == "Escape" { tab.press("escape") } else { tab.click(way_out) }
+  for panel in ["Telescope", "Stars"] { tab.click(role(:tab, panel)) }
   tab.click("Change list")
   expect tab.value("One star to a line") == "Procyon, 07:39"
 }
