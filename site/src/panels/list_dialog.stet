@@ -9,8 +9,10 @@ import ../session
 
 const example = "Sirius, 06:45:09, -16:42:58, -1.5\nCanopus, 95.988, -52.696"
 
+// This outlasts the dialog, so that closing it doesn't lose what's been typed.
+var text = ""
+
 pub view ListDialog(on.close) {
-  var text = ""
   var problem: Text? = none
 
   fn use_stars(stars: [Star]) {
