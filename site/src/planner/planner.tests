@@ -49,6 +49,14 @@ test "a short list is used up, even if that means waiting for a star to rise" {
   expect visits.map(visit => visit.star.name) == ["Up", "Rising"]
 }
 
+// It takes under five minutes to climb from one limit to the other.
+test "a star that's only briefly in view is visited" {
+  var setup = plain_setup()
+  setup.mount.max_altitude = 21 * degree
+  visits = checked_plan(Request { ..request_for(setup), others: [star_at("Brief", 90, 19)] })
+  expect visits.map(visit => visit.star.name) == ["Brief"]
+}
+
 test "pins that set at once or rise at the end are both visited, and the sky is still covered" {
   pinned = [star_at("Setting", 270, 21), star_at("Rising", 90, 8)]
   visits = checked_plan(Request { ..request_for(plain_setup()), pinned })
