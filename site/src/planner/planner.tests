@@ -1,3 +1,4 @@
+import random
 import ../rules/angles { degree, half_turn }
 import ../rules/clouds { Brush, Clouds }
 import ../rules/coverage { measure }
@@ -55,6 +56,32 @@ test "a star that's only briefly in view is visited" {
   setup.mount.max_altitude = 21 * degree
   visits = checked_plan(Request { ..request_for(setup), others: [star_at("Brief", 90, 19)] })
   expect visits.map(visit => visit.star.name) == ["Brief"]
+}
+
+test "a tour doesn't end while some star could still be caught for a whole minute" {
+  set_time_limit(120s)
+  var rng = random.new(each(0..40)), setup = plain_setup(), clouds = Clouds {}
+  setup.night.latitude = 140.0 * rng.float() - 70.0
+  for row in -45..=45 {
+    for column in -45..=45 {
+      if rng.below(8) > 0 { clouds.cells.add((column, row)) }
+    }
+  }
+
+  request = Request { ..request_for(setup, clouds: clouds), others: invented.stars()[..60] }
+  tour = Tour(request.conditions, request.origin, checked_plan(request))
+  end = tour.end()
+  for star in request.others {
+    if tour.visits.any(visit => visit.star == star) { continue }
+    var chances_in_a_row = 0
+    for second in end.second..=setup.seconds() {
+      is_a_chance = request.conditions.visit_at(star, second, end.pose.turn) is some(visit)
+        and end.can_reach(visit.arrival, setup.mount)
+        and visit.is_safe(request.conditions)
+      chances_in_a_row = if is_a_chance { chances_in_a_row + 1 } else { 0 }
+      expect chances_in_a_row < 60
+    }
+  }
 }
 
 test "pins that set at once or rise at the end are both visited, and the sky is still covered" {
