@@ -22,6 +22,8 @@ pub data Candidate { star: Star, catalog_point: Vector }
 pub data Problem {
   conditions: Conditions,
   origin: Fix,
+  unpinned: List<Star>,
+  // These are the unpinned stars that are worth building a route from.
   candidates: List<Candidate>,
   pins: List<Pin>,
   measured: List<Vector>,
@@ -127,9 +129,9 @@ fn Draft.gap_filler(self, second: Int) -> Visit? {
   (conditions, from) = (@problem.conditions, @end())
   samples = @problem.measured + @visits.map(sampled_point)
   var rated = List<(F64, Int)>()
-  for i, candidate in @problem.candidates {
-    place = conditions.sky.locate(candidate.star, second)
-    if not conditions.is_open(place) or @has_visited(candidate.star) { continue }
+  for i, star in @problem.unpinned {
+    place = conditions.sky.locate(star, second)
+    if not conditions.is_open(place) or @has_visited(star) { continue }
     turn = conditions.setup.mount.turn_to(place.azimuth, from.pose.turn) else continue
     done = @arrival_at(Pose { turn, altitude: place.altitude }) + conditions.setup.dwell_seconds
     gap = degrees_apart(Vector.toward(place).closeness_to_any(samples))
@@ -137,7 +139,7 @@ fn Draft.gap_filler(self, second: Int) -> Visit? {
   }
 
   for (_, i) in rated.sorted_by(it => -it.0) {
-    star = @problem.candidates[i].star
+    star = @problem.unpinned[i]
     visit = conditions.catch_star(star, from, from.pose.turn, not_before: second) else continue
     if visit.is_safe(conditions) { return visit }
   }

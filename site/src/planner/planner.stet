@@ -45,10 +45,11 @@ pub fn plan(request: Request) -> List<Visit> {
 fn prepare(request: Request) -> Problem {
   (conditions, origin) = (request.conditions, request.origin)
   room = conditions.setup.max_stars - request.measured.size
-  in_view = request.others.filter(star => is_ever_in_view(conditions, star, origin.second))
+  in_view = request.others.filter(star => is_glimpsed(conditions, star, origin.second))
   Problem {
     conditions,
     origin,
+    unpinned: request.others,
     candidates: in_view.map(star => Candidate { star, catalog_point: star.catalog_point() }),
     pins: reserve(conditions, origin, request.pinned, room),
     measured: request.measured,
@@ -56,8 +57,8 @@ fn prepare(request: Request) -> Problem {
   }
 }
 
-// This only glances at the star a few times, so it may overlook one that's briefly in view.
-fn is_ever_in_view(conditions: Conditions, star: Star, now: Int) -> Bool {
+// This only glances at the star a few times, so one that's briefly in view is left to `topped_up`.
+fn is_glimpsed(conditions: Conditions, star: Star, now: Int) -> Bool {
   for glance in 0..=glances {
     second = now + (conditions.setup.seconds() - now) * glance / glances
     if conditions.is_open(conditions.sky.locate(star, second)) { return true }
