@@ -58,3 +58,11 @@ test "the start can be set to now, until a star is measured" {
   tab.click("Measured")
   expect ["Latitude", "Longitude", "Date", "Time", "Start now"].all(it => tab.is_disabled(it))
 }
+
+test "a year for which the stars can't be placed is refused" {
+  tab = open_real_sky()
+  tab.click("Site and time")
+  fill_in(tab, "Date", "9027-01-09")
+  expect tab.has_text(css("header"), "on 2027-01-09")
+  expect tab.screen().contains("The year has to be from 1900 to 2100.")
+}
