@@ -1,7 +1,7 @@
 // The site, the hour and the telescope. Each entry takes effect as soon as it's made.
 import time
 import widgets/toasts
-import ../rules/settings { Setting, adjusted, value_of }
+import ../rules/settings { Setting, adjusted, starting_at, value_of }
 import ../session
 import ./number_field { NumberField }
 
@@ -16,8 +16,10 @@ fn enter(setting: Setting, value: F64) {
 }
 
 fn start_at(start: Moment) {
-  var setup = copy session.setup
-  setup.night.start = start
+  setup = starting_at(session.setup, start) catch bad {
+    return toasts.show(bad.reason, kind: :warning)
+  }
+
   session.set_up(setup)
 }
 

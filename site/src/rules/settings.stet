@@ -80,6 +80,12 @@ pub fn adjusted(setup: Setup, setting: Setting, value: F64) -> Setup fails BadSe
   Setup { ..rest, mount, park }
 }
 
+pub fn starting_at(setup: Setup, start: Moment) -> Setup fails BadSetting {
+  var moved = copy setup
+  moved.night.start = start
+  moved
+}
+
 fn whole(setting: Setting, value: F64) -> Int {
   if value != value.round() { refuse("“{setting.label}” has to be a whole number.") }
   value.to_int() else panic("it's within the setting's range")

@@ -1,6 +1,8 @@
 import random
 import time
 import ./angles { in_degrees }
+import ./samples { plain_setup }
+import ./settings { starting_at }
 
 fn night_at(latitude: Latitude, longitude: Longitude, start: Str) -> Night {
   Night { latitude, longitude, start: time.parse(start) else panic("that's a time") }
@@ -103,4 +105,17 @@ test "it agrees at the poles, the equator and the date line, and across midnight
   night = night_at(each(-90.0, 0.0, 90.0), each(-180.0, 0.0, 180.0), start)
   star = Star { name: "A", ra: each(0.0, 360.0), dec: each(-90.0, 0.0, 90.0) }
   for second in [0, 180 * 60] { expect degrees_of_disagreement(night, star, second) < 0.002 }
+}
+
+test "it agrees in every year that can be entered, and those include 1900 to 2100" {
+  for year in 1..=9999 {
+    start = night_at(0.0, 0.0, "{year.zero_pad(4)}-06-01T03:00:00Z").start
+    setup = starting_at(plain_setup(), start) catch _ {
+      expect year < 1900 or year > 2100
+      continue
+    }
+
+    star = Star { name: "A", ra: F64(year * 37 % 360), dec: F64(year % 180 - 90) }
+    expect degrees_of_disagreement(setup.night, star, 0) < 0.002
+  }
 }
