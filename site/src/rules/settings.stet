@@ -1,4 +1,5 @@
 // The numbers in a setup, in the units that people type them in.
+import time
 import ./angles { from_degrees, in_degrees }
 import ./setup { Setup }
 
@@ -81,6 +82,8 @@ pub fn adjusted(setup: Setup, setting: Setting, value: F64) -> Setup fails BadSe
 }
 
 pub fn starting_at(setup: Setup, start: Moment) -> Setup fails BadSetting {
+  // The sky's formulas are short series in time, which get worse with the centuries.
+  if not (1900 <= time.date(start).year <= 2100) { refuse("The year has to be from 1900 to 2100.") }
   var moved = copy setup
   moved.night.start = start
   moved
