@@ -98,3 +98,10 @@ test "cloud is drawn where it's painted, and a star is put off until it has come
   marker = tab.attribute(css("[data-star=Sirius] circle"), "cx") else ""
   expect marker.to_float() is some(x) and x >= -16.0
 }
+
+test "cloud can be painted without a pointer" {
+  tab = open_real_sky()
+  tab.press("c")
+  for key in ["down", "enter"] { tab.press_in(css(".sky"), key) }
+  expect tab.attribute(css(".cloud"), "d") != ""
+}
