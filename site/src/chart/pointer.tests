@@ -105,3 +105,39 @@ test "cloud can be painted without a pointer" {
   for key in ["down", "enter"] { tab.press_in(css(".sky"), key) }
   expect tab.attribute(css(".cloud"), "d") != ""
 }
+
+fn marks_on_chart(tab: BrowserTab) -> (Text?, Int, List<Text>) {
+  (
+    tab.attribute(css(".cloud"), "d"),
+    tab.count(css(".marker.pinned")),
+    tab.texts(css(".star-name")),
+  )
+}
+
+// Each walk ends on a star: Sirius, and then Achernar.
+test "each tool does the same by the keys as by a click" {
+  set_time_limit(120s)
+  (x, y) = each((-18, -12), (30, 38))
+  tab = open_real_sky()
+  for tool in Tool.all {
+    tab.click(tool.label)
+    if tool == :erase { tab.type("Brush size", "4") }
+    tab.point_at(css("#chart"), F64(x), F64(y))
+    before = marks_on_chart(tab)
+    click_at(tab, F64(x), F64(y))
+    clicked = marks_on_chart(tab)
+    expect clicked != before
+    tab.click("Undo")
+
+    tab.focus(css(".sky"))
+    walk(tab, x.abs(), if x < 0 { "left" } else { "right" })
+    walk(tab, y.abs(), if y < 0 { "up" } else { "down" })
+    tab.press("enter")
+    expect marks_on_chart(tab) == clicked
+  }
+}
+
+fn walk(tab: BrowserTab, degrees: Int, arrow: Str) {
+  for _ in 0..degrees / 10 { tab.press("shift+{arrow}") }
+  for _ in 0..degrees % 10 by 2 { tab.press(arrow) }
+}
