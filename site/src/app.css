@@ -7,7 +7,10 @@
 }
 
 main { position: relative; display: flex; flex-direction: column; padding: 0 1.25rem 0.75rem }
-.sky { flex: 1; display: grid; place-items: center; container-type: size }
+.sky { position: relative; flex: 1; display: grid; place-items: center; container-type: size }
+.sky:focus-visible { outline-offset: -2px }
+.keys { position: absolute; top: 0.5rem; right: 0.5rem; width: 12rem; pointer-events: none }
+.sky:not(:focus-visible) .keys { display: none }
 
 aside {
   grid-area: 1 / 2 / 3;

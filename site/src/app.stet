@@ -4,6 +4,7 @@ import widgets/tabs
 import widgets/toasts
 import widgets/tooltips
 import ./chart/legend { Legend }
+import ./chart/pointer
 import ./chart/sky_chart { SkyChart }
 import ./chart/timeline { Timeline }
 import ./chart/toolbar { Toolbar }
@@ -34,7 +35,17 @@ view Page() {
     <TopBar/>
     <main>
       <Toolbar/>
-      <div class="sky" role="img" aria-label="Sky chart of the tour"><SkyChart/></div>
+      <div
+        class="sky"
+        role="application"
+        aria-label="Sky chart of the tour"
+        tabindex="0"
+        on.keydown={pointer.press_key(event)}
+        on.blur={pointer.leave()}
+      >
+        <SkyChart/>
+        <small class="keys muted">"Arrows move, faster with Shift. Enter uses the tool."</small>
+      </div>
       <Legend/>
       <Timeline/>
     </main>

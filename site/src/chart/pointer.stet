@@ -1,4 +1,5 @@
-// What the pointer does on the chart: it pins stars, and paints or erases cloud.
+// What the pointer does on the chart: it pins stars, and paints or erases cloud. The keys can move
+// and press it too.
 import ../preview
 import ../rules/clouds { Brush, Clouds }
 import ../rules/sky { Star }
@@ -58,8 +59,12 @@ fn nearest(stars: [(Star, Spot)], spot: Spot) -> (Star, Spot)? {
   if found.1.distance_to(spot) <= pick_radius { found } else { none }
 }
 
+fn pin_at(spot: Spot) {
+  if star_at(spot) is some((star, _)) { session.toggle_pin(star.name) }
+}
+
 pub fn click(event: PointerEvent) {
-  if @tool == :pin and star_at(spot_of(event)) is some((star, _)) { session.toggle_pin(star.name) }
+  if @tool == :pin { pin_at(spot_of(event)) }
 }
 
 pub fn press(event: PointerEvent) {
@@ -86,3 +91,34 @@ pub fn release(event: PointerEvent) {
 
 pub fn cancel_stroke() { @stroke = none }
 pub fn leave() { @position = none }
+
+pub fn press_key(event: KeyEvent) {
+  if @stroke is not none or event.ctrl or event.alt or event.meta { return }
+  step = if event.shift { 10.0 } else { 2.0 }
+  match event.key {
+    "ArrowLeft" => nudge(-step, 0.0)
+    "ArrowRight" => nudge(step, 0.0)
+    "ArrowUp" => nudge(0.0, -step)
+    "ArrowDown" => nudge(0.0, step)
+    "Enter" | " " => if not event.repeat and @position is some(spot) { use_tool_at(spot) }
+    else => return
+  }
+
+  event.prevent_default()
+}
+
+// The keys start from the zenith.
+fn nudge(across: F64, down: F64) {
+  from = @position else Spot { x: 0.0, y: 0.0 }
+  @position = Spot {
+    x: (from.x + across).clamp(-90.0, 90.0),
+    y: (from.y + down).clamp(-90.0, 90.0),
+  }
+}
+
+fn use_tool_at(spot: Spot) {
+  if @tool == :pin { return pin_at(spot) }
+  var patch = Clouds {}
+  patch.stroke(Brush { radius: F64(@brush_radius) }, spot, spot)
+  session.apply(if @tool == :erase { :erase(patch) } else { :paint(patch) })
+}

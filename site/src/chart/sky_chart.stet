@@ -11,7 +11,7 @@ import ./telescope { Cable, Reticle }
 pub view SkyChart() {
   corner = -chart_width / 2.0
 
-  // Without a pointer, stars are pinned from the star list.
+  // The element around this one hears the keys.
   <svg
     id="chart"
     viewBox="{corner} {corner} {chart_width} {chart_width}"
@@ -34,8 +34,9 @@ pub view SkyChart() {
     <Cable/>
     <Reticle/>
     if pointer.hovered is some((star, spot)) { <Hovered star={star} spot={spot}/> }
-    if pointer.tool != :pin and pointer.position is some(spot) {
-      <circle class="brush" cx={spot.x} cy={spot.y} r={pointer.brush_radius}/>
+    if pointer.position is some(spot) {
+      radius = if pointer.tool == :pin { 1 } else { pointer.brush_radius }
+      <circle class="brush" cx={spot.x} cy={spot.y} r={radius}/>
     }
   </svg>
 }
