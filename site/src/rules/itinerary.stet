@@ -22,6 +22,11 @@ pub fn stops(run: Run, tour: Tour) -> List<Stop> {
     identical(result[i].visit, all[i]) and result[i].number == i + 1
   }
 
+  // A planned star is never shown as measured, and "the long way" is judged from the right place.
+  claim every i in 0..all.size { result[i].is_measured == (i < run.measured.size) }
+  claim every i in 1..all.size { result[i].from == all[i - 1].departure.pose }
+  claim if run.measured.is_empty() and all.size > 0 { result[0].from == tour.origin.pose }
+
   visits = run.measured + tour.visits
   start: Pose? = if run.measured.is_empty() { tour.origin.pose } else { none }
   List.filled_by(visits.size, i => Stop {

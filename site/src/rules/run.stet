@@ -180,8 +180,11 @@ pub fn Run.apply(edit self, change: Change) fails Refusal {
     every star in @stars { @marks.get(star.name) == (old @marks).get(star.name) }
   }
 
-  // Only a new start sets the clock back.
+  // Only a new start sets the clock back, and only measuring and waiting use up time.
   claim @now >= old @now or @setup.night.start != old @setup.night.start
+  claim if change is not :measure(_) | :wait_until(_) {
+    @now == if @setup.night.start == old @setup.night.start { old @now } else { 0 }
+  }
 
   // A setup is refused just when it would replace an unseen one, or contradicts what has happened.
   claim if change is :set_up(setup, shown) {

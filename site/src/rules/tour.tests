@@ -1,7 +1,8 @@
 import ./angles { degree }
 import ./clouds { Brush, Clouds }
-import ./samples { plain_setup, pose, star_at }
-import ./sky { Star }
+import ./mount { AltitudeLimit, Speed, unwrap }
+import ./samples { plain_setup, pose, star_at, toward }
+import ./sky { Sky, Star }
 import ./spot { Spot }
 
 const parked = Fix { second: 0, pose: pose(0, 80) }
@@ -65,4 +66,20 @@ test "the telescope slews, waits, follows its star and then rests" {
   expect tour.pose_at(90) == first.arrival.pose
   expect tour.pose_at(120).direction() == clear_night().sky.locate(first.star, 120)
   expect tour.pose_at(3000) == first.departure.pose
+}
+
+// No claim covers the motors during a visit. Azimuth changes fastest at the equator, near the
+// zenith.
+test "the slowest motors can follow a star at the highest limit" {
+  var night = plain_setup().night
+  night.latitude = each(0.0, -30.0, 60.0, 89.5)
+  sky = Sky(night)
+  expect AltitudeLimit.of(89 * degree + 1) is none and Speed.of(degree / 4 - 1) is none
+  for azimuth in 0..360 {
+    point = sky.catalog_point(toward(azimuth, 89), 0)
+    ra = point.y.atan2(point.x).to_degrees().floor_mod(360.0)
+    next = sky.locate(Star { name: "A", ra, dec: point.z.asin().to_degrees() }, 1)
+    expect (unwrap(next.azimuth, azimuth * degree) - azimuth * degree).abs() <= degree / 4
+    expect (next.altitude - 89 * degree).abs() <= degree / 4
+  }
 }
