@@ -8,13 +8,24 @@ It's a web page with no server, written in Stet. Stet's pages are experimental, 
     stet prove --thorough
     stet test --thorough --scripts
 
+## Questions for the owner
+
+The brief doesn't settle these, and each can do harm as it's built. Please decide them before the page is used at a telescope.
+
+1. **Should a late run be stopped?** The rules hold at each visit's planned time, and **Measured** records that time. If you're late and don't press **Catch up**, or reopen last month's run, the card may name a star that has set. Going by the real clock would prevent that, but rehearsing would need a mode of its own.
+2. **Should it refuse to plan in daylight?** It warns, but neither a visit nor a slew avoids the Sun, or the Moon.
+3. **Should it ask where the telescope is?** New run assumes that it has been parked, and Skip that it's still on the last star measured. If it isn't, the cable figure is still within the limits, but the slew's time and "the long way around" may be wrong.
+4. **Should Undo be able to take back a measurement?** It mends a stray click, but the next change or a reload then loses that measurement for good.
+5. **Should a star list have to state its columns and units?** Otherwise a right ascension in decimal hours is read as degrees, and `Sirius, 06:45, -16,7` as a declination of -16° and a magnitude of 7.
+6. **Should only one tab be able to make changes?** If one tab's save fails and another then saves, their records can't be merged. The first can then only download its CSV.
+
 ## Using it
 
 It opens on the coming night at Cerro Pachón, with a made-up telescope and invented stars.
 
 1. Enter your own under **Site and time**, **Telescope** and **Horizon**. Under **Stars**, paste or open a list, with lines such as `Sirius, 06:45:09, -16:42:58, -1.5`.
-2. Click a star to pin it, or choose **Cloud** and drag over the chart. **Preview** plays the hour in a minute, above a graph of how far the cable is wound.
-3. During the run, press **Measured** or **Skip** for each star. If you fall behind, **Wait 1 min** gives up a minute, and **Catch up** goes by the real clock.
+2. Click a star to pin it, or choose **Cloud** and drag over the chart. With the focus on the chart, the arrow keys and Enter do the same. **Preview** plays the hour in a minute, above a graph of how far the cable is wound.
+3. During the run, the card says where to point and how to wind the cable. Press **Measured** or **Skip** for each star. If you fall behind, **Wait 1 min** gives up a minute, and **Catch up** goes by the real clock.
 4. Download the timetable as CSV. Its `cable` column says which way the mount has to be wound.
 
 Each change replans from the last star measured, and can be undone. The run is kept in the browser.
@@ -29,37 +40,38 @@ The planner is a heuristic, and only proposes visits. Each time that a tour is m
 
 These are proved of the run itself.
 
-- **Measured stars keep their recorded order.** Measuring the tour's first star adds its visit to the end of the record, and the tour goes on as that star left the telescope. Only New run, Undo and Redo change the record otherwise. Each recorded visit arrives before it departs, none begins until the earlier ones are over, and no star is there twice.
-- **A change takes effect.** Cloud, a list, a pin, a skip, a wait or an accepted setup is then in force. A setup is refused just when it would end the run before the present, or, once a star is measured, change the site or the start or leave the telescope beyond its cable. A refusal changes nothing.
-- **The cloud that's painted is the cloud that's avoided.** A stroke paints or erases just the squares that it touches. A direction on the chart counts as cloudy just when its place there is in a painted square, and the rectangles that the chart is given to draw cover just those squares.
+- **Measured stars keep their recorded order.** Measuring the tour's first star adds its visit to the end of the record, and the tour goes on as that star left the telescope. A visit at any other time or place is refused. Only New run, Undo and Redo change the record otherwise. Each recorded visit arrives before it departs, none begins until the earlier ones are over, and no star is there twice.
+- **A change takes effect.** A list, a pin, a skip, a wait or an accepted setup is then in force, and painted cloud stays until it's erased or undone. Only measuring and waiting use up time. A setup is refused just when it was edited from one that's no longer in force, or would end the run before the present, or, once a star is measured, change the site or the start or leave the telescope beyond its cable. A refusal changes nothing.
+- **The cloud that's painted is the cloud that's avoided.** A stroke gathers just the squares that it touches, and painting or erasing them changes no others. A direction on the chart counts as cloudy just when its place there is in a painted square, and the rectangles that the chart is given to draw cover just those squares.
 - **New run happens only after a yes,** and only a change, New run, Undo or Redo saves anything. This rests on Stet's experimental model of a page.
 
 ### Checked as the page runs
 
 - Each Undo and Redo checks that the record only gains or loses visits at its end, and that the saved run is still the one on the screen. Otherwise it's refused.
-- A saved run is checked as it's read, for the record's order and repeats, and for a telescope within its cable. If it fails, the page says so and opens the example. Nothing checks that a recorded star was really where the record says.
+- A saved run is checked as it's read, for the record's order and repeats, and for a telescope within its cable. If it fails, the page says so and opens the example, or the run that an earlier version of the page left. Nothing checks that a recorded star was really where the record says.
 
 ### Only tested
 
-- **Where a star is,** on which every rule about the view depends. A second method with other constants agrees to 0.002°, for generated stars, sites and nights from 1900 to 2100. The page takes other years too, but their places aren't compared, and get worse with the centuries.
+- **Where a star is,** on which every rule about the view depends. A second method with other constants agrees to 0.002°, for generated stars, sites and nights from 1900 to 2100. No other year can be entered.
+- **That the motors can follow a star,** at their slowest and at the highest altitude limit.
 - **The chart's geometry:** where a direction falls on it, that all the sky above the horizon does, and which squares a brush touches. Generated strokes are compared with a separate calculation.
-- **That Undo and Redo bring back the right version, and saving.** The page is compared with a plain list of versions through shuffled steps, which include reloads, failed saves and another tab's measurements.
-- **That there's a good tour.** An empty one would keep the rules too, so tests see that the planner fills the hour, covers the sky evenly and fits in the pins.
-- Reading a star list, which change each control asks for, the figures, the CSV and all that the page draws.
+- **That Undo and Redo bring back the right version, and saving.** The page is compared with a plain list of versions through shuffled steps, which include reloads, failed saves and another tab's measurements. That the run outlasts a killed browser was only tried by hand.
+- **That there's a good tour.** An empty one would keep the rules too, so tests see that the planner fills the hour, covers the sky evenly and fits in the pins, and doesn't stop while a star could still be caught for a whole minute.
+- Reading a star list, which change each control asks for, the next star's card, the figures, the CSV and all that the page draws.
 
 ## What the brief left open
 
 - The mount is alt-azimuth. Its motors run at constant speeds, of at least 0.25° a second, and it follows no star above 89°. A slew may pass across cloud or an obstruction.
 - A run is an hour unless you change that, and can have up to 180 minutes, 200 visits and a list of 10,000 stars.
-- **Measured** records the visit at its planned time, and not at the time of the click.
+- A star list is refused if a row has more values than its header, or than four if it has none.
 - Undo can take back the latest measurements, and New run clears them all after asking. Nothing reorders them.
-- Tabs share one run, and none can undo another's work.
-- If a save fails, the run goes on, and the page says so until one succeeds. If another tab saves meanwhile, its run is the one that's kept.
+- Tabs share one run, and none can undo another's work. One that has missed a save refuses a setup entry or a measurement that's out of date, and shows the newer run.
+- If a save fails, the run goes on, and until one succeeds the page says so and asks before it's left. If another tab saves meanwhile, its run is the one that's kept.
 - Once a star is measured, the site and the start are fixed, and the cable's limits can't be moved past where the telescope stands.
 - The rules come before a pin. The page names any pinned star that it leaves out.
 - Cloud is painted in squares 2° wide on the chart, so its edge may be up to 1.5° from the brush's. It doesn't drift.
 - Sky counts as sampled within 12° of a visit, which you can change. *Sky sampled* is a share of all that the telescope could see on a clear night, and *Widest gap* is the farthest that any of it is from a visit. Both are estimated from 2,000 directions, so the gap can read a degree or two low.
-- Coordinates are J2000, and are precessed to the night. Refraction, nutation, aberration and proper motion are ignored. The page warns of daylight, but avoids neither the Sun nor the Moon.
+- Coordinates are J2000, and are precessed to the night. Refraction, nutation, aberration and proper motion are ignored.
 
 ## The code
 
