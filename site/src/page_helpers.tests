@@ -23,6 +23,8 @@ pub fn open_real_sky(setup: Setup = plain_setup()) -> BrowserTab {
   tab
 }
 
+pub fn saved_run(tab: BrowserTab) -> Run { json.decode<Run>(tab.stored(:unsent, "run") else "") }
+
 pub fn figures(tab: BrowserTab) -> List<Text> { tab.texts(css(".figures dd")) }
 
 pub fn fill_in(tab: BrowserTab, field: Str, text: Str) {

@@ -1,7 +1,7 @@
 import json
 import random
 import test_tabs { BrowserTab, css, open_blank_tab, open_tab, wait }
-import ./page_helpers { fill_in, open_real_sky, real_stars }
+import ./page_helpers { fill_in, open_real_sky, real_stars, saved_run }
 import ./rules/angles { degree }
 import ./rules/clouds { Clouds }
 import ./rules/samples { plain_setup }
@@ -13,8 +13,6 @@ with test_tabs
 const save_failed = "Your latest changes aren't saved. Download the CSV before you leave."
 const unreadable = "The run saved in this browser couldn't be read."
 const out_of_date = "The run was changed in another tab, so that can't be undone or redone."
-
-fn saved_run(tab: BrowserTab) -> Run { json.decode<Run>(tab.stored(:unsent, "run") else "") }
 
 fn saved_record(tab: BrowserTab) -> List<Text> {
   saved_run(tab).measured.map(visit => visit.star.name)

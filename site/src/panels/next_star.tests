@@ -1,5 +1,6 @@
-import test_tabs { css, open_tab, wait }
-import ../page_helpers { figures, open_real_sky }
+import test_tabs { BrowserTab, css, open_tab, wait }
+import ../page_helpers { figures, open_real_sky, saved_run }
+import ../rules/example
 import ../rules/samples { plain_setup, pose }
 
 with test_tabs
@@ -23,6 +24,21 @@ test "a double click measures or skips only one star" {
   tab.double_click("Skip")
   expect tab.texts(css(".marker.measured")) == ["1"]
   expect figures(tab)[0] == "4" and tab.count(css("[data-star=Canopus]")) == 0
+}
+
+// A browser numbers the clicks of a multiple click in their `detail`.
+fn click_times(tab: BrowserTab, button: Str, times: Int) {
+  for count in 1..=times { tab.fire_event(button, "click", detail: "{count}") }
+}
+
+test "a triple click measures only the first star, and then skips only the second" {
+  set_time_limit(120s)
+  tab = open_tab("/")
+  planned = example.tonight(Clock.now()).tour().visits
+  click_times(tab, "Measured", 3)
+  expect saved_run(tab).measured == planned[..1]
+  click_times(tab, "Skip", 3)
+  expect saved_run(tab).marks.keys() == [planned[1].star.name]
 }
 
 test "a star that sets while they wait is dropped" {
