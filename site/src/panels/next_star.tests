@@ -41,6 +41,19 @@ test "a triple click measures only the first star, and then skips only the secon
   expect saved_run(tab).marks.keys() == [planned[1].star.name]
 }
 
+test "Measured and Skip act on one star, whether by a key or by any number of clicks" {
+  set_time_limit(120s)
+  (tab, button) = (open_real_sky(), each("Measured", "Skip"))
+  tab.press_in(button, "enter")
+  pressed_once = saved_run(tab)
+  expect pressed_once.measured.size + pressed_once.marks.size == 1
+  for times in 1..=6 {
+    tab.press("ctrl+z")
+    click_times(tab, button, times)
+    expect saved_run(tab) == pressed_once
+  }
+}
+
 test "a star that sets while they wait is dropped" {
   set_time_limit(120s)
   tab = open_real_sky()
