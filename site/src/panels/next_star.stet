@@ -62,13 +62,13 @@ view Target(stop: Stop) {
 
   // Taking the focus from a half-finished entry would replan, and change the star under the click.
   <div class="row" on.mousedown={event.prevent_default()}>
-    // The second half of a double click would land on the following star.
-    <button class="primary" on.click={if event.click_count != 2 { session.apply(:measure(visit)) }}>
+    // The later clicks of a multiple click would land on the following stars. A key counts as 0.
+    <button class="primary" on.click={if event.click_count <= 1 { session.apply(:measure(visit)) }}>
       <Icon name={icons.check}/>"Measured"
     </button>
     <button
       data-tip="Leave this star out, and replan"
-      on.click={if event.click_count != 2 { session.apply(:mark(name, :skipped)) }}
+      on.click={if event.click_count <= 1 { session.apply(:mark(name, :skipped)) }}
     >
       "Skip"
     </button>
