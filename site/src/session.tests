@@ -117,6 +117,19 @@ test "undoing a change keeps an unheard measurement that came before it" {
   expect saved_record(tab) == ["Sirius", "Canopus"] and tab.is_disabled("Undo")
 }
 
+test "one Undo too many after painting cloud says which measurement it took back" {
+  set_time_limit(120s)
+  tab = open_real_sky()
+  tab.click("Measured")
+  tab.click("Cloud")
+  tab.click(css("#chart"))
+  tab.click("Undo")
+  expect saved_record(tab) == ["Sirius"] and not tab.screen().contains("Redo restores it.")
+  tab.click("Undo")
+  expect saved_record(tab) == []
+  expect tab.is_visible("The measurement of Sirius was taken back. Redo restores it.")
+}
+
 // A test can't kill the browser, but only this area is copied to where a crash can't reach it.
 test "a measurement is saved where it outlasts a crash" {
   tab = open_real_sky()
