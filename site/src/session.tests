@@ -104,6 +104,7 @@ test "Undo and Redo don't erase a measurement that this tab hasn't heard of" {
   tab.click(each("Undo", "Redo"))
   expect saved_record(tab) == ["Sirius", "Canopus"] and shown_record(tab) == ["Sirius", "Canopus"]
   expect tab.is_visible(out_of_date) and tab.is_disabled("Undo") and tab.is_disabled("Redo")
+  expect not tab.screen().contains("restores it.")
 }
 
 test "undoing a change keeps an unheard measurement that came before it" {
@@ -128,6 +129,34 @@ test "one Undo too many after painting cloud says which measurement it took back
   tab.click("Undo")
   expect saved_record(tab) == []
   expect tab.is_visible("The measurement of Sirius was taken back. Redo restores it.")
+}
+
+test "Undo and Redo give a message just when they take something from the record" {
+  set_time_limit(120s)
+  (tab, uses_keys) = (open_real_sky(), each(false, true))
+  for button in [
+    "Measured", "Skip", "Measured", "Wait 1 min", "New run", "Start over", "Measured",
+  ] {
+    tab.click(button)
+  }
+
+  for (button, keys) in [("Undo", "ctrl+z"), ("Redo", "ctrl+shift+z")] {
+    for _ in 0..6 {
+      before = saved_record(tab)
+      if uses_keys { tab.press(keys) } else { tab.click(button) }
+      expected: List<Text> = if saved_record(tab).size >= before.size {
+        []
+      } else if button == "Undo" {
+        ["The measurement of {before[before.size - 1]} was taken back. Redo restores it."]
+      } else {
+        ["The record was cleared for a new run. Undo restores it."]
+      }
+
+      expect tab.count(css("[data-kind]")) == expected.size
+      expect expected.all(message => tab.is_visible(message))
+      wait(10s)
+    }
+  }
 }
 
 // A test can't kill the browser, but only this area is copied to where a crash can't reach it.
