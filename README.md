@@ -64,7 +64,8 @@ These are proved of the run itself.
 - The mount is alt-azimuth. Its motors run at constant speeds, of at least 0.25° a second, and it follows no star above 89°. A slew may pass across cloud or an obstruction.
 - A run is an hour unless you change that, and can have up to 180 minutes, 200 visits and a list of 10,000 stars.
 - A star list is refused if a row has more values than its header, or than four if it has none.
-- Undo can take back the latest measurements, and New run clears them all after asking. Nothing reorders them.
+- A multiple click on Measured or Skip acts on one star.
+- Undo can take back the latest measurements. Each time, a message names the star and says that Redo restores it, which it can until the next change or a reload. New run clears them all after asking, and redoing that gives a message too. Nothing reorders them.
 - Tabs share one run, and none can undo another's work. One that has missed a save refuses a setup entry or a measurement that's out of date, and shows the newer run.
 - If a save fails, the run goes on, and until one succeeds the page says so and asks before it's left. If another tab saves meanwhile, its run is the one that's kept.
 - Once a star is measured, the site and the start are fixed, and the cable's limits can't be moved past where the telescope stands.

@@ -56,14 +56,16 @@ fn make_step<E>(make_change: pure fn(edit Run) fails E) fails E {
   if @run != before { @history.record(before) }
 }
 
-fn restore(version: Run) {
+// Returns false if that's refused.
+fn restore(version: Run) -> Bool {
   shown = copy @run
-  if @saved.change(it => it.restore(version, shown)) { return }
+  if @saved.change(it => it.restore(version, shown)) { return true }
   @history.clear()
   toasts.show(
     "The run was changed in another tab, so that can't be undone or redone.",
     kind: :warning,
   )
+  false
 }
 
 pub fn apply(change: Change) {
@@ -80,11 +82,22 @@ pub fn toggle_pin(name: Str) {
 pub fn restart() { make_step(it => it.restart()) }
 
 pub fn step_back() {
+  record = copy @run.measured
   var restored = copy @run
-  if @history.undo(edit restored) { restore(restored) }
+  if not @history.undo(edit restored) or not restore(restored) { return }
+  for visit in record.filter(it => not restored.has_measured(it.star.name)) {
+    toasts.show(
+      "The measurement of {visit.star.name} was taken back. Redo restores it.",
+      kind: :warning,
+    )
+  }
 }
 
 pub fn step_forward() {
+  had_record = not @run.measured.is_empty()
   var restored = copy @run
-  if @history.redo(edit restored) { restore(restored) }
+  if not @history.redo(edit restored) or not restore(restored) { return }
+  if had_record and restored.measured.is_empty() {
+    toasts.show("The record was cleared for a new run. Undo restores it.", kind: :warning)
+  }
 }
