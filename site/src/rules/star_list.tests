@@ -31,6 +31,19 @@ test "decimal commas don't put a star somewhere else" {
   expect problem("name,ra,dec\nSirius,06:45:09,-16,71").starts_with("Line 2: it has 4 values for 3")
 }
 
+const in_hours = "Sirius, 6.7525, -16.716\nCanopus, 6.3992, -52.696\nRegulus, 10.1395, 11.967"
+
+test "a list that may be in decimal hours is refused until its header names the unit" {
+  for header in ["", "name, ra, dec\n"] {
+    reason = problem(header + in_hours)
+    expect reason.contains("ra_hours") and reason.contains("ra_deg")
+  }
+
+  expect read("name, RA_hours, dec\n{in_hours}")[0].ra.to_fixed(6) == "101.287500"
+  expect read("name, ra_deg, dec\n{in_hours}").map(star => star.ra) == [6.7525, 6.3992, 10.1395]
+  expect problem("name, ra_hours, dec\nSirius, 101.287, -16.716").starts_with("Line 2: “101.287”")
+}
+
 type Hours = Int where 0 <= it < 24
 type Degrees = Int where 0 <= it < 90
 type Sixtieths = Int where 0 <= it < 60
