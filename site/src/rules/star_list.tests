@@ -77,6 +77,59 @@ test "however a position is punctuated, it's read as that position or refused" (
   }
 }
 
+type Places = List<(Hours, Sixtieths)> where 3 <= it.size <= 8
+
+fn list_under(title: Str, ras: [Text]) -> Text {
+  rows = List.filled_by(ras.size, i => "S{i},{ras[i]},0").join("\n")
+  if title == "" { rows } else { "name,{title},dec\n{rows}" }
+}
+
+test "whatever unit a list is in, its stars are put in their places or it's refused" (
+  places: Places,
+) {
+  hours = places.map(it => F64(it.0) + F64(it.1) / 60.0)
+  spellings: List<(Text, List<Text>, Bool)> = [
+    ("ra_hours", hours.map(it => it.to_fixed(6)), true),
+    ("ra_deg", hours.map(it => (15.0 * it).to_fixed(6)), places.all(it => it <= (1, 36))),
+    ("ra_hours", places.map(it => "{it.0}:{it.1}"), false),
+  ]
+
+  for (unit, ras, is_ambiguous) in spellings {
+    titles: List<Text> = ["", "ra", "RAJ2000", unit, unit.upper_ascii()]
+    for title in titles {
+      list = list_under(title, ras)
+      if is_ambiguous and title.lower_ascii() != unit {
+        expect problem(list).contains("ra_hours") and problem(list).contains("ra_deg")
+      } else {
+        expect read(list).map(it => it.ra.to_fixed(2)) == hours.map(it => (15.0 * it).to_fixed(2))
+      }
+    }
+  }
+}
+
+fn ras_read(title: Str, ras: List<Text>) -> List<F64>? {
+  stars = read(list_under(title, ras)) catch _ { return none }
+  stars.map(star => F64(star.ra))
+}
+
+test "a list with no unit is refused just if it has three or more plain numbers, none over 24" {
+  expect ras_read("", ["0", "1", "24"]) is none
+  expect ras_read("", ["1", "24"]) == [1.0, 24.0]
+  expect ras_read("", ["0", "24.001", "1"]) == [0.0, 24.001, 1.0]
+  expect ras_read("", ["0", "1:00", "2"]) == [0.0, 15.0, 2.0]
+}
+
+test "hours run from 0 to 24, and degrees are only plain numbers" {
+  expect ras_read("ra_hours", ["0", "24", "06 30"]) == [0.0, 360.0, 97.5]
+  expect ras_read("ra_hours", ["24.001"]) is none and ras_read("ra_hours", ["-0.001"]) is none
+  expect ras_read("ra_deg", ["360"]) == [360.0]
+  expect ras_read("ra_deg", ["06:30"]) is none and ras_read("ra_deg", ["06 30 00"]) is none
+}
+
+test "of two columns of right ascension, the one that names its unit is read" {
+  expect read("name,ra,ra_deg,dec\nSirius,6.7525,101.287,-16.716")[0].ra == 101.287
+}
+
 test "a magnitude that couldn't be saved is refused" {
   magnitude = each("nan", "inf", "-inf", "1e999")
   expect problem("A,1,2,{magnitude}") == "Line 1: “{magnitude}” isn't a magnitude."
