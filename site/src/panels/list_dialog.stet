@@ -49,7 +49,8 @@ pub view ListDialog(on.close) {
         ></textarea>
         <small>
           "Give its name, its J2000 right ascension and declination, and its magnitude if you like. "
-          "A right ascension with colons is in hours, and a plain number is in degrees."
+          "A right ascension with colons is in hours, and a plain number is in degrees. "
+          "A header can name that column ra_hours or ra_deg, to give the unit of its plain numbers."
         </small>
       </label>
       <uploads.DropZone on.files={for file in value { open_file(file) }}>

@@ -1,3 +1,4 @@
+import csv
 import test_tabs { BrowserTab, css, role }
 import ../page_helpers { figures, is_on_tour, open_real_sky }
 import ../rules/samples { plain_setup }
@@ -51,6 +52,21 @@ test "a list with a mistake changes nothing, and a good one keeps what's been me
   tab.click("Use this list")
   expect tab.texts(css(".next h2")) == ["Procyon Next, 2 of 2"]
   expect tab.attribute(css(".marker.measured"), "data-star") == "Sirius"
+}
+
+test "a list in decimal hours is taken once it says so, and the CSV has it in degrees" {
+  set_time_limit(120s)
+  list = "Sirius, 6.7525, -16.716\nCanopus, 6.3992, -52.696\nRegulus, 10.1395, 11.967"
+  tab = open_star_list()
+  tab.click("Change list")
+  tab.type("One star to a line", list)
+  tab.click("Use this list")
+  expect tab.has_text(css("dialog .alert"), "Name their column ra_hours or ra_deg in a header")
+  tab.type("One star to a line", "name, RA_hours, dec\n{list}")
+  tab.click("Use this list")
+  tab.click(role(:tab, "Tour"))
+  tab.click("Download as CSV")
+  expect csv.rows(tab.downloads()[0].text(), ',')[1][1..3].join(" ") == "Sirius 101.287500"
 }
 
 test "a list can come from a file, or be invented" {

@@ -7,13 +7,27 @@ pub const max_stars = 10_000
 
 pub data BadList { reason: Text }
 
+// The unit that a header gives its right ascensions.
+table Unit | hint: Str {
+  unstated | "such as 06:45:09 or 101.287"
+  hours    | "which under ra_hours is from 0 to 24, such as 6.7525"
+  degrees  | "which under ra_deg is a plain number, such as 101.287"
+}
+
 // Where each value is in a row.
-type Columns { count: Int = 4, name: Int = 0, ra: Int = 1, dec: Int = 2, magnitude: Int? = 3 }
+type Columns {
+  count: Int = 4,
+  name: Int = 0,
+  ra: Int = 1,
+  ra_unit: Unit = :unstated,
+  dec: Int = 2,
+  magnitude: Int? = 3,
+}
 
 // Each row is a name, a right ascension, a declination and perhaps a magnitude. A header may put
 // them in another order. One bad row refuses the whole list, so that no star goes missing unseen.
 pub fn read(text: Str) -> List<Star> fails BadList {
-  var stars = List<Star>(), names = Set<Text>(), columns = Columns {}
+  var stars = List<Star>(), names = Set<Text>(), columns = Columns {}, may_be_hours = true
   for index, line in text.replace("\u{feff}", "").lines() {
     if line.is_blank() or line.trim().starts_with("#") { continue }
     {
@@ -25,6 +39,7 @@ pub fn read(text: Str) -> List<Star> fails BadList {
 
       star = read_star(cells, columns)
       if not names.add(star.name) { refuse("“{star.name}” is listed twice.") }
+      if cells[columns.ra].to_float() is none or star.ra > 24.0 { may_be_hours = false }
       stars.push(star)
     } catch problem {
       refuse("Line {index + 1}: {problem.reason}")
@@ -34,6 +49,13 @@ pub fn read(text: Str) -> List<Star> fails BadList {
   if stars.is_empty() { refuse("There are no stars in that list.") }
   if stars.size > max_stars {
     refuse("A list can have at most {max_stars.with_commas()} stars.")
+  }
+
+  if columns.ra_unit == :unstated and stars.size >= 3 and may_be_hours {
+    refuse(
+      "These right ascensions could be in hours or in degrees. Name their column ra_hours or "
+        + "ra_deg in a header, as in “name, ra_hours, dec, mag”."
+    )
   }
 
   stars
@@ -48,13 +70,22 @@ fn split_cells(line: Str) -> List<Text> {
 
 fn read_header(cells: [Text]) -> Columns? {
   titles = cells.map(cell => cell.lower_ascii())
+  ra = titles.find_where(title => unit_of(title) != :unstated)
+    else try titles.find_where(title => title is "ra" | "raj2000" | "right ascension")
   Columns {
     count: titles.size,
     name: titles.find_where(title => title is "name" | "star" | "id") else 0,
-    ra: try titles.find_where(title => title is "ra" | "raj2000" | "right ascension"),
+    ra,
+    ra_unit: unit_of(titles[ra]),
     dec: try titles.find_where(title => title is "dec" | "dej2000" | "declination"),
     magnitude: titles.find_where(title => title is "mag" | "vmag" | "magnitude"),
   }
+}
+
+table unit_of(title: Str) -> Unit {
+  "ra_hours" => :hours
+  "ra_deg"   => :degrees
+  else       => :unstated
 }
 
 fn read_star(cells: [Text], columns: Columns) -> Star {
@@ -73,7 +104,8 @@ fn read_star(cells: [Text], columns: Columns) -> Star {
   (name, ra, dec) = (cells[columns.name], cells[columns.ra], cells[columns.dec])
   var star = Star {
     name,
-    ra: read_ra(ra) else refuse("“{ra}” isn't a right ascension, such as 06:45:09 or 101.287."),
+    ra: read_ra(ra, columns.ra_unit)
+      else refuse("“{ra}” isn't a right ascension, {columns.ra_unit.hint}."),
     dec: read_dec(dec) else refuse("“{dec}” isn't a declination, such as -16:42:58 or -16.716."),
   }
 
@@ -84,9 +116,13 @@ fn read_star(cells: [Text], columns: Columns) -> Star {
   star
 }
 
-// A plain number is in degrees, and one with minutes is in hours.
-fn read_ra(text: Str) -> RightAscension? {
-  RightAscension.of(text.to_float() else (15.0 * try read_sixtieths(text)))
+// A plain number is in degrees unless the header says otherwise, and one with minutes is in hours.
+fn read_ra(text: Str, unit: Unit) -> RightAscension? {
+  RightAscension.of(match unit {
+    :unstated => text.to_float() else (15.0 * try read_sixtieths(text))
+    :hours => 15.0 * (text.to_float() else try read_sixtieths(text))
+    :degrees => try text.to_float()
+  })
 }
 
 fn read_dec(text: Str) -> Latitude? {
