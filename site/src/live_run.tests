@@ -1,0 +1,43 @@
+// The page against the real clock, on the example's night of 2027-03-02.
+import json
+import test_tabs { BrowserTab, css, open_tab, wait }
+import time
+import ./page_helpers { saved_run }
+import ./rules/angles { degree }
+import ./rules/example
+import ./rules/run { Run }
+import ./rules/star_list
+
+with test_tabs
+
+// Zaurak goes under the lowest altitude at about 03:24:35.
+const sirius_and_zaurak = "Sirius, 101.287, -16.716\nZaurak, 59.507, -13.509"
+
+fn wait_until(clock: Str) {
+  wait((time.parse("2027-03-02T{clock}Z") else panic("that's a time")) - Clock.now())
+}
+
+// Opens the page at this time, on a list that was entered before the run began.
+fn open_at(clock: Str, list: Str, parked_at: Int = -120) -> BrowserTab {
+  var setup = example.tonight(Clock.now()).setup
+  setup.park.turn = parked_at * degree
+  wait_until(clock)
+  tab = open_tab("/")
+  tab.store(:unsent, "run", json.encode(Run(setup, star_list.read(list))))
+  tab
+}
+
+test "a late Measured doesn't go on to a star that has set, and one Undo takes it back" {
+  set_time_limit(120s)
+  tab = open_at("02:59:00", sirius_and_zaurak)
+  planned = saved_run(tab)
+  visits = planned.tour().visits
+  expect visits.map(it => (it.arrival.second, it.departure.second)) == [(29, 79), (122, 172)]
+  wait_until("03:30:00")
+  tab.click("Measured")
+  expect saved_run(tab).measured == visits[..1]
+  expect tab.has_text(css(".next"), "No more fit in this run")
+  tab.click("Undo")
+  expect saved_run(tab) == planned and tab.texts(css(".next h2")) == ["Sirius Next, 1 of 2"]
+  expect tab.is_visible("The measurement of Sirius was taken back. Redo restores it.")
+}
