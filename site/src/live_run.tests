@@ -41,3 +41,51 @@ test "a late Measured doesn't go on to a star that has set, and one Undo takes i
   expect saved_run(tab) == planned and tab.texts(css(".next h2")) == ["Sirius Next, 1 of 2"]
   expect tab.is_visible("The measurement of Sirius was taken back. Redo restores it.")
 }
+
+fn press(tab: BrowserTab, control: Str) {
+  if control == "m" { tab.press("m") } else { tab.click(control) }
+}
+
+// Sirius is planned until 03:01:19, and the run until 04:00:00.
+test "Measured and Skip plan on from the real time, just when it's in the run and past the plan's" {
+  set_time_limit(120s)
+  tab = open_at("01:59:00", sirius_and_zaurak)
+  planned = saved_run(tab)
+  cases: List<(Text, Text, Text)> = [
+    ("02:00:00", "03:01:19", "03:00:00"),
+    ("03:00:00", "03:01:19", "03:00:00"),
+    ("03:01:00", "03:01:19", "03:01:00"),
+    ("03:01:19", "03:01:19", "03:01:19"),
+    ("03:01:20", "03:01:20", "03:01:20"),
+    ("03:05:00", "03:05:00", "03:05:00"),
+    ("03:59:59", "03:59:59", "03:59:59"),
+    ("04:00:00", "03:01:19", "03:00:00"),
+  ]
+
+  for (real, after_measuring, after_skipping) in cases {
+    wait_until(real)
+    for control in ["Measured", "m", "Skip"] {
+      press(tab, control)
+      if control == "Skip" {
+        expect tab.is_visible("Planned from the parked position at {after_skipping}.")
+      } else {
+        expect tab.is_visible("Planned from Sirius, the last star measured, at {after_measuring}.")
+        expect saved_run(tab).measured == planned.tour().visits[..1]
+        expect tab.has_text(css(".next"), "03:02:02 UTC") == (after_measuring == "03:01:19")
+      }
+
+      tab.press("ctrl+z")
+      expect saved_run(tab) == planned
+    }
+  }
+}
+
+test "a few minutes late, the next star is given time for its slew" {
+  set_time_limit(120s)
+  tab = open_at("03:05:00", sirius_and_zaurak)
+  tab.press("m")
+  expect tab.has_text(css(".next h2"), "Zaurak") and tab.has_text(css(".where"), "03:05:44 UTC")
+  tab.click("Undo")
+  tab.click("Skip")
+  expect tab.texts(css(".next h2")) == ["Zaurak Next, 1 of 1"]
+}
