@@ -1,6 +1,6 @@
 // The page against the real clock, on the example's night of 2027-03-02.
 import json
-import test_tabs { BrowserTab, css, open_tab, wait }
+import test_tabs { BrowserTab, css, open_blank_tab, wait }
 import time
 import ./page_helpers { saved_run }
 import ./rules/angles { degree }
@@ -21,8 +21,11 @@ fn wait_until(clock: Str) {
 fn open_at(clock: Str, list: Str, parked_at: Int = -120) -> BrowserTab {
   var setup = example.tonight(Clock.now()).setup
   setup.park.turn = parked_at * degree
+
+  // A wait before there's any tab would count twice on the page's clock.
+  tab = open_blank_tab()
   wait_until(clock)
-  tab = open_tab("/")
+  tab.visit("/")
   tab.store(:unsent, "run", json.encode(Run(setup, star_list.read(list))))
   tab
 }
