@@ -25,10 +25,16 @@ It opens on the coming night at Cerro Pachón, with a made-up telescope and inve
 
 1. Enter your own under **Site and time**, **Telescope** and **Horizon**. Under **Stars**, paste or open a list, with lines such as `Sirius, 06:45:09, -16:42:58, -1.5`.
 2. Click a star to pin it, or choose **Cloud** and drag over the chart. With the focus on the chart, the arrow keys and Enter do the same. **Preview** plays the hour in a minute, above a graph of how far the cable is wound.
-3. During the run, the card says where to point and how to wind the cable. Press **Measured** or **Skip** for each star. If you fall behind, **Wait 1 min** gives up a minute, and **Catch up** goes by the real clock.
+3. During the run, the card says where to point and how to wind the cable. Press **Measured** or **Skip** for each star. If you fall behind, both catch up with the real clock, as **Catch up** does. **Wait 1 min** gives up a minute.
 4. Download the timetable as CSV. Its `cable` column says which way the mount has to be wound.
 
 Each change replans from the last star measured, and can be undone. The run is kept in the browser.
+
+## Keeping to the real clock
+
+A run is *live* while the real clock is within it. At any other time the buttons ignore the clock, for rehearsal. The clock alone never changes the run.
+
+- **Measured** records the visit as planned. If the real time is past that visit's end, it then catches up, so the rest is planned from the real time. **Skip** catches up too. One Undo takes back the whole press.
 
 ## The rules, and what's proved
 

@@ -35,5 +35,5 @@ pub fn press(event: KeyEvent) {
 }
 
 fn measure_next() {
-  session.apply(:measure(session.tour.visits.first() else return))
+  session.apply(:measure(session.tour.visits.first() else return, Clock.now()))
 }

@@ -13,8 +13,10 @@ with test_tabs
 // Zaurak goes under the lowest altitude at about 03:24:35.
 const sirius_and_zaurak = "Sirius, 101.287, -16.716\nZaurak, 59.507, -13.509"
 
+// The page's clock counts whole milliseconds, and the test's is a fraction of one ahead.
 fn wait_until(clock: Str) {
-  wait((time.parse("2027-03-02T{clock}Z") else panic("that's a time")) - Clock.now())
+  wanted = time.parse("2027-03-02T{clock}Z") else panic("that's a time")
+  wait(wanted - Clock.now().round_down(1ms))
 }
 
 // Opens the page at this time, on a list that was entered before the run began.

@@ -1,7 +1,6 @@
 // What to point at next, and the buttons that move the run along.
 import icons { Icon }
 import ../rules/itinerary { Stop }
-import ../rules/setup { Second }
 import ../session
 import ../wording { clock, degrees }
 
@@ -12,12 +11,6 @@ task keep_time {
     await sleep(1s)
     @real_time = Clock.now()
   }
-}
-
-// How far into the run the real clock is. It's none before the run and after it.
-live real_second: Second? = {
-  elapsed = (@real_time - session.setup.night.start).ms().floor_div(1000)
-  if elapsed < session.setup.seconds() { Second.of(elapsed) } else { none }
 }
 
 fn wait_a_minute() {
@@ -63,20 +56,23 @@ view Target(stop: Stop) {
   // Taking the focus from a half-finished entry would replan, and change the star under the click.
   <div class="row" on.mousedown={event.prevent_default()}>
     // The later clicks of a multiple click would land on the following stars. A key counts as 0.
-    <button class="primary" on.click={if event.click_count <= 1 { session.apply(:measure(visit)) }}>
+    <button
+      class="primary"
+      on.click={if event.click_count <= 1 { session.apply(:measure(visit, Clock.now())) }}
+    >
       <Icon name={icons.check}/>"Measured"
     </button>
     <button
       data-tip="Leave this star out, and replan"
-      on.click={if event.click_count <= 1 { session.apply(:mark(name, :skipped)) }}
+      on.click={if event.click_count <= 1 { session.apply(:skip(name, Clock.now())) }}
     >
       "Skip"
     </button>
     <button data-tip="Running late? Replan with a minute less" on.click={wait_a_minute()}>
       "Wait 1 min"
     </button>
-    if @real_second is some(second) and second > session.run.now {
-      <button data-tip="Replan from the real time" on.click={session.apply(:wait_until(second))}>
+    if session.run.is_late(@real_time) {
+      <button data-tip="Replan from the real time" on.click={session.apply(:catch_up(Clock.now()))}>
         "Catch up"
       </button>
     }

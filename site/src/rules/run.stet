@@ -11,9 +11,12 @@ import ./visit { Conditions, Fix, Visit }
 
 pub type Mark = pinned | skipped
 
+// `at` is the real time of a press.
 pub type Change =
   // This carries the visit that was shown, since the tour may just have changed.
-  | measure(Visit)
+  | measure(shown: Visit, at: Moment)
+  | skip(name: Text, at: Moment)
+  | catch_up(at: Moment)
   | mark(name: Text, mark: Mark?)
   | paint(patch: Clouds)
   | erase(patch: Clouds)
@@ -138,7 +141,7 @@ pub fn Run.apply(edit self, change: Change) fails Refusal {
   // Measured stars keep their records and their order, and only measuring adds to them.
   claim @measured.size >= (old @measured).size
   claim every i in 0..(old @measured).size { identical(@measured[i], (old @measured)[i]) }
-  claim if change is not :measure(_) { identical(@measured, old @measured) }
+  claim if change is not :measure(_, _) { identical(@measured, old @measured) }
 
   // What's recorded is the tour's first visit, so it kept the tour's rules.
   claim if @measured.size > (old @measured).size {
@@ -146,9 +149,10 @@ pub fn Run.apply(edit self, change: Change) fails Refusal {
   }
 
   // Measuring the next visit does record it, and one at any other time or place is refused.
-  claim if change is :measure(shown) {
+  claim if change is :measure(shown, at) {
     if (old self).tour().visits.first() is some(next) and next == shown {
-      identical(@measured, old @measured + [next]) and @now == next.departure.second
+      identical(@measured, old @measured + [next])
+        and @now == caught_up(@setup, next.departure.second, at)
     } else {
       fails
     }
@@ -161,6 +165,13 @@ pub fn Run.apply(edit self, change: Change) fails Refusal {
     }
   }
 
+  claim if change is :skip(name, _) {
+    @marks.get(name) == :skipped and every other: Text {
+      other == name or @marks.get(other) == (old @marks).get(other)
+    }
+  }
+
+  claim if change is :skip(_, at) | :catch_up(at) { @now == caught_up(@setup, old @now, at) }
   claim if change is :wait_until(second) { @now == max(old @now, min(second, @setup.minutes * 60)) }
   claim identical(@stars, if change is :use_stars(stars) { stars } else { old @stars })
   claim identical(@setup, if change is :set_up(setup, _) and succeeds { setup } else { old @setup })
@@ -176,13 +187,13 @@ pub fn Run.apply(edit self, change: Change) fails Refusal {
   }
 
   // A pin or a skip lasts until it's changed, or its star leaves the list.
-  claim if change is not :mark(_, _) {
+  claim if change is not :mark(_, _) | :skip(_, _) {
     every star in @stars { @marks.get(star.name) == (old @marks).get(star.name) }
   }
 
-  // Only a new start sets the clock back, and only measuring and waiting use up time.
+  // Only a new start sets the clock back, and only measuring, catching up and waiting use up time.
   claim @now >= old @now or @setup.night.start != old @setup.night.start
-  claim if change is not :measure(_) | :wait_until(_) {
+  claim if change is not :measure(_, _) | :skip(_, _) | :catch_up(_) | :wait_until(_) {
     @now == if @setup.night.start == old @setup.night.start { old @now } else { 0 }
   }
 
@@ -192,12 +203,20 @@ pub fn Run.apply(edit self, change: Change) fails Refusal {
   }
 
   claim if fails {
-    change is :set_up(_, _) | :measure(_) and identical(self, old self)
+    change is :set_up(_, _) | :measure(_, _) and identical(self, old self)
   }
 
   match change {
-    // The rest of the tour stands, so that it doesn't shift under people who are following it.
-    :measure(shown) => return @measure(shown)
+    // Unless the run is late, the tour stands, so that it doesn't shift under those following it.
+    :measure(shown, at) => {
+      @measure(shown)
+      return @catch_up(at)
+    }
+    :skip(name, at) => {
+      @marks[name] = :skipped
+      if @is_late(at) { return @catch_up(at) }
+    }
+    :catch_up(at) => return @catch_up(at)
     :mark(name, some(mark)) => @marks[name] = mark
     :mark(name, none) => @marks.retain((other, _) => other != name)
     :paint(patch) => @clouds.add(patch)
@@ -208,6 +227,11 @@ pub fn Run.apply(edit self, change: Change) fails Refusal {
   }
 
   @replan()
+}
+
+// A live run goes on from the real time, if that's later than the planned one.
+spec fn caught_up(setup: Setup, planned: Int, time: Moment) -> Int {
+  if setup.live_second(time) is some(real) { max(planned, real) } else { planned }
 }
 
 spec fn Run.agrees_with(self, setup: Setup) -> Bool {
@@ -224,6 +248,16 @@ fn Run.measure(edit self, shown: Visit) {
   @measured.push(visits[0])
   @now = visits[0].departure.second
   @proposed = visits[1..]
+}
+
+pub fn Run.is_late(self, time: Moment) -> Bool {
+  @setup.live_second(time) is some(second) and second > @now
+}
+
+fn Run.catch_up(edit self, time: Moment) {
+  if not @is_late(time) { return }
+  @now = @setup.live_second(time) else panic("a late run is live")
+  @replan()
 }
 
 fn Run.set_up(edit self, setup: Setup, shown: Setup) {

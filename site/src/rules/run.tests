@@ -3,13 +3,13 @@ import ./angles { degree }
 import ./clouds { Brush }
 import ./coverage
 import ./invented
-import ./samples { plain_setup }
+import ./samples { plain_setup, rehearsal }
 import ./sky { Latitude }
 import ./spot { Spot }
 
 fn run_with_measured(count: Int) -> Run {
   var run = Run(plain_setup(), invented.stars())
-  for visit in run.tour().visits[..count] { run.apply(:measure(visit)) }
+  for visit in run.tour().visits[..count] { run.apply(:measure(visit, rehearsal)) }
   run
 }
 
@@ -23,9 +23,9 @@ fn cloud_over(visit: Visit) -> Clouds {
 test "measuring records only the next star, and leaves the rest of the tour as it was" {
   var run = Run(plain_setup(), invented.stars())
   planned = run.tour().visits
-  for i in 0..3 { run.apply(:measure(planned[i])) }
+  for i in 0..3 { run.apply(:measure(planned[i], rehearsal)) }
   for i in [2, 7] {
-    expect run.apply(:measure(planned[i])) fails Refusal.tour_is_newer
+    expect run.apply(:measure(planned[i], rehearsal)) fails Refusal.tour_is_newer
   }
 
   expect run.measured == planned[..3] and run.tour().visits == planned[3..]
@@ -67,18 +67,29 @@ test "a run reads back whatever its stars are called, and whatever its site and 
 
   // The list's reader refuses a magnitude that isn't finite.
   var run = Run(setup, stars.filter(star => (star.magnitude else 0.0).is_finite()))
-  for visit in run.tour().visits { run.apply(:measure(visit)) }
+  for visit in run.tour().visits { run.apply(:measure(visit, setup.night.start)) }
   expect json.decode<Run>(json.encode(run)) == run
 }
 
-type Step = measure | pin(u8) | skip | cloud(u8) | clear_sky | wait(u8) | shorten_cable(u8)
+type Step =
+  | measure(late: i8)
+  | pin(u8)
+  | skip(late: i8)
+  | catch_up(late: u8)
+  | cloud(u8)
+  | clear_sky
+  | wait(u8)
+  | shorten_cable(u8)
+
+fn real_time(run: Run, second: Int) -> Moment { run.setup.night.start + 1s * second }
 
 fn change_for(run: Run, step: Step) -> Change? {
   visits = run.tour().visits
   match step {
-    :measure => :measure(try visits.first())
+    :measure(late) => :measure(try visits.first(), real_time(run, run.now + late))
     :pin(n) => :mark(run.stars[n].name, :pinned)
-    :skip => :mark((try visits.first()).star.name, :skipped)
+    :skip(late) => :skip((try visits.first()).star.name, real_time(run, run.now + late))
+    :catch_up(late) => :catch_up(real_time(run, run.now + late))
     :cloud(n) => :paint(cloud_over(try (run.measured + visits).get(n % 8)))
     :clear_sky => :erase(run.clouds)
     :wait(seconds) => :wait_until(run.now + seconds)
@@ -187,7 +198,7 @@ test "a version is restored only over the run that was shown, and never reorders
   (earlier, later) = (run_with_measured(1), run_with_measured(2))
   var run = copy later, other = run_with_measured(0)
   other.apply(:mark(later.measured[0].star.name, :skipped))
-  other.apply(:measure(other.tour().visits[0]))
+  other.apply(:measure(other.tour().visits[0], rehearsal))
   expect not run.restore(other, later) and not run.restore(earlier, other) and run == later
   expect run.restore(earlier, later) and run == earlier
   expect run.restore(later, earlier) and run == later

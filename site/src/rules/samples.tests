@@ -15,6 +15,9 @@ pub const plain_mount = Mount {
   max_turn: 270 * degree,
 }
 
+// A real time at which no run in these tests is live.
+pub const rehearsal = Moment.epoch()
+
 pub fn pose(turn: Int, altitude: Int) -> Pose {
   Pose { turn: turn * degree, altitude: altitude * degree }
 }

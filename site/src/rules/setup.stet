@@ -49,6 +49,16 @@ pub Setup is Json
 
 pub fn Setup.seconds(self) -> Second { @minutes * 60 }
 
+// How far into the run a real time is. It's none before the run and after it, when it isn't live.
+pub fn Setup.live_second(self, time: Moment) -> Second? {
+  spec elapsed_ms = time.ms() - @night.start.ms()
+  claim (result is not none) == (0 <= elapsed_ms < @minutes * 60_000)
+  claim if result is some(second) { second * 1000 <= elapsed_ms < (second + 1) * 1000 }
+
+  elapsed = (time.ms() - @night.start.ms()).floor_div(1000)
+  if elapsed < @seconds() { Second.of(elapsed) } else { none }
+}
+
 // Whether the telescope could see this part of the sky on a clear night.
 pub fn Setup.can_see(self, direction: Direction) -> Bool {
   @mount.min_altitude <= direction.altitude <= @mount.max_altitude
