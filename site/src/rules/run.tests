@@ -118,6 +118,20 @@ test "whatever happens, all that's proposed is safe, and the record stays in ord
   }
 }
 
+test "a run that's three seconds late at every star keeps each next star, and covers the sky" {
+  set_time_limit(120s)
+  var run = run_with_measured(0)
+  while run.tour().visits is [first, second, ..] {
+    run.apply(:measure(first, real_time(run, first.departure.second + 3)))
+    if second.departure.second + 10 > run.setup.seconds() { break }
+    expect run.tour().visits.first()?.star == second.star
+  }
+
+  expect run.measured.size >= 50
+  expect (coverage.measure(run.setup, run.measured.map(sampled_point))?.percent_sampled else 0)
+    >= 95
+}
+
 test "a new start forgets the time that was spent waiting" {
   var run = run_with_measured(0), later = plain_setup()
   later.night.start += 1h
