@@ -1,5 +1,6 @@
+import random
 import time
-import ./angles { degree }
+import ./angles { degree, half_turn }
 import ./clouds { Brush }
 import ./coverage
 import ./invented
@@ -130,6 +131,54 @@ test "a run that's three seconds late at every star keeps each next star, and co
   expect run.measured.size >= 50
   expect (coverage.measure(run.setup, run.measured.map(sampled_point))?.percent_sampled else 0)
     >= 95
+}
+
+// The winding of a visit that begins in the very second that the telescope gets to the star.
+fn going_straight_to(tour: Tour, star: Star, near: Int) -> Int? {
+  (conditions, from) = (tour.conditions, tour.origin)
+  for second in from.second..conditions.setup.seconds() {
+    visit = conditions.visit_at(star, second, near) else continue
+    slew = conditions.setup.mount.slew_seconds(from.pose, visit.arrival.pose)
+    if from.second + slew == second and visit.is_safe(conditions) { return visit.arrival.pose.turn }
+  }
+
+  none
+}
+
+test "however a run catches up, its next star stays next if it can, and keeps its winding" {
+  set_time_limit(120s)
+  var rng = random.new(each(0..60)), setup = plain_setup(), clouds = Clouds {}
+  setup.night.latitude = 140.0 * rng.float() - 70.0
+  setup.dwell_seconds = 1 + rng.below(300)
+  limit = [120, 180, 200, 270][rng.below(4)] * degree
+  (setup.mount.min_turn, setup.mount.max_turn) = (-limit, limit)
+  for _ in 0..rng.below(12_000) { clouds.cells.add((rng.below(90) - 45, rng.below(90) - 45)) }
+  var run = Run(setup, invented.stars()[..60])
+  run.apply(:paint(clouds))
+  for _ in 0..3 { run.apply(:mark(run.stars[rng.below(60)].name, :pinned)) }
+
+  while run.tour().visits is [first, second, ..] {
+    late = 1 + rng.below([5, 60, 600][rng.below(3)])
+    (change, next) = match rng.below(3) {
+      0 => (Change.measure(first, real_time(run, first.departure.second + late)), second)
+      1 => (Change.skip(first.star.name, real_time(run, run.now + late)), second)
+      else => (Change.catch_up(real_time(run, run.now + late)), first)
+    }
+
+    if first.departure.second + late >= setup.seconds() { break }
+    run.apply(change)
+    tour = run.tour()
+    expect tour.visits == run.proposed
+    turn = next.arrival.pose.turn
+    is_on_the_way =
+      going_straight_to(tour, next.star, turn) is some(it) and (it - turn).abs() < half_turn
+    if is_on_the_way or tour.origin.can_reach(next.arrival, setup.mount) {
+      expect tour.visits.first()?.star == next.star
+      expect (tour.visits[0].arrival.pose.turn - turn).abs() < half_turn
+    } else if going_straight_to(tour, next.star, tour.origin.pose.turn) is not none {
+      expect tour.visits.first()?.star == next.star
+    }
+  }
 }
 
 test "a new start forgets the time that was spent waiting" {
