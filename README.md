@@ -35,6 +35,7 @@ Each change replans from the last star measured, and can be undone. The run is k
 A run is *live* while the real clock is within it. At any other time the buttons ignore the clock, for rehearsal. The clock alone never changes the run.
 
 - **Measured** records the visit as planned. If the real time is past that visit's end, it then catches up, so the rest is planned from the real time. **Skip** catches up too. One Undo takes back the whole press.
+- **Catching up keeps the next star next,** if it can be visited at its planned time or as soon as the telescope gets there, and keeps its winding too if it can. After Skip, that's the star that followed the skipped one. Later stars may change, and a pin doesn't go ahead of it.
 
 ## The rules, and what's proved
 

@@ -1,5 +1,6 @@
 // A calibration run: what's been entered, what's been measured, and what's proposed for the rest.
 import json { Json }
+import ../planner/catching_up { plan_keeping }
 import ../planner/planner { Request, plan }
 import ./clouds { Clouds }
 import ./coverage { sampled_point }
@@ -256,8 +257,9 @@ pub fn Run.is_late(self, time: Moment) -> Bool {
 
 fn Run.catch_up(edit self, time: Moment) {
   if not @is_late(time) { return }
+  visits = @tour().visits
   @now = @setup.live_second(time) else panic("a late run is live")
-  @replan()
+  @proposed = plan_keeping(@request(), visits.first())
 }
 
 fn Run.set_up(edit self, setup: Setup, shown: Setup) {

@@ -158,7 +158,7 @@ test "however a run catches up, its next star stays next if it can, and keeps it
   for _ in 0..3 { run.apply(:mark(run.stars[rng.below(60)].name, :pinned)) }
 
   while run.tour().visits is [first, second, ..] {
-    late = 1 + rng.below([5, 60, 600][rng.below(3)])
+    late = 1 + rng.below([5, 60, 600, 1800][rng.below(4)])
     (change, next) = match rng.below(3) {
       0 => (Change.measure(first, real_time(run, first.departure.second + late)), second)
       1 => (Change.skip(first.star.name, real_time(run, run.now + late)), second)

@@ -1,0 +1,43 @@
+// Replans a run that has fallen behind. The telescope may already be slewing to the next star, so
+// that one stays next if it can.
+import ../rules/angles { half_turn }
+import ../rules/coverage { sampled_point }
+import ../rules/visit { Conditions, Fix, Visit }
+import ./planner { Request, plan }
+
+pub fn plan_keeping(request: Request, next: Visit?) -> List<Visit> {
+  planned = next else return plan(request)
+  kept = retimed(request.conditions, request.origin, planned) else return plan(request)
+  rest = Request {
+    conditions: request.conditions,
+    origin: kept.departure,
+    pinned: request.pinned.filter(star => star.name != kept.star.name),
+    others: request.others.filter(star => star.name != kept.star.name),
+    measured: request.measured + [sampled_point(kept)],
+    current: if request.current.first() == kept { request.current[1..] } else { [] },
+  }
+
+  [kept] + plan(rest)
+}
+
+// A visit to the same star, at its planned time or as soon as the telescope gets there. It's the
+// earliest that keeps the planned winding, or else the earliest with another.
+fn retimed(conditions: Conditions, from: Fix, planned: Visit) -> Visit? {
+  (mount, turn) = (conditions.setup.mount, planned.arrival.pose.turn)
+  var choices: List<Visit> = [planned]
+
+  // `catch_star` would give up on a star that's crossing the cable's limit as the slew begins.
+  for near in [turn, from.pose.turn] {
+    for second in from.second..conditions.setup.seconds() {
+      visit = conditions.visit_at(planned.star, second, near) else continue
+
+      // Slews take whole seconds, so a star that's coming nearer may be met with one to spare.
+      spare = second - from.second - mount.slew_seconds(from.pose, visit.arrival.pose)
+      if spare is 0 | 1 { choices.push(visit) }
+    }
+  }
+
+  choices
+    .filter(visit => from.can_reach(visit.arrival, mount) and visit.is_safe(conditions))
+    .min_by(visit => ((visit.arrival.pose.turn - turn).abs() > half_turn, visit.arrival.second))
+}
