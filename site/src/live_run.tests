@@ -94,3 +94,53 @@ test "a few minutes late, the next star is given time for its slew" {
   tab.click("Skip")
   expect tab.texts(css(".next h2")) == ["Zaurak Next, 1 of 1"]
 }
+
+fn warnings(tab: BrowserTab) -> List<Text> { tab.texts(css(".next [role=alert]")) }
+
+fn out_of_reach(star: Str) -> Text { "{star} is out of reach now. Catch up before you slew." }
+
+fn not_yet(star: Str, arrival: Str) -> Text { "{star} isn't in reach yet. Wait until {arrival}." }
+
+// Following Kraz from -264° passes -270° at about 03:53:25.
+test "the card gives no winding that would now pass the cable limit" {
+  set_time_limit(120s)
+  tab = open_at("03:50:00", "Kraz, 188.597, -23.397", parked_at: -260)
+  expect warnings(tab) == [] and tab.is_visible("Wind the cable to -264.0°.")
+  wait_until("03:55:00")
+  expect warnings(tab) == [out_of_reach("Kraz")] and not tab.has_text(css(".next"), "°")
+
+  // It may have been measured in time.
+  planned = saved_run(tab).tour().visits
+  tab.click("Measured")
+  expect saved_run(tab).measured == planned
+  tab.click("Undo")
+
+  tab.click("Catch up")
+  expect warnings(tab) == [] and tab.has_text(css(".where"), "03:58:00 UTC")
+  expect tab.has_text(css(".next"), "Wind the cable to 89.4°, the long way around.")
+}
+
+// It clears the eastern obstruction at about 03:32:30.
+test "the card says to wait for a star that's still hidden" {
+  set_time_limit(120s)
+  tab = open_at("03:10:00", "Vindemiatrix, 195.544, 10.959")
+  expect warnings(tab) == [not_yet("Vindemiatrix", "03:33:00")]
+  tab.click("Catch up")
+  expect warnings(tab) == [not_yet("Vindemiatrix", "03:33:00")]
+  wait_until("03:33:10")
+  expect warnings(tab) == [] and tab.has_text(css(".where"), "03:33:00 UTC")
+}
+
+const run_is_over = "This run is over, and its positions are out of date."
+
+test "a run that's reopened after its end says so, and can still be rehearsed" {
+  set_time_limit(120s)
+  tab = open_at("05:00:00", sirius_and_zaurak)
+  tab.reload()
+  expect tab.has_text(css(".next h2"), "Sirius") and warnings(tab) == [run_is_over]
+  tab.click("Measured")
+  expect tab.has_text(css(".next h2"), "Zaurak") and tab.has_text(css(".where"), "03:02:02 UTC")
+  expect warnings(tab) == [run_is_over]
+  tab.click("Measured")
+  expect tab.is_visible("2 stars measured") and warnings(tab) == []
+}
