@@ -3,10 +3,17 @@ import json
 import test_tabs { BrowserTab, css, open_blank_tab, wait }
 import time
 import ./page_helpers { saved_run }
-import ./rules/angles { degree }
+import ./rules/angles { degree, full_turn, half_turn }
+import ./rules/clouds { Brush, Clouds }
 import ./rules/example
 import ./rules/run { Run }
+import ./rules/samples { plain_setup, pose, star_at, toward }
+import ./rules/setup { Obstruction, Setup }
+import ./rules/sky { Sky }
+import ./rules/spot { Spot }
 import ./rules/star_list
+import ./rules/visit { Visit }
+import ./wording
 
 with test_tabs
 
@@ -14,9 +21,10 @@ with test_tabs
 const sirius_and_zaurak = "Sirius, 101.287, -16.716\nZaurak, 59.507, -13.509"
 
 // The page's clock counts whole milliseconds, and the test's is a fraction of one ahead.
+fn wait_for(moment: Moment) { wait(moment - Clock.now().round_down(1ms)) }
+
 fn wait_until(clock: Str) {
-  wanted = time.parse("2027-03-02T{clock}Z") else panic("that's a time")
-  wait(wanted - Clock.now().round_down(1ms))
+  wait_for(time.parse("2027-03-02T{clock}Z") else panic("that's a time"))
 }
 
 // Opens the page at this time, on a list that was entered before the run began.
@@ -143,4 +151,78 @@ test "a run that's reopened after its end says so, and can still be rehearsed" {
   expect warnings(tab) == [run_is_over]
   tab.click("Measured")
   expect tab.is_visible("2 stars measured") and warnings(tab) == []
+}
+
+// Where a star is as three hours begin, and the cable's limits. Over the top, it turns the mount
+// by more than 180° before it gets to the limit.
+table Fate     | azimuth: Int | altitude: Int | min_turn: Int | max_turn: Int {
+  sets         | 270          | 25            | -270          | 270
+  rises        | 90           | 12            | -270          | 270
+  too_high     | 100          | 73            | -270          | 270
+  ridge        | 220          | 45            | -270          | 270
+  cloud        | 20           | 45            | -270          | 270
+  upper_limit  | 160          | 60            | -270          | 200
+  over_the_top | 92           | 73            | -90           | 300
+}
+
+fn run_for(fate: Fate) -> Run {
+  var setup = Setup { ..plain_setup(), minutes: 180, park: pose(90, 80) }
+  setup.night.start += 53 * 86_164s  // The sky is the same after a whole number of sidereal days.
+  (setup.mount.min_turn, setup.mount.max_turn) = (fate.min_turn * degree, fate.max_turn * degree)
+  setup.obstructions = [Obstruction { from: 200 * degree, to: 240 * degree, height: 35 * degree }]
+  var run = Run(setup, [star_at("Star", fate.azimuth, fate.altitude)]), clouds = Clouds {}
+  spot = Spot.showing(toward(0, 47))
+  clouds.stroke(Brush { radius: 5.0 }, spot, spot)
+  run.apply(:paint(clouds))
+  run
+}
+
+// The turn at each second of the run, for a mount that follows the star from the visit's winding.
+fn followed(run: Run, visit: Visit) -> List<Int> {
+  sky = Sky(run.setup.night)
+  var turns = List<Int>(), turn = 0
+  for second in 0..run.setup.seconds() {
+    turn += (sky.locate(visit.star, second).azimuth - turn + half_turn).floor_mod(full_turn)
+      - half_turn
+    turns.push(turn)
+  }
+
+  turns.map(it => it - turns[visit.arrival.second] + visit.arrival.pose.turn)
+}
+
+test "however a star comes into reach or leaves it, the card changes in that second" {
+  set_time_limit(120s)
+  run = run_for(Fate.all[each(0..Fate.all.size)])
+  (tour, start) = (run.tour(), run.setup.night.start)
+  visit = tour.visits[0]
+  tab = open_blank_tab()
+  wait_for(start - 100ms)
+  tab.visit("/")
+  tab.store(:unsent, "run", json.encode(run))
+  expect warnings(tab) == []
+
+  var expected = List<Text>(), changes = 0
+  for second, turn in followed(run, visit) {
+    is_in_view = tour.conditions.is_open(tour.conditions.sky.locate(visit.star, second))
+    due: List<Text> = if is_in_view and run.setup.mount.cable_allows(turn) {
+      []
+    } else if second < visit.arrival.second {
+      [not_yet("Star", wording.clock(start, visit.arrival.second))]
+    } else {
+      [out_of_reach("Star")]
+    }
+
+    if due == expected { continue }
+    wait_for(start + 1s * second - 50ms)
+    expect warnings(tab) == expected
+    wait(100ms)
+    expect warnings(tab) == due
+      and tab.has_text(css(".next"), "°") == (due != [out_of_reach("Star")])
+    (expected, changes) = (due, changes + 1)
+  }
+
+  wait_for(start + 3h - 50ms)
+  expect changes > 0 and warnings(tab) == expected
+  wait(100ms)
+  expect warnings(tab) == [run_is_over] and saved_run(tab) == run
 }
