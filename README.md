@@ -36,6 +36,8 @@ A run is *live* while the real clock is within it. At any other time the buttons
 
 - **Measured** records the visit as planned. If the real time is past that visit's end, it then catches up, so the rest is planned from the real time. **Skip** catches up too. One Undo takes back the whole press.
 - **Catching up keeps the next star next,** if it can be visited at its planned time or as soon as the telescope gets there, and keeps its winding too if it can. After Skip, that's the star that followed the skipped one. Later stars may change, and a pin doesn't go ahead of it.
+- **The card warns within a second** if its star is hidden at the real time, or following it from the winding shown would then be beyond a cable limit. Before the planned arrival, it says to wait until then. Afterward it says that the star is out of reach and to catch up, in place of the position and winding. Measured still works, since the star may have been measured in time.
+- Once the run has ended, a card that gives a next star warns that the run is over and its positions are out of date.
 
 ## The rules, and what's proved
 

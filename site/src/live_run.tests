@@ -161,7 +161,7 @@ table Fate     | azimuth: Int | altitude: Int | min_turn: Int | max_turn: Int {
   too_high     | 100          | 73            | -270          | 270
   ridge        | 220          | 45            | -270          | 270
   cloud        | 20           | 45            | -270          | 270
-  upper_limit  | 160          | 60            | -270          | 200
+  upper_limit  | 160          | 60            | -160          | 200
   over_the_top | 92           | 73            | -90           | 300
 }
 

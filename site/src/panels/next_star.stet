@@ -1,15 +1,17 @@
 // What to point at next, and the buttons that move the run along.
 import icons { Icon }
 import ../rules/itinerary { Stop }
+import ../rules/warning { warning_for }
 import ../session
 import ../wording { clock, degrees }
 
 var real_time = Clock.now()
 
+// This wakes as each second begins, so that a warning is never more than a second late.
 task keep_time {
   loop {
-    await sleep(1s)
     @real_time = Clock.now()
+    await sleep(@real_time.round_down(1s) + 1s - @real_time)
   }
 }
 
@@ -37,21 +39,34 @@ pub view NextStar() {
 }
 
 view Target(stop: Stop) {
+  live warned = warning_for(stop.visit, session.tour.conditions, @real_time)
+
   visit = stop.visit
   (name, place) = (visit.star.name, visit.arrival.pose.direction())
+  arrival = clock(session.setup.night.start, visit.arrival.second)
 
   <hgroup aria-live="polite">
     <h2>{name} <small>" Next, {stop.number} of {session.stops.size}"</small></h2>
-    <p class="where">
-      "{clock(session.setup.night.start, visit.arrival.second)} UTC · "
-      "azimuth {degrees(place.azimuth)} · altitude {degrees(place.altitude)}"
-    </p>
-    <p>
-      "Wind the cable to {degrees(visit.arrival.pose.turn)}"
-      if stop.goes_long_way() { ", " <strong>"the long way around"</strong> }
-      "."
-    </p>
+    if @warned != :out_of_reach {
+      <p class="where">
+        "{arrival} UTC · azimuth {degrees(place.azimuth)} · altitude {degrees(place.altitude)}"
+      </p>
+      <p>
+        "Wind the cable to {degrees(visit.arrival.pose.turn)}"
+        if stop.goes_long_way() { ", " <strong>"the long way around"</strong> }
+        "."
+      </p>
+    }
   </hgroup>
+  if @warned is some(warned) {
+    <p class="caution" role="alert">
+      match warned {
+        :too_early => "{name} isn't in reach yet. Wait until {arrival}."
+        :out_of_reach => "{name} is out of reach now. Catch up before you slew."
+        :run_is_over => "This run is over, and its positions are out of date."
+      }
+    </p>
+  }
 
   // Taking the focus from a half-finished entry would replan, and change the star under the click.
   <div class="row" on.mousedown={event.prevent_default()}>

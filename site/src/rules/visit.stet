@@ -45,6 +45,20 @@ pub fn Visit.turn_at(self, sky: Sky, second: Int) -> Int {
   unwrap(sky.locate(@star, second).azimuth, @arrival.pose.turn)
 }
 
+// The turn that following the star from its arrival leads to, however much earlier or later. Over
+// hours a star can move more than the half turn that `turn_at` allows, so this goes by minutes.
+pub fn Visit.followed_turn(self, sky: Sky, second: Second) -> Int {
+  claim result.floor_mod(full_turn) == sky.locate(@star, second).azimuth
+
+  var turn: Int = @arrival.pose.turn, reached: Int = @arrival.second
+  loop {
+    reached += (second - reached).clamp(-60, 60)
+    facing = turn.floor_mod(full_turn)
+    turn += unwrap(sky.locate(@star, reached).azimuth, facing) - facing
+    if reached == second { return turn }
+  }
+}
+
 pub fn Visit.is_on_star(self, sky: Sky, fix: Fix) -> Bool {
   claim if result { fix.pose.direction() == sky.locate(@star, fix.second) }
 
