@@ -5,9 +5,11 @@ import ./visit { Conditions, Visit }
 pub type Warning = too_early | out_of_reach | run_is_over
 
 pub fn warning_for(visit: Visit, conditions: Conditions, time: Moment) -> Warning? {
-  spec night = conditions.setup.night
-  claim (result == :run_is_over) == (time.ms() >= night.start.ms() + conditions.setup.minutes * 60_000)
-  claim if time.ms() < night.start.ms() { result is none }
+  spec elapsed_ms = time.ms() - conditions.setup.night.start.ms()
+  claim if elapsed_ms < 0 { result is none }
+  claim (result == :run_is_over) == (elapsed_ms >= conditions.setup.minutes * 60_000)
+
+  // In a live run, there's a warning just when the star is hidden or beyond the cable.
   claim if conditions.setup.live_second(time) is some(real) {
     if is_in_reach(visit, conditions, real) {
       result is none
@@ -19,8 +21,8 @@ pub fn warning_for(visit: Visit, conditions: Conditions, time: Moment) -> Warnin
   (setup, sky) = (conditions.setup, conditions.sky)
   if time.ms() < setup.night.start.ms() { return none }
   second = setup.live_second(time) else return :run_is_over
-  is_in_view = conditions.is_open(sky.locate(visit.star, second))
-  if is_in_view and setup.mount.cable_allows(visit.followed_turn(sky, second)) { return none }
+  (place, turn) = (sky.locate(visit.star, second), visit.followed_turn(sky, second))
+  if conditions.is_open(place) and setup.mount.cable_allows(turn) { return none }
   if second < visit.arrival.second { :too_early } else { :out_of_reach }
 }
 
