@@ -8,17 +8,6 @@ It's a web page with no server, written in Stet. Stet's pages are experimental, 
     stet prove --thorough
     stet test --thorough --scripts
 
-## Questions for the owner
-
-The brief doesn't settle these, and each can do harm as it's built. Please decide them before the page is used at a telescope.
-
-1. **Should a late run be stopped?** The rules hold at each visit's planned time, and **Measured** records that time. If you're late and don't press **Catch up**, or reopen last month's run, the card may name a star that has set. Going by the real clock would prevent that, but rehearsing would need a mode of its own.
-2. **Should it refuse to plan in daylight?** It warns, but neither a visit nor a slew avoids the Sun, or the Moon.
-3. **Should it ask where the telescope is?** New run assumes that it has been parked, and Skip that it's still on the last star measured. If it isn't, the cable figure is still within the limits, but the slew's time and "the long way around" may be wrong.
-4. **Should Undo be able to take back a measurement?** It mends a stray click, but the next change or a reload then loses that measurement for good.
-5. **Should a star list have to state its columns and units?** Otherwise a right ascension in decimal hours is read as degrees, and `Sirius, 06:45, -16,7` as a declination of -16° and a magnitude of 7.
-6. **Should only one tab be able to make changes?** If one tab's save fails and another then saves, their records can't be merged. The first can then only download its CSV.
-
 ## Using it
 
 It opens on the coming night at Cerro Pachón, with a made-up telescope and invented stars.
@@ -39,9 +28,18 @@ A run is *live* while the real clock is within it. At any other time the buttons
 - **The card warns within a second** if its star is hidden at the real time, or following it from the winding shown would then be beyond a cable limit. Before the planned arrival, it says to wait until then. Afterward it says that the star is out of reach and to catch up, in place of the position and winding. Measured still works, since the star may have been measured in time.
 - Once the run has ended, a card that gives a next star warns that the run is over and its positions are out of date.
 
+## Limits
+
+- Daylight is only a warning, since engineers rehearse by day with the dome shut. Neither the Sun nor the Moon is avoided.
+- A plan starts from the last star measured, or from the parked position. The page doesn't ask where the telescope is.
+- The record holds planned times.
+- A decimal comma that spills into an unused column can't be detected. `Sirius, 06:45, -16,7` is read as a declination of -16° and a magnitude of 7.
+- Two tabs' records aren't merged after a failed save.
+- Only the card is checked against the real time. The timetable, the chart and the CSV give planned positions.
+
 ## The rules, and what's proved
 
-The planner is a heuristic, and only proposes visits. Each time that a tour is made, its visits are checked against the run as it is then, and any that fails is left out. It's proved that what comes through keeps these rules.
+The planner is a heuristic, and only proposes visits. Each time that a tour is made, its visits are checked against the run as it is then, and any that fails is left out. It's proved that what comes through keeps these rules, however late the run is.
 
 - **Every star is in view when it's visited.** At each whole second of its visit, it's within the altitude limits, above every obstruction and clear of painted cloud.
 - **The telescope never turns beyond its cable limit,** at any whole second of slewing, waiting or following a star. Each slew has the time that both motors need, even the long way around, and every visit ends within the run.
@@ -50,7 +48,9 @@ The planner is a heuristic, and only proposes visits. Each time that a tour is m
 These are proved of the run itself.
 
 - **Measured stars keep their recorded order.** Measuring the tour's first star adds its visit to the end of the record, and the tour goes on as that star left the telescope. A visit at any other time or place is refused. Only New run, Undo and Redo change the record otherwise. Each recorded visit arrives before it departs, none begins until the earlier ones are over, and no star is there twice.
-- **A change takes effect.** A list, a pin, a skip, a wait or an accepted setup is then in force, and painted cloud stays until it's erased or undone. Only measuring and waiting use up time. A setup is refused just when it was edited from one that's no longer in force, or would end the run before the present, or, once a star is measured, change the site or the start or leave the telescope beyond its cable. A refusal changes nothing.
+- **A change takes effect.** A list, a pin, a skip, a wait or an accepted setup is then in force, and painted cloud stays until it's erased or undone. Only measuring, catching up and waiting use up time. A setup is refused just when it was edited from one that's no longer in force, or would end the run before the present, or, once a star is measured, change the site or the start or leave the telescope beyond its cable. A refusal changes nothing.
+- **A late run catches up.** After Measured, Skip or Catch up in a live run, the tour starts from the planned time or the real second, whichever is later. Outside a live run, it starts from the planned time.
+- **The right warning is chosen for the card.** In a live run, there's one just when, at the real time's whole second, the star is outside the altitude limits, behind an obstruction or cloud, or at a winding beyond the cable. It's to wait before the planned arrival, and otherwise to catch up. There's none before the run, and from its end on, it's that the run is over. The winding that's judged faces the star. That it's the one that following the star leads to is only tested.
 - **The cloud that's painted is the cloud that's avoided.** A stroke gathers just the squares that it touches, and painting or erasing them changes no others. A direction on the chart counts as cloudy just when its place there is in a painted square, and the rectangles that the chart is given to draw cover just those squares.
 - **New run happens only after a yes,** and only a change, New run, Undo or Redo saves anything. This rests on Stet's experimental model of a page.
 
@@ -66,7 +66,9 @@ These are proved of the run itself.
 - **The chart's geometry:** where a direction falls on it, that all the sky above the horizon does, and which squares a brush touches. Generated strokes are compared with a separate calculation.
 - **That Undo and Redo bring back the right version, and saving.** The page is compared with a plain list of versions through shuffled steps, which include reloads, failed saves and another tab's measurements. That the run outlasts a killed browser was only tried by hand.
 - **That there's a good tour.** An empty one would keep the rules too, so tests see that the planner fills the hour, covers the sky evenly and fits in the pins, and doesn't stop while a star could still be caught for a whole minute.
-- Reading a star list, which change each control asks for, the next star's card, the figures, the CSV and all that the page draws.
+- **That catching up keeps the next star,** in drawn runs with short cables, broken cloud, pins and delays of up to half an hour.
+- **That the card shows its warning, and in time.** Stars are followed for three hours as they rise, set, climb too high, pass behind a ridge or cloud, and cross either cable limit. The card is read just before and after each change.
+- Multiple clicks, the messages of Undo and Redo, reading a star list, which change each control asks for, the next star's card, the figures, the CSV and all that the page draws.
 
 ## What the brief left open
 
@@ -90,8 +92,8 @@ Everything is in site/src.
 
 | Where | What |
 |-|-|
-| rules/ | The sky, the mount and the run. The main claims are in tour.stet, run.stet and clouds.stet |
-| planner/ | Spreads places over the open sky, orders them along the cable, and finds a star for each |
+| rules/ | The sky, the mount and the run. The main claims are in tour.stet, run.stet, warning.stet and clouds.stet |
+| planner/ | Spreads places over the open sky, orders them along the cable, and finds a star for each. catching_up.stet keeps the next star in a late run |
 | session.stet, preview.stet | The page's state |
 | chart/, panels/ | The views |
 
