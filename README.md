@@ -28,6 +28,32 @@ A run is *live* while the real clock is within it. At any other time the buttons
 - **The card warns within a second** if its star is hidden at the real time, or following it from the winding shown would then be beyond a cable limit. Before the planned arrival, it says to wait until then. Afterward it says that the star is out of reach and to catch up, in place of the position and winding. Measured still works, since the star may have been measured in time.
 - Once the run has ended, a card that gives a next star warns that the run is over and its positions are out of date.
 
+## Offsets and the fit
+
+An *offset* is how far the telescope was moved to center a star, in arcseconds on the sky: **Across**, toward greater azimuth, and **Up**. Each is from -3600 to 3600, and is then rounded to a tenth.
+
+- **Measured** records the card's two fields with the visit, or no offset if both are blank. One blank or a bad number is refused with a reason, and nothing changes.
+- Enter in either field presses Measured, unless both are blank, and the focus returns to Across. The fields empty just when the card's star changes.
+- Under **Results**, any recorded visit's offset can be entered, corrected or cleared. That doesn't replan.
+
+A recorded visit *counts* unless it's set aside. Once ten counted visits have offsets, seven terms are fitted to them by unweighted least squares. A and E are the azimuth and altitude of the arrival.
+
+    across = IA·cos(E) + CA + NPAE·sin(E) + AN·sin(A)·sin(E) + AW·cos(A)·sin(E)
+    up = IE + AN·cos(A) - AW·sin(A) + TF·cos(E)
+
+- A visit's *residual* is the length of its offset minus the model's. The chart draws it as an arrow from its stop, with a scale.
+- *Before* and *after* are the root mean squares of the fitted offsets' lengths and of the residuals. For the standard errors, the variance is the sum of the n squared residuals over 2n-7.
+- **The places can't settle the terms if any term's standard error would be over 1,000 times the root of that variance.** That ratio depends only on where the stars were. It's about 10 for the first ten stars of the example, and far over the limit for stars at one altitude. There are then no terms, residuals or suspect.
+- The visit with the largest residual, the earliest in a tie, is *suspect* if that's over both 5″ and four times the median residual. It's named under the card, and marked on the chart and in Results. It still counts.
+
+## Setting a visit aside
+
+- **Set aside** keeps the visit in the record, with its number and offset, and unpins its star. It no longer counts in the fit or as sampled sky, for the planner too, but still counts toward **At most**.
+- **Measure again** sets it aside and pins its star, if that's still listed. A star whose visits are all set aside is toured only while it's pinned, by any means. Measuring it adds a visit at the record's end.
+- **Count again** restores the visit, and takes its star off the tour. It's refused if the star has another counted visit.
+
+Each replans from the last recorded visit, uses up no time, and keeps the next star next if it can. Each entry or press is one Undo step, and is saved. One from an outdated tab never lands on another visit.
+
 ## Limits
 
 - Daylight is only a warning, since engineers rehearse by day with the dome shut. Neither the Sun nor the Moon is avoided.
