@@ -1,6 +1,7 @@
 // The keyboard's shortcuts.
 import widgets/shortcuts { Command }
 import ./chart/pointer { Tool }
+import ./panels/next_star
 import ./preview
 import ./session
 
@@ -26,14 +27,10 @@ pub fn press(event: KeyEvent) {
   chosen = @listener.press(event, commands) else return
   pointer.cancel_stroke()
   match chosen {
-    :measure => measure_next()
+    :measure => next_star.measure(session.tour.visits.first() else return)
     :choose(tool) => pointer.choose(tool)
     :play => preview.play_or_pause()
     :undo => session.step_back()
     :redo => session.step_forward()
   }
-}
-
-fn measure_next() {
-  session.apply(:measure(session.tour.visits.first() else return, Clock.now()))
 }

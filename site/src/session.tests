@@ -30,7 +30,7 @@ fn change_elsewhere(tab: BrowserTab, change: Change, is_heard: Bool = false) {
 }
 
 fn measure_unheard(tab: BrowserTab) {
-  change_elsewhere(tab, :measure(saved_run(tab).tour().visits[0], rehearsal))
+  change_elsewhere(tab, :measure(saved_run(tab).tour().visits[0], none, rehearsal))
 }
 
 test "a stroke keeps the cloud that another tab has painted meanwhile" {
@@ -168,7 +168,7 @@ test "a measurement is saved where it outlasts a crash" {
 
 test "a run that an earlier version saved is carried on" {
   var earlier = Run(plain_setup(), star_list.read(real_stars))
-  earlier.apply(:measure(earlier.tour().visits[0], rehearsal))
+  earlier.apply(:measure(earlier.tour().visits[0], none, rehearsal))
   tab = open_blank_tab()
   tab.store(:local, "run", json.encode(earlier))
   tab.visit("/")
@@ -284,7 +284,7 @@ fn take_step(tab: BrowserTab, edit model: Model, step: Step) {
   visit = copy next.tour().visits.first()
   match step {
     :measure => {
-      next.apply(:measure(visit else return, rehearsal))
+      next.apply(:measure(visit else return, none, rehearsal))
       tab.click("Measured")
       model.add(next)
     }
@@ -318,7 +318,7 @@ fn take_step(tab: BrowserTab, edit model: Model, step: Step) {
     }
     // A tab with unsaved changes doesn't follow another, which has its own test above.
     :measure_elsewhere => if next == model.stored and not model.is_full {
-      model.stored.apply(:measure(visit else return, rehearsal))
+      model.stored.apply(:measure(visit else return, none, rehearsal))
       tab.store(:unsent, "run", json.encode(model.stored))
       model.load()
     }

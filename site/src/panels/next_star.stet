@@ -1,11 +1,26 @@
 // What to point at next, and the buttons that move the run along.
+import browser
 import icons { Icon }
+import widgets/toasts
 import ../rules/itinerary { Stop }
+import ../rules/offset { Entry }
+import ../rules/visit { Visit }
 import ../rules/warning { warning_for }
 import ../session
 import ../wording { clock, degrees }
+import ./offset_fields { OffsetFields }
 
 var real_time = Clock.now()
+var entry = Entry {}
+
+live star_name: Text? = session.tour.visits.first()?.star.name
+
+// What's typed belongs to the star, so it outlasts a replan that only moves that star's visit.
+task empty_the_fields {
+  restart on @star_name
+
+  @entry = Entry {}
+}
 
 // This wakes as each second begins, so that a warning is never more than a second late.
 task keep_time {
@@ -13,6 +28,20 @@ task keep_time {
     @real_time = Clock.now()
     await sleep(@real_time.round_down(1s) + 1s - @real_time)
   }
+}
+
+pub fn measure(visit: Visit) {
+  offset = @entry.read() catch bad { return toasts.show(bad.reason, kind: :warning) }
+  session.apply(:measure(visit, offset, Clock.now()))
+
+  // A click leaves the focus where it was, and the next star's Across mustn't be typed into Up.
+  if document.query_selector("#next-up:focus") is not none { Window.focus("next-across") }
+}
+
+fn press_enter(visit: Visit) {
+  if @entry.is_blank() { return }
+  measure(visit)
+  Window.focus("next-across")
 }
 
 fn wait_a_minute() {
@@ -68,13 +97,12 @@ view Target(stop: Stop) {
     </p>
   }
 
+  <OffsetFields id="next" entry={edit @entry} on.keydown.enter={press_enter(visit)}/>
+
   // Taking the focus from a half-finished entry would replan, and change the star under the click.
   <div class="row" on.mousedown={event.prevent_default()}>
     // The later clicks of a multiple click would land on the following stars. A key counts as 0.
-    <button
-      class="primary"
-      on.click={if event.click_count <= 1 { session.apply(:measure(visit, Clock.now())) }}
-    >
+    <button class="primary" on.click={if event.click_count <= 1 { measure(visit) }}>
       <Icon name={icons.check}/>"Measured"
     </button>
     <button

@@ -5,6 +5,7 @@ import ../planner/planner { Request, plan }
 import ./clouds { Clouds }
 import ./coverage { sampled_point }
 import ./mount { Pose }
+import ./offset { Offset }
 import ./setup { Second, Setup }
 import ./sky { Sky, Star }
 import ./tour { Tour }
@@ -15,7 +16,7 @@ pub type Mark = pinned | skipped
 // `at` is the real time of a press.
 pub type Change =
   // This carries the visit that was shown, since the tour may just have changed.
-  | measure(shown: Visit, at: Moment)
+  | measure(shown: Visit, offset: Offset?, at: Moment)
   | skip(name: Text, at: Moment)
   | catch_up(at: Moment)
   | mark(name: Text, mark: Mark?)
@@ -142,17 +143,18 @@ pub fn Run.apply(edit self, change: Change) fails Refusal {
   // Measured stars keep their records and their order, and only measuring adds to them.
   claim @measured.size >= (old @measured).size
   claim every i in 0..(old @measured).size { identical(@measured[i], (old @measured)[i]) }
-  claim if change is not :measure(_, _) { identical(@measured, old @measured) }
+  claim if change is not :measure(_, _, _) { identical(@measured, old @measured) }
 
   // What's recorded is the tour's first visit, so it kept the tour's rules.
   claim if @measured.size > (old @measured).size {
-    identical(@measured, old @measured + [(old self).tour().visits[0]])
+    change is :measure(_, offset, _)
+      and identical(@measured, old @measured + [Visit { ..(old self).tour().visits[0], offset }])
   }
 
   // Measuring the next visit does record it, and one at any other time or place is refused.
-  claim if change is :measure(shown, at) {
+  claim if change is :measure(shown, offset, at) {
     if (old self).tour().visits.first() is some(next) and next == shown {
-      identical(@measured, old @measured + [next])
+      identical(@measured, old @measured + [Visit { ..next, offset }])
         and @now == caught_up(@setup, next.departure.second, at)
     } else {
       fails
@@ -194,7 +196,7 @@ pub fn Run.apply(edit self, change: Change) fails Refusal {
 
   // Only a new start sets the clock back, and only measuring, catching up and waiting use up time.
   claim @now >= old @now or @setup.night.start != old @setup.night.start
-  claim if change is not :measure(_, _) | :skip(_, _) | :catch_up(_) | :wait_until(_) {
+  claim if change is not :measure(_, _, _) | :skip(_, _) | :catch_up(_) | :wait_until(_) {
     @now == if @setup.night.start == old @setup.night.start { old @now } else { 0 }
   }
 
@@ -204,13 +206,13 @@ pub fn Run.apply(edit self, change: Change) fails Refusal {
   }
 
   claim if fails {
-    change is :set_up(_, _) | :measure(_, _) and identical(self, old self)
+    change is :set_up(_, _) | :measure(_, _, _) and identical(self, old self)
   }
 
   match change {
     // Unless the run is late, the tour stands, so that it doesn't shift under those following it.
-    :measure(shown, at) => {
-      @measure(shown)
+    :measure(shown, offset, at) => {
+      @measure(shown, offset)
       return @catch_up(at)
     }
     :skip(name, at) => {
@@ -243,10 +245,10 @@ spec fn Run.agrees_with(self, setup: Setup) -> Bool {
     }
 }
 
-fn Run.measure(edit self, shown: Visit) {
+fn Run.measure(edit self, shown: Visit, offset: Offset?) {
   visits = @tour().visits
   if visits.first() != shown { fail Refusal.tour_is_newer }
-  @measured.push(visits[0])
+  @measured.push(Visit { ..visits[0], offset })
   @now = visits[0].departure.second
   @proposed = visits[1..]
 }

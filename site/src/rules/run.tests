@@ -10,7 +10,7 @@ import ./spot { Spot }
 
 fn run_with_measured(count: Int) -> Run {
   var run = Run(plain_setup(), invented.stars())
-  for visit in run.tour().visits[..count] { run.apply(:measure(visit, rehearsal)) }
+  for visit in run.tour().visits[..count] { run.apply(:measure(visit, none, rehearsal)) }
   run
 }
 
@@ -24,9 +24,9 @@ fn cloud_over(visit: Visit) -> Clouds {
 test "measuring records only the next star, and leaves the rest of the tour as it was" {
   var run = Run(plain_setup(), invented.stars())
   planned = run.tour().visits
-  for i in 0..3 { run.apply(:measure(planned[i], rehearsal)) }
+  for i in 0..3 { run.apply(:measure(planned[i], none, rehearsal)) }
   for i in [2, 7] {
-    expect run.apply(:measure(planned[i], rehearsal)) fails Refusal.tour_is_newer
+    expect run.apply(:measure(planned[i], none, rehearsal)) fails Refusal.tour_is_newer
   }
 
   expect run.measured == planned[..3] and run.tour().visits == planned[3..]
@@ -68,7 +68,7 @@ test "a run reads back whatever its stars are called, and whatever its site and 
 
   // The list's reader refuses a magnitude that isn't finite.
   var run = Run(setup, stars.filter(star => (star.magnitude else 0.0).is_finite()))
-  for visit in run.tour().visits { run.apply(:measure(visit, setup.night.start)) }
+  for visit in run.tour().visits { run.apply(:measure(visit, none, setup.night.start)) }
   expect json.decode<Run>(json.encode(run)) == run
 }
 
@@ -87,7 +87,7 @@ fn real_time(run: Run, second: Int) -> Moment { run.setup.night.start + 1s * sec
 fn change_for(run: Run, step: Step) -> Change? {
   visits = run.tour().visits
   match step {
-    :measure(late) => :measure(try visits.first(), real_time(run, run.now + late))
+    :measure(late) => :measure(try visits.first(), none, real_time(run, run.now + late))
     :pin(n) => :mark(run.stars[n].name, :pinned)
     :skip(late) => :skip((try visits.first()).star.name, real_time(run, run.now + late))
     :catch_up(late) => :catch_up(real_time(run, run.now + late))
@@ -123,7 +123,7 @@ test "a run that's three seconds late at every star keeps each next star, and co
   set_time_limit(120s)
   var run = run_with_measured(0)
   while run.tour().visits is [first, second, ..] {
-    run.apply(:measure(first, real_time(run, first.departure.second + 3)))
+    run.apply(:measure(first, none, real_time(run, first.departure.second + 3)))
     if second.departure.second + 10 > run.setup.seconds() { break }
     expect run.tour().visits.first()?.star == second.star
   }
@@ -160,7 +160,7 @@ test "however a run catches up, its next star stays next if it can, and keeps it
   while run.tour().visits is [first, second, ..] {
     late = 1 + rng.below([5, 60, 600, 1800][rng.below(4)])
     (change, next) = match rng.below(3) {
-      0 => (Change.measure(first, real_time(run, first.departure.second + late)), second)
+      0 => (Change.measure(first, none, real_time(run, first.departure.second + late)), second)
       1 => (Change.skip(first.star.name, real_time(run, run.now + late)), second)
       else => (Change.catch_up(real_time(run, run.now + late)), first)
     }
@@ -261,7 +261,7 @@ test "a version is restored only over the run that was shown, and never reorders
   (earlier, later) = (run_with_measured(1), run_with_measured(2))
   var run = copy later, other = run_with_measured(0)
   other.apply(:mark(later.measured[0].star.name, :skipped))
-  other.apply(:measure(other.tour().visits[0], rehearsal))
+  other.apply(:measure(other.tour().visits[0], none, rehearsal))
   expect not run.restore(other, later) and not run.restore(earlier, other) and run == later
   expect run.restore(earlier, later) and run == earlier
   expect run.restore(later, earlier) and run == later

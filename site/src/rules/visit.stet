@@ -3,14 +3,16 @@ import json { Json }
 import ./angles { Direction, full_turn, half_turn }
 import ./clouds { Clouds }
 import ./mount { Mount, Pose, Turn, unwrap }
+import ./offset { Offset }
 import ./setup { Second, Setup }
 import ./sky { Sky, Star }
 
 // Where the telescope is at one moment.
 pub data Fix { second: Second, pose: Pose }
 
-// The telescope follows the star from its arrival to its departure.
-pub data Visit { star: Star, arrival: Fix, departure: Fix }
+// The telescope follows the star from its arrival to its departure. A visit gets its offset only
+// once it's recorded.
+pub data Visit { star: Star, arrival: Fix, departure: Fix, offset: Offset? = none }
 pub Visit is Json
 
 pub type Conditions {

@@ -1,0 +1,20 @@
+// The two fields of an offset. They hold text, since a number field would pass off a bad number as
+// a blank, and a phone's number pad may have no minus sign.
+import ../rules/offset { Entry }
+
+pub view OffsetFields(id: Literal, edit entry: Entry, ...div) {
+  <div class="offset" ...>
+    <Field id="{id}-across" label="Across" text={edit @entry.across}/>
+    <Field id="{id}-up" label="Up" text={edit @entry.up}/>
+  </div>
+}
+
+view Field(label: Str, edit text: Text, ...input) {
+  <label>
+    {label}
+    <span class="input">
+      <input aria-label={label} autocomplete="off" spellcheck="false" value={edit @text} .../>
+      <span>"\u{2033}"</span>
+    </span>
+  </label>
+}
