@@ -13,6 +13,7 @@ import ./panels/horizon_form { HorizonForm }
 import ./panels/missed_pins { MissedPins }
 import ./panels/next_star { NextStar }
 import ./panels/notices { Notices }
+import ./panels/record_table { RecordTable }
 import ./panels/setup_forms { NightForm, TelescopeForm }
 import ./panels/star_table { StarTable }
 import ./panels/summary { Summary }
@@ -64,6 +65,7 @@ view Page() {
 
 table Panel | label: Str {
   tour      | "Tour"
+  results   | "Results"
   stars     | "Stars"
   night     | "Site and time"
   telescope | "Telescope"
@@ -86,6 +88,7 @@ view Panels() {
   <tabs.Panel id="panels" class="panel">
     match @open {
       :tour => <TourTable/>
+      :results => <RecordTable/>
       :stars => <StarTable/>
       :night => <NightForm/>
       :telescope => <TelescopeForm/>

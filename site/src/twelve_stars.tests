@@ -1,10 +1,12 @@
 // Twelve stars on the example's night of 2027-03-02, in the order that they're toured, with where
 // each is met and its offset in arcseconds.
 import json
-import test_tabs { BrowserTab, open_tab }
+import test_tabs { BrowserTab, css, open_tab, role }
 import time
 import ./rules/example
+import ./rules/offset { Offset }
 import ./rules/run { Run }
+import ./rules/samples { rehearsal }
 import ./rules/setup { Setup }
 import ./rules/star_list
 
@@ -31,6 +33,17 @@ pub fn twelve_stars() -> Run {
   Run(example_setup(), star_list.read(Sample.all.map(sample => sample.line).join("\n")))
 }
 
+pub fn arcseconds(across: Int, up: Int) -> Offset? { Offset { across: across * 10, up: up * 10 } }
+
+pub fn good_offsets() -> List<Offset?> { Sample.all.map(it => arcseconds(it.across, it.up)) }
+
+// The run once a star has been measured for each of these offsets.
+pub fn measured_with(offsets: [Offset?]) -> Run {
+  var run = twelve_stars()
+  for offset in offsets { run.apply(:measure(run.tour().visits[0], offset, rehearsal)) }
+  run
+}
+
 pub fn open_run(run: Run) -> BrowserTab {
   tab = open_tab("/")
   tab.store(:unsent, "run", json.encode(run))
@@ -41,3 +54,19 @@ pub fn type_offset(tab: BrowserTab, across: Str, up: Str) {
   tab.type("Across", across)
   tab.type("Up", up)
 }
+
+pub fn open_results(run: Run) -> BrowserTab {
+  tab = open_run(run)
+  tab.click(role(:tab, "Results"))
+  tab
+}
+
+// A visit is named as in "Procyon, number 3".
+pub fn correct(tab: BrowserTab, visit: Str, across: Str, up: Str) {
+  tab.click("Edit the offset of {visit}")
+  tab.type(css("#edited-across"), across)
+  tab.type(css("#edited-up"), up)
+  tab.press("enter")
+}
+
+pub fn record_rows(tab: BrowserTab) -> List<Text> { tab.texts(css(".record tbody tr")) }

@@ -13,6 +13,9 @@ import ./visit { Conditions, Fix, Visit }
 
 pub type Mark = pinned | skipped
 
+// What can be done to a visit once it's recorded.
+pub type Amendment = offset(Offset?)
+
 // `at` is the real time of a press.
 pub type Change =
   // This carries the visit that was shown, since the tour may just have changed.
@@ -26,6 +29,8 @@ pub type Change =
   // `shown` is the setup that was edited, which another tab may since have replaced.
   | set_up(wanted: Setup, shown: Setup)
   | use_stars(List<Star>)
+  // `index` is a place in the record that was `shown`, which another tab may since have changed.
+  | amend(index: Int, amendment: Amendment, shown: List<Visit>)
 
 pub table Refusal | reason: Str {
   night_has_begun | "Stars have been measured, so the site and the start can't change until a new run."
@@ -33,6 +38,7 @@ pub table Refusal | reason: Str {
   time_has_passed | "More of the run than that has already gone."
   setup_is_newer  | "The setup was changed in another tab. Check it, and make your entry again."
   tour_is_newer   | "The tour has just changed, so nothing was recorded. Check the next star."
+  record_is_newer | "The record was changed in another tab. Check it, and try again."
 }
 
 // `proposed` is only the planner's word, so everything else reads it through `tour`.
@@ -60,13 +66,17 @@ pub type Run {
   claim every later in 0..@measured.size {
     every earlier in 0..later { @measured[earlier].star.name != @measured[later].star.name }
   }
-  // Only New run, Undo and Redo take anything from the record, whatever methods are added.
+  // Only New run, Undo and Redo remove, reorder or retime a visit, whatever methods are added.
   claim every method except [restart, restore] {
     @measured.size >= (old @measured).size
-      and every i in 0..(old @measured).size { identical(@measured[i], (old @measured)[i]) }
+      and every i in 0..(old @measured).size { is_same_visit(@measured[i], (old @measured)[i]) }
   }
 
 pub Run is Json
+
+spec fn is_same_visit(one: Visit, other: Visit) -> Bool {
+  identical(one.star, other.star) and one.arrival == other.arrival and one.departure == other.departure
+}
 
 fn resting_pose(setup: Setup, measured: [Visit]) -> Pose {
   measured.last()?.departure.pose else setup.park
@@ -91,16 +101,24 @@ pub fn Run.restart(edit self) {
 // has changed since it was shown, or if the two records disagree.
 pub fn Run.restore(edit self, version: Run, shown: Run) -> Bool {
   spec both = min((old @measured).size, version.measured.size)
-  claim result == (old self == shown and (old @measured)[..both] == version.measured[..both])
+  claim result == (old self == shown and every i in 0..both {
+    (old @measured)[i].as_planned() == version.measured[i].as_planned()
+  })
   claim identical(self, if result { version } else { old self })
 
   // The record only gains or loses visits at its end.
   claim if result {
-    every i in 0..both { @measured[i] == (old @measured)[i] }
+    every i in 0..both {
+      (after, before) = (@measured[i], (old @measured)[i])
+      after.star == before.star and after.arrival == before.arrival and after.departure == before.departure
+    }
   }
 
-  common = min(@measured.size, version.measured.size)
-  if self != shown or @measured[..common] != version.measured[..common] { return false }
+  if self != shown { return false }
+  for i in 0..min(@measured.size, version.measured.size) {
+    if @measured[i].as_planned() != version.measured[i].as_planned() { return false }
+  }
+
   self = version
   true
 }
@@ -140,10 +158,25 @@ fn Run.is_wanted(self, star: Star) -> Bool {
 
 // Short of starting over or restoring, this is the only way to change a run.
 pub fn Run.apply(edit self, change: Change) fails Refusal {
-  // Measured stars keep their records and their order, and only measuring adds to them.
+  // Only measuring adds to the record, and a visit there changes only by its own amendment.
   claim @measured.size >= (old @measured).size
-  claim every i in 0..(old @measured).size { identical(@measured[i], (old @measured)[i]) }
-  claim if change is not :measure(_, _, _) { identical(@measured, old @measured) }
+  claim every i in 0..(old @measured).size {
+    if change is :amend(index, amendment, _) and index == i and succeeds {
+      identical(@measured[i], amended((old @measured)[i], amendment))
+    } else {
+      identical(@measured[i], (old @measured)[i])
+    }
+  }
+
+  claim if change is not :measure(_, _, _) { @measured.size == (old @measured).size }
+
+  // An amendment is refused just when it was meant for another record.
+  claim if change is :amend(_, _, shown) { succeeds == (shown == old @measured) }
+
+  // An offset changes nothing else, so the tour stands.
+  claim if change is :amend(_, :offset(_), _) {
+    identical((@marks, @proposed), old (@marks, @proposed))
+  }
 
   // What's recorded is the tour's first visit, so it kept the tour's rules.
   claim if @measured.size > (old @measured).size {
@@ -206,7 +239,7 @@ pub fn Run.apply(edit self, change: Change) fails Refusal {
   }
 
   claim if fails {
-    change is :set_up(_, _) | :measure(_, _, _) and identical(self, old self)
+    change is :set_up(_, _) | :measure(_, _, _) | :amend(_, _, _) and identical(self, old self)
   }
 
   match change {
@@ -227,6 +260,7 @@ pub fn Run.apply(edit self, change: Change) fails Refusal {
     :wait_until(second) => @now = max(@now, min(second, @setup.seconds()))
     :set_up(setup, shown) => @set_up(setup, shown)
     :use_stars(stars) => @use_stars(stars)
+    :amend(index, amendment, shown) => return @amend(index, amendment, shown)
   }
 
   @replan()
@@ -235,6 +269,12 @@ pub fn Run.apply(edit self, change: Change) fails Refusal {
 // A live run goes on from the real time, if that's later than the planned one.
 spec fn caught_up(setup: Setup, planned: Int, time: Moment) -> Int {
   if setup.live_second(time) is some(real) { max(planned, real) } else { planned }
+}
+
+spec fn amended(visit: Visit, amendment: Amendment) -> Visit {
+  match amendment {
+    :offset(offset) => Visit { ..visit, offset }
+  }
 }
 
 spec fn Run.agrees_with(self, setup: Setup) -> Bool {
@@ -251,6 +291,14 @@ fn Run.measure(edit self, shown: Visit, offset: Offset?) {
   @measured.push(Visit { ..visits[0], offset })
   @now = visits[0].departure.second
   @proposed = visits[1..]
+}
+
+fn Run.amend(edit self, index: Int, amendment: Amendment, shown: [Visit]) {
+  // A new run may repeat a visit to the second, so it isn't enough to compare just this one.
+  if shown != @measured { fail Refusal.record_is_newer }
+  match amendment {
+    :offset(offset) => @measured[index].offset = offset
+  }
 }
 
 pub fn Run.is_late(self, time: Moment) -> Bool {

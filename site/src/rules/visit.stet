@@ -15,6 +15,9 @@ pub data Fix { second: Second, pose: Pose }
 pub data Visit { star: Star, arrival: Fix, departure: Fix, offset: Offset? = none }
 pub Visit is Json
 
+// Just the star, the times and the places, which never change once they're recorded.
+pub fn Visit.as_planned(self) -> Visit { Visit { ..self, offset: none } }
+
 pub type Conditions {
   pub readonly setup: Setup,
   pub readonly clouds: Clouds,

@@ -1,0 +1,57 @@
+// The recorded visits in order, with their offsets.
+import fields
+import icons { Icon }
+import extra/data_table { Query, column }
+import ../rules/itinerary { Stop }
+import ../rules/offset { Entry }
+import ../rules/visit { Visit }
+import ../session
+import ./offset_dialog { OffsetDialog }
+
+data Row is fields.Fields { number: Int, star: Text, across: Text, up: Text }
+
+const columns = [
+  column("number", "#", sortable: false),
+  column("star", "Star", sortable: false),
+  column("across", "Across", sortable: false, numeric: true),
+  column("up", "Up", sortable: false, numeric: true),
+  data_table.actions_column("Edit", width: 48),
+]
+
+fn row_for(stop: Stop) -> Row {
+  entry = Entry.showing(stop.visit.offset)
+  Row { number: stop.number, star: stop.name, across: entry.across, up: entry.up }
+}
+
+pub view RecordTable() {
+  // This keeps the record as it was shown, since another tab may change it under the dialog.
+  var editing: (Int, List<Visit>)? = none
+  live rows = session.stops.filter(stop => stop.is_measured).map(stop => row_for(stop))
+  live table =
+    data_table.table(@rows, row => "{row.number}", columns, Query { page_size: max(@rows.size, 1) })
+
+  <data_table.Table
+    table={@table}
+    label="Record, in arcseconds"
+    class="record fills-panel"
+    cards={false}
+    empty="No star has been measured yet."
+  >
+    view cell(row, field) {
+      match field {
+        "actions" => <button
+          class="small ghost icon"
+          aria-label="Edit the offset of {row.star}, number {row.number}"
+          data-tip="Edit the offset"
+          on.click={@editing = (row.number - 1, session.run.measured)}
+        >
+          <Icon name={icons.pencil}/>
+        </button>
+        else => "{@table.cell_text(row, field)}"
+      }
+    }
+  </data_table.Table>
+  if @editing is some((index, record)) {
+    <OffsetDialog record={record} index={index} on.close={@editing = none}/>
+  }
+}

@@ -1,0 +1,64 @@
+import json
+import test_tabs { css }
+import ../page_helpers { saved_run }
+import ../twelve_stars {
+  arcseconds, correct, good_offsets, measured_with, open_results, record_rows, twelve_stars,
+}
+import ../rules/offset { Offset }
+import ../rules/samples { rehearsal }
+
+with test_tabs
+
+test "an offset is entered, corrected or cleared as one step, which changes nothing else" {
+  set_time_limit(120s)
+  (suhail, sirius) = (arcseconds(24, -30), arcseconds(16, -18))
+  tab = open_results(measured_with([suhail, none]))
+  expect record_rows(tab) == ["1 Suhail 24.0 -30.0", "2 Sirius"]
+  correct(tab, "Sirius, number 2", "16", "-18")
+  expect saved_run(tab) == measured_with([suhail, sirius])
+
+  tab.click("Edit the offset of Suhail, number 1")
+  expect tab.value(css("#edited-across")) == "24.0" and tab.value(css("#edited-up")) == "-30.0"
+  tab.click("Clear the offset")
+  correct(tab, "Sirius, number 2", "-1.25", "0")
+  expect record_rows(tab) == ["1 Suhail", "2 Sirius -1.3 0.0"]
+  correct(tab, "Sirius, number 2", "", "")
+  versions: List<List<Offset?>> = [
+    [none, none],
+    [none, Offset { across: -13, up: 0 }],
+    [none, sirius],
+    [suhail, sirius],
+  ]
+  for offsets in versions {
+    expect saved_run(tab) == measured_with(offsets)
+    tab.click("Undo")
+  }
+
+  expect saved_run(tab) == measured_with([suhail, none]) and tab.is_disabled("Undo")
+}
+
+test "a bad entry is refused, and stays to be mended" {
+  set_time_limit(120s)
+  run = measured_with(good_offsets()[..1])
+  tab = open_results(run)
+  correct(tab, "Suhail, number 1", "24", "")
+  expect tab.texts(css("dialog .alert")) == ["“Up” is blank. Fill in both fields, or neither."]
+  expect tab.value(css("#edited-across")) == "24" and saved_run(tab) == run
+}
+
+const out_of_date = "The record was changed in another tab. Check it, and try again."
+
+test "an entry doesn't land on a visit of another tab's new run, even one to the same star" {
+  set_time_limit(120s)
+  tab = open_results(measured_with([none, none]))
+  tab.click("Edit the offset of Suhail, number 1")
+  tab.type(css("#edited-across"), "1")
+  tab.type(css("#edited-up"), "2")
+
+  var newer = twelve_stars()
+  if each(false, true) { newer.apply(:skip("Suhail", rehearsal)) }
+  newer.apply(:measure(newer.tour().visits[0], none, rehearsal))
+  tab.store(:unsent, "run", json.encode(newer), is_heard: each(false, true))
+  tab.click("Save")
+  expect saved_run(tab) == newer and tab.is_visible(out_of_date) and record_rows(tab).size == 1
+}
