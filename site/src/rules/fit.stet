@@ -1,0 +1,107 @@
+// Fits a model of the telescope's aiming error to the recorded offsets.
+import ./angles { Direction, in_degrees }
+import ./least_squares { Equation, solve }
+import ./offset { in_arcseconds }
+import ./visit { Visit }
+
+const offsets_needed = 10
+
+// The places can't settle a term whose standard error would be over this many times the scatter.
+const max_gain = 1000.0
+
+pub table Term | label: Str | meaning: Str {
+  ia           | "IA"       | "Zero point of azimuth"
+  ie           | "IE"       | "Zero point of altitude"
+  ca           | "CA"       | "Optical axis not square to the altitude axis"
+  npae         | "NPAE"     | "Altitude axis not square to the azimuth axis"
+  an           | "AN"       | "Azimuth axis tilted north or south"
+  aw           | "AW"       | "Azimuth axis tilted east or west"
+  tf           | "TF"       | "Sag of the tube"
+}
+
+// How far one arcsecond of this term moves a star across, and up.
+fn Term.effect(self, place: Direction) -> (F64, F64) {
+  azimuth = in_degrees(place.azimuth).to_radians()
+  altitude = in_degrees(place.altitude).to_radians()
+  match self {
+    :ia => (altitude.cos(), 0.0)
+    :ie => (0.0, 1.0)
+    :ca => (1.0, 0.0)
+    :npae => (altitude.sin(), 0.0)
+    :an => (azimuth.sin() * altitude.sin(), azimuth.cos())
+    :aw => (azimuth.cos() * altitude.sin(), -azimuth.sin())
+    :tf => (0.0, altitude.cos())
+  }
+}
+
+// How far the aim was off at the visit with this number, in arcseconds. It's either the visit's
+// offset, or the residual that the model leaves of that.
+pub data Miss { key number: Int, place: Direction, across: F64, up: F64 }
+
+// It's rounded far below a tenth, so that the arithmetic's own noise doesn't break a tie.
+pub fn Miss.length(self) -> F64 { @across.hypot(@up).round_to(6) }
+
+pub data Estimate { key term: Term, value: F64, error: F64 }
+
+// `before` and `after` are the root mean squares of the offsets and of the residuals.
+pub data Fit { estimates: List<Estimate>, residuals: List<Miss>, before: F64, after: F64 }
+
+pub type Outcome = too_few(needed: Int) | unsettled | fitted(Fit)
+
+pub fn fit(record: [Visit]) -> Outcome { fit_to(offsets_in(record)) }
+
+fn offsets_in(record: [Visit]) -> List<Miss> {
+  var found = List<Miss>()
+  for index, visit in record {
+    offset = visit.offset else continue
+    found.push(Miss {
+      number: index + 1,
+      place: visit.arrival.pose.direction(),
+      across: in_arcseconds(offset.across),
+      up: in_arcseconds(offset.up),
+    })
+  }
+
+  found
+}
+
+fn fit_to(offsets: [Miss]) -> Outcome {
+  if offsets.size < offsets_needed { return :too_few(offsets_needed - offsets.size) }
+  equations = offsets.flat_map(offset => [offset.across_equation(), offset.up_equation()])
+  unknowns = solve(equations, Term.all.size, max_gain) else return :unsettled
+  residuals = offsets.map(offset => Miss {
+    ..offset,
+    across: offset.across_equation().remainder(unknowns),
+    up: offset.up_equation().remainder(unknowns),
+  })
+
+  scatter = (sum_of_squares(residuals) / F64(2 * offsets.size - Term.all.size)).sqrt()
+  estimates = Term.all.map(term => {
+    unknown = unknowns[Int(term)]
+    Estimate { term, value: unknown.value, error: unknown.gain * scatter }
+  })
+
+  :fitted(Fit {
+    estimates,
+    residuals,
+    before: root_mean_square(offsets),
+    after: root_mean_square(residuals),
+  })
+}
+
+fn Miss.across_equation(self) -> Equation {
+  Equation { factors: Term.all.map(term => term.effect(@place).0), value: @across }
+}
+
+fn Miss.up_equation(self) -> Equation {
+  Equation { factors: Term.all.map(term => term.effect(@place).1), value: @up }
+}
+
+fn sum_of_squares(misses: [Miss]) -> F64 { misses.sum(it => it.across * it.across + it.up * it.up) }
+
+fn root_mean_square(misses: [Miss]) -> F64 { (sum_of_squares(misses) / F64(misses.size)).sqrt() }
+
+pub fn Outcome.residual_of(self, number: Int) -> F64? {
+  :fitted(found) = self else return none
+  (try found.residuals.first_where(residual => residual.number == number)).length()
+}
