@@ -9,6 +9,7 @@ import ./chart/sky_chart { SkyChart }
 import ./chart/timeline { Timeline }
 import ./chart/toolbar { Toolbar }
 import ./keyboard
+import ./panels/fit_figures { FitFigures }
 import ./panels/horizon_form { HorizonForm }
 import ./panels/missed_pins { MissedPins }
 import ./panels/next_star { NextStar }
@@ -88,7 +89,10 @@ view Panels() {
   <tabs.Panel id="panels" class="panel">
     match @open {
       :tour => <TourTable/>
-      :results => <RecordTable/>
+      :results => {
+        <FitFigures/>
+        <RecordTable/>
+      }
       :stars => <StarTable/>
       :night => <NightForm/>
       :telescope => <TelescopeForm/>

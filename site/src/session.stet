@@ -5,6 +5,7 @@ import extra/undo
 import widgets/toasts
 import ./rules/coverage
 import ./rules/example
+import ./rules/fit { fit }
 import ./rules/itinerary
 import ./rules/run { Change, Run }
 import ./rules/setup { Setup }
@@ -29,6 +30,7 @@ pub live run = @saved.value
 pub live setup = @run.setup
 pub live tour = @run.tour()
 pub live stops = itinerary.stops(@run, @tour)
+pub live outcome = fit(@run.measured)
 
 // The visits that have been made, and then those that are planned.
 pub live visits = @run.measured + @tour.visits

@@ -1,5 +1,6 @@
 // Twelve stars on the example's night of 2027-03-02, in the order that they're toured, with where
 // each is met and its offset in arcseconds.
+import csv
 import json
 import test_tabs { BrowserTab, css, open_tab, role }
 import time
@@ -70,3 +71,16 @@ pub fn correct(tab: BrowserTab, visit: Str, across: Str, up: Str) {
 }
 
 pub fn record_rows(tab: BrowserTab) -> List<Text> { tab.texts(css(".record tbody tr")) }
+
+pub fn fit_summary(tab: BrowserTab) -> Text { tab.texts(css(".fit p"))[0] }
+
+pub fn terms(tab: BrowserTab) -> List<Text> { tab.texts(css(".fit dl div")) }
+
+// A row of the CSV without its quotes. This leaves Results open.
+pub fn csv_row(tab: BrowserTab, number: Int) -> Text {
+  tab.click(role(:tab, "Tour"))
+  tab.click("Download as CSV")
+  tab.click(role(:tab, "Results"))
+  file = tab.downloads().last() else panic("a file was downloaded")
+  csv.rows(file.text(), ',')[number].join(",")
+}

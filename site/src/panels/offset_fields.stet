@@ -1,6 +1,7 @@
 // The two fields of an offset. They hold text, since a number field would pass off a bad number as
 // a blank, and a phone's number pad may have no minus sign.
 import ../rules/offset { Entry }
+import ../wording { arcsecond_sign }
 
 pub view OffsetFields(id: Literal, edit entry: Entry, ...div) {
   <div class="offset" ...>
@@ -14,7 +15,7 @@ view Field(label: Str, edit text: Text, ...input) {
     {label}
     <span class="input">
       <input aria-label={label} autocomplete="off" spellcheck="false" value={edit @text} .../>
-      <span>"\u{2033}"</span>
+      <span>{arcsecond_sign}</span>
     </span>
   </label>
 }

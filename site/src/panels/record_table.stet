@@ -1,4 +1,4 @@
-// The recorded visits in order, with their offsets.
+// The recorded visits in order, with their offsets and residuals.
 import fields
 import icons { Icon }
 import extra/data_table { Query, column }
@@ -6,21 +6,24 @@ import ../rules/itinerary { Stop }
 import ../rules/offset { Entry }
 import ../rules/visit { Visit }
 import ../session
+import ../wording { to_a_tenth }
 import ./offset_dialog { OffsetDialog }
 
-data Row is fields.Fields { number: Int, star: Text, across: Text, up: Text }
+data Row is fields.Fields { number: Int, star: Text, across: Text, up: Text, residual: Text }
 
 const columns = [
   column("number", "#", sortable: false),
   column("star", "Star", sortable: false),
   column("across", "Across", sortable: false, numeric: true),
   column("up", "Up", sortable: false, numeric: true),
+  column("residual", "Residual", sortable: false, numeric: true),
   data_table.actions_column("Edit", width: 48),
 ]
 
 fn row_for(stop: Stop) -> Row {
   entry = Entry.showing(stop.visit.offset)
-  Row { number: stop.number, star: stop.name, across: entry.across, up: entry.up }
+  residual = session.outcome.residual_of(stop.number).map(to_a_tenth) else ""
+  Row { number: stop.number, star: stop.name, across: entry.across, up: entry.up, residual }
 }
 
 pub view RecordTable() {

@@ -46,7 +46,8 @@ fn row_for(stop: Stop, start: Moment) -> Row {
 }
 
 fn download() {
-  Files.download(File([run_file.to_csv(session.stops, session.setup.night.start)], "star-run.csv"))
+  text = run_file.to_csv(session.stops, session.outcome, session.setup.night.start)
+  Files.download(File([text], "star-run.csv"))
 }
 
 // This scrolls only the table, since on a phone the page would jump away from the buttons.

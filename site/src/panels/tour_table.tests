@@ -25,12 +25,13 @@ test "the download has every star, and says which are measured" {
   tab = open_real_sky()
   tab.click("Measured")
   tab.click("Download as CSV")
-  lines = csv.rows(tab.downloads()[0].text(), ',').map(row => row.join(" "))
-  expect lines.size == 6 and lines[2].ends_with("planned")
-  expect lines[0] == "number name ra dec arrival departure azimuth altitude cable status"
+  lines = csv.rows(tab.downloads()[0].text(), ',').map(row => row.join(","))
+  expect lines.size == 6 and lines[2].ends_with("planned,,,")
+  expect lines[0]
+    == "number,name,ra,dec,arrival,departure,azimuth,altitude,cable,status,across,up,residual"
   expect lines[1]
-    == "1 Sirius 101.287000 -16.716000 2027-01-09T03:00:34.000Z "
-      + "2027-01-09T03:01:19.000Z 55.994 68.196 55.994 measured"
+    == "1,Sirius,101.287000,-16.716000,2027-01-09T03:00:34.000Z,"
+      + "2027-01-09T03:01:19.000Z,55.994,68.196,55.994,measured,,,"
 }
 
 test "the timetable keeps the next star in view" {

@@ -1,17 +1,21 @@
 // The run as a file, for a control system or a logbook.
 import csv
 import ./angles { in_degrees }
+import ./fit { Outcome }
 import ./itinerary { Stop }
+import ./offset { Entry }
 
 const titles: List<Text> = [
   "number", "name", "ra", "dec", "arrival", "departure", "azimuth", "altitude", "cable", "status",
+  "across", "up", "residual",
 ]
 
-pub fn to_csv(stops: [Stop], start: Moment) -> Text {
+pub fn to_csv(stops: [Stop], outcome: Outcome, start: Moment) -> Text {
   var file = csv.Writer.for_people(',')
   file.write_row(titles)
   for stop in stops {
     (star, pose) = (stop.visit.star, stop.visit.arrival.pose)
+    offset = Entry.showing(stop.visit.offset)
     file.write_row([
       "{stop.number}",
       star.name,
@@ -23,6 +27,9 @@ pub fn to_csv(stops: [Stop], start: Moment) -> Text {
       in_degrees(pose.altitude).to_fixed(3),
       in_degrees(pose.turn).to_fixed(3),
       if stop.is_measured { "measured" } else { "planned" },
+      offset.across,
+      offset.up,
+      outcome.residual_of(stop.number)?.to_fixed(1) else "",
     ])
   }
 
