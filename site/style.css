@@ -14,6 +14,7 @@
   --cloud: #c3cddf;
   --cable: #a596ff;
   --limit: #ff6b6b;
+  --suspect: #ffe14d;
   --ground: #1b1a22;
 }
 

@@ -13,7 +13,7 @@ import ./panels/fit_figures { FitFigures }
 import ./panels/horizon_form { HorizonForm }
 import ./panels/missed_pins { MissedPins }
 import ./panels/next_star { NextStar }
-import ./panels/notices { Notices }
+import ./panels/notices { Notices, SuspectNotice }
 import ./panels/record_table { RecordTable }
 import ./panels/setup_forms { NightForm, TelescopeForm }
 import ./panels/star_table { StarTable }
@@ -55,6 +55,7 @@ view Page() {
       <Summary/>
       <Notices/>
       <NextStar/>
+      <SuspectNotice/>
       <MissedPins/>
       <Panels/>
     </aside>

@@ -1,11 +1,12 @@
 // What the page makes of the offsets.
 import test_tabs { css, role }
+import ./page_helpers { saved_run }
 import ./rules/run { Run }
 import ./rules/samples { rehearsal }
 import ./rules/sky { Star }
 import ./twelve_stars {
   Sample, arcseconds, correct, csv_row, example_setup, fit_summary, measured_with, open_results,
-  record_rows, terms, twelve_stars, type_offset,
+  record_rows, terms, good_offsets, slipped_offsets, suspect_marks, twelve_stars, type_offset,
 }
 
 with test_tabs
@@ -29,6 +30,7 @@ test "the fit comes with the tenth offset, and is the same after a reload" {
     expect record_rows(tab).size == 12 and record_rows(tab)[2] == "3 Procyon 24.0 -6.0 0.9"
     expect fit_summary(tab)
       == "Root mean square of 12 visits: before 38.9\u{2033}, after 1.0\u{2033}"
+    expect suspect_marks(tab) == 0
     expect terms(tab) == [
       "IA 45.9 ± 4.6", "IE -24.0 ± 0.9", "CA 7.2 ± 6.8", "NPAE -4.4 ± 5.5", "AN 12.4 ± 0.3",
       "AW -8.3 ± 0.3", "TF 18.3 ± 1.3",
@@ -44,6 +46,7 @@ test "the same offset everywhere is just CA and IE, and clearing one of ten take
     "IA 0.0 ± 0.0", "IE -20.0 ± 0.0", "CA 10.0 ± 0.0", "NPAE 0.0 ± 0.0", "AN 0.0 ± 0.0",
     "AW 0.0 ± 0.0", "TF 0.0 ± 0.0",
   ]
+  expect suspect_marks(tab) == 0
   expect record_rows(tab)[9..] == ["10 Acrux 10.0 -20.0 0.0", "11 Denebola", "12 Spica"]
 
   correct(tab, "Suhail, number 1", "", "")
@@ -62,5 +65,39 @@ test "at the pole, stars of one declination can't settle the terms" {
 
   tab = open_results(run)
   expect fit_summary(tab).starts_with("These stars' places can't settle the terms.")
+  expect suspect_marks(tab) == 0
   expect terms(tab) == [] and csv_row(tab, 4).ends_with(",measured,500.0,-20.0,")
+}
+
+test "a slipped sign is suspect whichever tab is open, until it's corrected" {
+  set_time_limit(120s)
+  notice =
+    "Procyon, number 3, is suspect. Its residual is 36.7\u{2033}, against a median of 5.2\u{2033}."
+  slipped = measured_with(slipped_offsets())
+  tab = open_results(slipped)
+  for panel in ["Tour", "Horizon", "Results"] {
+    tab.click(role(:tab, panel))
+    expect tab.is_visible(notice)
+  }
+
+  expect fit_summary(tab)
+    == "Root mean square of 12 visits: before 38.9\u{2033}, after 12.0\u{2033}"
+  expect suspect_marks(tab) == 3 and record_rows(tab)[2] == "3 Procyon suspect -24.0 -6.0 36.7"
+  expect tab.attribute(css("#chart .suspect"), "cx")
+    == tab.attribute(css("[data-star=Procyon] circle"), "cx")
+
+  correct(tab, "Procyon, number 3", "24", "-6")
+  expect saved_run(tab) == measured_with(good_offsets()) and suspect_marks(tab) == 0
+  expect fit_summary(tab) == "Root mean square of 12 visits: before 38.9\u{2033}, after 1.0\u{2033}"
+  tab.click("Undo")
+  expect saved_run(tab) == slipped and tab.is_visible(notice)
+}
+
+test "the suspect has its own number, when an earlier visit has no offset" {
+  set_time_limit(120s)
+  var offsets = slipped_offsets()
+  offsets[0] = none
+  tab = open_results(measured_with(offsets))
+  expect tab.has_text(css(".suspect-notice"), "Procyon, number 3, is suspect.")
+  expect record_rows(tab)[2].starts_with("3 Procyon suspect")
 }

@@ -38,6 +38,13 @@ pub fn arcseconds(across: Int, up: Int) -> Offset? { Offset { across: across * 1
 
 pub fn good_offsets() -> List<Offset?> { Sample.all.map(it => arcseconds(it.across, it.up)) }
 
+// Procyon's Across has the wrong sign.
+pub fn slipped_offsets() -> List<Offset?> {
+  var offsets = good_offsets()
+  offsets[2] = arcseconds(-24, -6)
+  offsets
+}
+
 // The run once a star has been measured for each of these offsets.
 pub fn measured_with(offsets: [Offset?]) -> Run {
   var run = twelve_stars()
@@ -83,4 +90,9 @@ pub fn csv_row(tab: BrowserTab, number: Int) -> Text {
   tab.click(role(:tab, "Results"))
   file = tab.downloads().last() else panic("a file was downloaded")
   csv.rows(file.text(), ',')[number].join(",")
+}
+
+// The suspect is named or marked in three places, or else in none.
+pub fn suspect_marks(tab: BrowserTab) -> Int {
+  tab.count(css(".suspect-notice, #chart .suspect, .record .badge.warning"))
 }

@@ -15,6 +15,7 @@ li::before { content: ""; box-sizing: border-box; width: 0.8rem; height: 0.8rem;
 .key-planned::before { border: 1.5px solid var(--planned) }
 .key-pinned::before { background: var(--pinned) }
 .key-measured::before { background: var(--measured) }
+.key-suspect::before { border: 2px solid var(--suspect) }
 .key-blocked::before { border: 1px solid #4b4756; border-radius: 2px; background: var(--ground) }
 
 .key-unsampled::before {

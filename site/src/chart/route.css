@@ -17,6 +17,8 @@
 .marker:is(.measured, .pinned) circle { fill: currentColor }
 .marker:is(.measured, .pinned) text { fill: var(--night) }
 
+.suspect { fill: none; stroke: var(--suspect); stroke-width: 0.9 }
+
 /* The numbers have to stay readable as the chart shrinks. */
 @container (max-height: 640px) {
   .marker circle { r: 3.2px }

@@ -21,6 +21,9 @@ pub view Route() {
 view Marker(stop: Stop) {
   spot = Spot.showing(stop.visit.arrival.pose.direction())
 
+  if session.outcome.suspect_number() == stop.number {
+    <circle class="suspect" cx={spot.x} cy={spot.y} r="5"/>
+  }
   <g
     class="marker"
     class.measured={stop.is_measured}

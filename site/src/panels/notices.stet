@@ -3,6 +3,7 @@ import time
 import ../rules/angles { degree }
 import ../rules/invented
 import ../session
+import ../wording { arcseconds }
 
 const end_of_twilight = -12 * degree
 
@@ -24,6 +25,18 @@ pub view Notices() {
   } else if @sun > end_of_twilight {
     <p class="alert warning" role="alert">"Some of this run is in bright twilight."</p>
   }
+}
+
+// This goes below the card, so that Measured doesn't move when it appears.
+pub view SuspectNotice() {
+  :fitted(fit) = session.outcome else return
+  suspect = fit.suspect else return
+  number = fit.residuals[suspect.index].number
+
+  <p class="alert warning suspect-notice" role="alert">
+    "{session.stops[number - 1].name}, number {number}, is suspect. "
+    "Its residual is {arcseconds(suspect.residual)}, against a median of {arcseconds(suspect.median)}."
+  </p>
 }
 
 pub view Caption() {

@@ -42,6 +42,7 @@ pub view RecordTable() {
   >
     view cell(row, field) {
       match field {
+        "star" => <StarCell row={row}/>
         "actions" => <button
           class="small ghost icon"
           aria-label="Edit the offset of {row.star}, number {row.number}"
@@ -57,4 +58,9 @@ pub view RecordTable() {
   if @editing is some((index, record)) {
     <OffsetDialog record={record} index={index} on.close={@editing = none}/>
   }
+}
+
+view StarCell(row: Row) {
+  "{row.star} "
+  if session.outcome.suspect_number() == row.number { <span class="badge warning">"suspect"</span> }
 }

@@ -2,6 +2,7 @@
 import ./angles { Direction, in_degrees }
 import ./least_squares { Equation, solve }
 import ./offset { in_arcseconds }
+import ./suspect { Suspect, find_suspect }
 import ./visit { Visit }
 
 const offsets_needed = 10
@@ -44,7 +45,7 @@ pub fn Miss.length(self) -> F64 { @across.hypot(@up).round_to(6) }
 pub data Estimate { key term: Term, value: F64, error: F64 }
 
 // `before` and `after` are the root mean squares of the offsets and of the residuals.
-pub data Fit { estimates: List<Estimate>, residuals: List<Miss>, before: F64, after: F64 }
+pub data Fit { estimates: List<Estimate>, residuals: List<Miss>, before: F64, after: F64, suspect: Suspect? }
 
 pub type Outcome = too_few(needed: Int) | unsettled | fitted(Fit)
 
@@ -86,6 +87,7 @@ fn fit_to(offsets: [Miss]) -> Outcome {
     residuals,
     before: root_mean_square(offsets),
     after: root_mean_square(residuals),
+    suspect: find_suspect(residuals.map(residual => residual.length())),
   })
 }
 
@@ -104,4 +106,9 @@ fn root_mean_square(misses: [Miss]) -> F64 { (sum_of_squares(misses) / F64(misse
 pub fn Outcome.residual_of(self, number: Int) -> F64? {
   :fitted(found) = self else return none
   (try found.residuals.first_where(residual => residual.number == number)).length()
+}
+
+pub fn Outcome.suspect_number(self) -> Int? {
+  :fitted(found) = self else return none
+  found.residuals[(try found.suspect).index].number
 }
