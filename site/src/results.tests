@@ -46,12 +46,13 @@ test "the same offset everywhere is just CA and IE, and clearing one of ten take
     "IA 0.0 ± 0.0", "IE -20.0 ± 0.0", "CA 10.0 ± 0.0", "NPAE 0.0 ± 0.0", "AN 0.0 ± 0.0",
     "AW 0.0 ± 0.0", "TF 0.0 ± 0.0",
   ]
-  expect suspect_marks(tab) == 0
+  expect suspect_marks(tab) == 0 and tab.count(css("path.residual")) == 10
   expect record_rows(tab)[9..] == ["10 Acrux 10.0 -20.0 0.0", "11 Denebola", "12 Spica"]
 
   correct(tab, "Suhail, number 1", "", "")
   expect fit_summary(tab) == "1 more offset is needed for a fit." and terms(tab) == []
   expect record_rows(tab)[..2] == ["1 Suhail", "2 Sirius 10.0 -20.0"]
+  expect tab.count(css("path.residual, .scale")) == 0
 }
 
 test "at the pole, stars of one declination can't settle the terms" {

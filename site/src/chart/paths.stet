@@ -15,6 +15,14 @@ pub fn line(spots: [Spot]) -> Text {
 // With round caps, lines of no length draw thousands of stars as one element.
 pub fn dots(spots: [Spot]) -> Text { spots.map(spot => "{line([spot])}h0").join("") }
 
+// A short arrow has a smaller head, so that it doesn't look longer than it is.
+pub fn arrow(from: Spot, to: Spot) -> Text {
+  share = 2.0 / max(from.distance_to(to), 4.0)
+  (x, y) = ((from.x - to.x) * share, (from.y - to.y) * share)
+  barbs = [-0.5, 0.5].map(side => Spot { x: to.x + x + side * y, y: to.y + y - side * x })
+  line([from, to]) + line([barbs[0], to, barbs[1]])
+}
+
 pub fn radius_of(altitude: Int) -> F64 { in_degrees(right_angle - altitude) }
 
 // A curve whose bearing and radius both change evenly. It may wind more than once.

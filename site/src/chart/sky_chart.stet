@@ -5,6 +5,7 @@ import ../session
 import ./backdrop { Cloud, Grid, Limits, Stars, Unsampled }
 import ./paths
 import ./pointer { chart_width }
+import ./residuals { Residuals }
 import ./route { Route }
 import ./telescope { Cable, Reticle }
 
@@ -31,6 +32,7 @@ pub view SkyChart() {
     <Limits/>
     <Grid/>
     <Route/>
+    <Residuals/>
     <Cable/>
     <Reticle/>
     if pointer.hovered is some((star, spot)) { <Hovered star={star} spot={spot}/> }

@@ -3,6 +3,7 @@ import test_tabs { BrowserTab, css }
 import ../page_helpers { open_real_sky }
 import ../rules/angles { degree }
 import ../rules/samples { plain_setup }
+import ../twelve_stars { measured_with, open_run, slipped_offsets }
 
 with test_tabs
 
@@ -53,4 +54,16 @@ test "a cable that stops at east and west blocks the south, and its bead starts 
   blocked = points(tab, ".blocked")
   expect blocked.all(spot => spot.y >= 0.0) and blocked.any(spot => spot.y > 89.0)
   expect is_at(points(tab, ".range")[0], 92.5, 0.0) and is_at(center(tab, ".bead"), 0.0, -95.25)
+}
+
+// Procyon is in the northwest, where less azimuth is down and to the right.
+test "a residual is drawn from its stop, to the scale that's shown" {
+  set_time_limit(120s)
+  tab = open_run(measured_with(slipped_offsets()))
+  expect tab.count(css("path.residual")) == 12
+    and tab.texts(css(".scale")) == ["Residual 50\u{2033}"]
+  (arrow, scale) = (points(tab, ".residual[data-number='3']"), points(tab, ".scale path"))
+  expect arrow[0].distance_to(center(tab, "[data-star=Procyon] circle")).is_near(3.0, 0.02)
+  expect (50.0 * arrow[0].distance_to(arrow[1]) / scale[0].distance_to(scale[1])).is_near(36.7, 0.1)
+  expect arrow[1].x > arrow[0].x + 9.0 and arrow[1].y > arrow[0].y + 5.0
 }
