@@ -77,7 +77,7 @@ pub fn apply(change: Change) {
 pub fn set_up(wanted: Setup) { apply(:set_up(wanted, @setup)) }
 
 pub fn toggle_pin(name: Str) {
-  if @run.has_measured(name) { return toasts.show("{name} has already been measured.") }
+  if @run.has_counted(name) { return toasts.show("{name} has already been measured.") }
   apply(:mark(name, if @run.is_pinned(name) { none } else { :pinned }))
 }
 
@@ -87,7 +87,7 @@ pub fn step_back() {
   record = copy @run.measured
   var restored = copy @run
   if not @history.undo(edit restored) or not restore(restored) { return }
-  for visit in record.filter(it => not restored.has_measured(it.star.name)) {
+  for visit in record[min(restored.measured.size, record.size)..] {
     toasts.show(
       "The measurement of {visit.star.name} was taken back. Redo restores it.",
       kind: :warning,

@@ -50,7 +50,7 @@ pub view StarTable() {
 }
 
 view MarkButton(name: Str) {
-  if session.run.has_measured(name) {
+  if session.run.has_counted(name) {
     <small class="measured">"Measured"</small>
   } else if session.run.marks.get(name) == :skipped {
     <button class="small" aria-label="Unskip {name}" on.click={session.apply(:mark(name, none))}>

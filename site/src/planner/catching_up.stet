@@ -8,12 +8,17 @@ import ./planner { Request, plan }
 pub fn plan_keeping(request: Request, next: Visit?) -> List<Visit> {
   planned = next else return plan(request)
   kept = retimed(request.conditions, request.origin, planned) else return plan(request)
+  plan_starting_with(request, kept)
+}
+
+pub fn plan_starting_with(request: Request, kept: Visit) -> List<Visit> {
   rest = Request {
     conditions: request.conditions,
     origin: kept.departure,
     pinned: request.pinned.filter(star => star.name != kept.star.name),
     others: request.others.filter(star => star.name != kept.star.name),
     measured: request.measured + [sampled_point(kept)],
+    set_aside: request.set_aside,
     current: if request.current.first() == kept { request.current[1..] } else { [] },
   }
 

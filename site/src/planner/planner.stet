@@ -19,12 +19,14 @@ const near_a_star = 0.966
 const reluctance = 0.97
 
 // `current` is the tour that the engineers are looking at, if all of it is still allowed.
+// `set_aside` is how many other visits were made, which sample nothing but still take up room.
 pub data Request {
   conditions: Conditions,
   origin: Fix,
   pinned: List<Star> = [],
   others: List<Star>,
   measured: List<Vector> = [],
+  set_aside: Int = 0,
   current: List<Visit> = [],
 }
 
@@ -44,7 +46,7 @@ pub fn plan(request: Request) -> List<Visit> {
 
 fn prepare(request: Request) -> Problem {
   (conditions, origin) = (request.conditions, request.origin)
-  room = conditions.setup.max_stars - request.measured.size
+  room = conditions.setup.max_stars - request.measured.size - request.set_aside
   in_view = request.others.filter(star => is_glimpsed(conditions, star, origin.second))
   Problem {
     conditions,

@@ -1,4 +1,4 @@
-// Fits a model of the telescope's aiming error to the recorded offsets.
+// Fits a model of the telescope's aiming error to the counted visits' offsets.
 import ./angles { Direction, in_degrees }
 import ./least_squares { Equation, solve }
 import ./offset { in_arcseconds }
@@ -54,6 +54,7 @@ pub fn fit(record: [Visit]) -> Outcome { fit_to(offsets_in(record)) }
 fn offsets_in(record: [Visit]) -> List<Miss> {
   var found = List<Miss>()
   for index, visit in record {
+    if visit.is_set_aside { continue }
     offset = visit.offset else continue
     found.push(Miss {
       number: index + 1,

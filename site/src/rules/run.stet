@@ -1,6 +1,6 @@
 // A calibration run: what's been entered, what's been measured, and what's proposed for the rest.
 import json { Json }
-import ../planner/catching_up { plan_keeping }
+import ../planner/catching_up { plan_keeping, plan_starting_with }
 import ../planner/planner { Request, plan }
 import ./clouds { Clouds }
 import ./coverage { sampled_point }
@@ -14,7 +14,7 @@ import ./visit { Conditions, Fix, Visit }
 pub type Mark = pinned | skipped
 
 // What can be done to a visit once it's recorded.
-pub type Amendment = offset(Offset?)
+pub type Amendment = offset(Offset?) | set_aside | measure_again | count_again
 
 // `at` is the real time of a press.
 pub type Change =
@@ -39,6 +39,7 @@ pub table Refusal | reason: Str {
   setup_is_newer  | "The setup was changed in another tab. Check it, and make your entry again."
   tour_is_newer   | "The tour has just changed, so nothing was recorded. Check the next star."
   record_is_newer | "The record was changed in another tab. Check it, and try again."
+  already_counted | "That star has another visit that counts. Set that one aside first."
 }
 
 // `proposed` is only the planner's word, so everything else reads it through `tour`.
@@ -61,10 +62,14 @@ pub type Run {
       @measured[earlier].departure.second <= @measured[later].arrival.second
     }
   }
-  // No star is measured twice.
+  // No star has two counted visits.
   // allow(slow-guard): a record has at most 200 visits.
   claim every later in 0..@measured.size {
-    every earlier in 0..later { @measured[earlier].star.name != @measured[later].star.name }
+    every earlier in 0..later {
+      @measured[earlier].star.name != @measured[later].star.name
+        or @measured[earlier].is_set_aside
+        or @measured[later].is_set_aside
+    }
   }
   // Only New run, Undo and Redo remove, reorder or retime a visit, whatever methods are added.
   claim every method except [restart, restore] {
@@ -75,7 +80,9 @@ pub type Run {
 pub Run is Json
 
 spec fn is_same_visit(one: Visit, other: Visit) -> Bool {
-  identical(one.star, other.star) and one.arrival == other.arrival and one.departure == other.departure
+  identical(one.star, other.star)
+    and one.arrival == other.arrival
+    and one.departure == other.departure
 }
 
 fn resting_pose(setup: Setup, measured: [Visit]) -> Pose {
@@ -101,16 +108,20 @@ pub fn Run.restart(edit self) {
 // has changed since it was shown, or if the two records disagree.
 pub fn Run.restore(edit self, version: Run, shown: Run) -> Bool {
   spec both = min((old @measured).size, version.measured.size)
-  claim result == (old self == shown and every i in 0..both {
-    (old @measured)[i].as_planned() == version.measured[i].as_planned()
-  })
+  claim result
+    == (old self == shown and every i in 0..both {
+      (old @measured)[i].as_planned() == version.measured[i].as_planned()
+    })
+
   claim identical(self, if result { version } else { old self })
 
   // The record only gains or loses visits at its end.
   claim if result {
     every i in 0..both {
       (after, before) = (@measured[i], (old @measured)[i])
-      after.star == before.star and after.arrival == before.arrival and after.departure == before.departure
+      after.star == before.star
+        and after.arrival == before.arrival
+        and after.departure == before.departure
     }
   }
 
@@ -123,7 +134,9 @@ pub fn Run.restore(edit self, version: Run, shown: Run) -> Bool {
   true
 }
 
-pub fn Run.has_measured(self, name: Str) -> Bool { @measured.any(visit => visit.star.name == name) }
+pub fn Run.has_counted(self, name: Str) -> Bool {
+  @measured.any(visit => visit.star.name == name and visit.counts())
+}
 
 // The rest of the run.
 pub fn Run.tour(self) -> Tour {
@@ -135,8 +148,13 @@ pub fn Run.tour(self) -> Tour {
   claim result.origin.second == @now
   claim if @measured.last() is some(last) { result.origin.pose == last.departure.pose }
   claim if @measured.is_empty() { result.origin.pose == @setup.park }
+
+  // A star is repeated only while it's pinned, and all of its visits are set aside.
   claim every visit in result.visits {
-    every done in @measured { done.star.name != visit.star.name }
+    every done in @measured {
+      done.star.name != visit.star.name
+        or (done.is_set_aside and @marks.get(visit.star.name) == :pinned)
+    }
   }
 
   // Each of its stars is in the list, with the coordinates given there, and hasn't been skipped.
@@ -153,7 +171,9 @@ pub fn Run.tour(self) -> Tour {
 }
 
 fn Run.is_wanted(self, star: Star) -> Bool {
-  @marks.get(star.name) != :skipped and not @has_measured(star.name)
+  @marks.get(star.name) != :skipped and not @measured.any(visit => {
+    visit.star.name == star.name and (visit.counts() or not @is_pinned(star.name))
+  })
 }
 
 // Short of starting over or restoring, this is the only way to change a run.
@@ -170,8 +190,10 @@ pub fn Run.apply(edit self, change: Change) fails Refusal {
 
   claim if change is not :measure(_, _, _) { @measured.size == (old @measured).size }
 
-  // An amendment is refused just when it was meant for another record.
-  claim if change is :amend(_, _, shown) { succeeds == (shown == old @measured) }
+  // An amendment is refused just when it was meant for another record, or would count a star twice.
+  claim if change is :amend(index, amendment, shown) {
+    succeeds == (shown == old @measured and not would_count_twice(old @measured, index, amendment))
+  }
 
   // An offset changes nothing else, so the tour stands.
   claim if change is :amend(_, :offset(_), _) {
@@ -207,6 +229,22 @@ pub fn Run.apply(edit self, change: Change) fails Refusal {
     }
   }
 
+  // Measure again pins its star if that's listed, and Set aside and Count again unpin it.
+  claim if change is :amend(index, amendment, _) and amendment is not :offset(_) and succeeds {
+    name = (old @measured)[index].star.name
+    every other: Text {
+      if other == name
+          and amendment == :measure_again
+          and any star in @stars { star.name == name } {
+        @marks.get(other) == :pinned
+      } else if other == name and (old @marks).get(other) == :pinned {
+        @marks.get(other) is none
+      } else {
+        @marks.get(other) == (old @marks).get(other)
+      }
+    }
+  }
+
   claim if change is :skip(_, at) | :catch_up(at) { @now == caught_up(@setup, old @now, at) }
   claim if change is :wait_until(second) { @now == max(old @now, min(second, @setup.minutes * 60)) }
   claim identical(@stars, if change is :use_stars(stars) { stars } else { old @stars })
@@ -223,7 +261,7 @@ pub fn Run.apply(edit self, change: Change) fails Refusal {
   }
 
   // A pin or a skip lasts until it's changed, or its star leaves the list.
-  claim if change is not :mark(_, _) | :skip(_, _) {
+  claim if change is not :mark(_, _) | :skip(_, _) | :amend(_, _, _) {
     every star in @stars { @marks.get(star.name) == (old @marks).get(star.name) }
   }
 
@@ -274,6 +312,16 @@ spec fn caught_up(setup: Setup, planned: Int, time: Moment) -> Int {
 spec fn amended(visit: Visit, amendment: Amendment) -> Visit {
   match amendment {
     :offset(offset) => Visit { ..visit, offset }
+    :set_aside | :measure_again => Visit { ..visit, is_set_aside: true }
+    :count_again => Visit { ..visit, is_set_aside: false }
+  }
+}
+
+spec fn would_count_twice(record: [Visit], index: Int, amendment: Amendment) -> Bool {
+  amendment is :measure_again | :count_again and any other in 0..record.size {
+    other != index
+      and record[other].star.name == record[index].star.name
+      and not record[other].is_set_aside
   }
 }
 
@@ -296,9 +344,25 @@ fn Run.measure(edit self, shown: Visit, offset: Offset?) {
 fn Run.amend(edit self, index: Int, amendment: Amendment, shown: [Visit]) {
   // A new run may repeat a visit to the second, so it isn't enough to compare just this one.
   if shown != @measured { fail Refusal.record_is_newer }
-  match amendment {
-    :offset(offset) => @measured[index].offset = offset
+  if amendment is :offset(offset) {
+    @measured[index].offset = offset
+    return
   }
+
+  name = copy @measured[index].star.name
+  if amendment != :set_aside and @measured[index].is_set_aside and @has_counted(name) {
+    fail Refusal.already_counted
+  }
+
+  visits = @tour().visits
+  @measured[index].is_set_aside = amendment != :count_again
+  if amendment == :measure_again and @is_listed(name) {
+    @marks[name] = :pinned
+  } else if @is_pinned(name) {
+    @marks.retain((other, _) => other != name)
+  }
+
+  @replan_after(visits.first())
 }
 
 pub fn Run.is_late(self, time: Moment) -> Bool {
@@ -332,6 +396,15 @@ fn Run.use_stars(edit self, stars: [Star]) {
 
 fn Run.replan(edit self) { @proposed = plan(@request()) }
 
+// No time has passed, so the next visit stands just as it was planned, if its star is still wanted.
+fn Run.replan_after(edit self, next: Visit?) {
+  if next is some(kept) and @is_wanted(kept.star) {
+    @proposed = plan_starting_with(@request(), kept)
+  } else {
+    @replan()
+  }
+}
+
 fn Run.request(self) -> Request {
   tour = @tour()
   wanted = @stars.filter(star => @is_wanted(star))
@@ -340,9 +413,12 @@ fn Run.request(self) -> Request {
     origin: tour.origin,
     pinned: wanted.filter(star => @is_pinned(star.name)),
     others: wanted.filter(star => not @is_pinned(star.name)),
-    measured: @measured.map(sampled_point),
+    measured: @measured.filter(visit => visit.counts()).map(sampled_point),
+    set_aside: @measured.count(visit => visit.is_set_aside),
     current: if tour.visits.size == @proposed.size { tour.visits } else { [] },
   }
 }
 
 pub fn Run.is_pinned(self, name: Str) -> Bool { @marks.get(name) == :pinned }
+
+pub fn Run.is_listed(self, name: Str) -> Bool { @stars.any(star => star.name == name) }

@@ -81,6 +81,7 @@ type Step =
   | clear_sky
   | wait(u8)
   | shorten_cable(u8)
+  | amend(u8, Amendment)
 
 fn real_time(run: Run, second: Int) -> Moment { run.setup.night.start + 1s * second }
 
@@ -94,6 +95,8 @@ fn change_for(run: Run, step: Step) -> Change? {
     :cloud(n) => :paint(cloud_over(try (run.measured + visits).get(n % 8)))
     :clear_sky => :erase(run.clouds)
     :wait(seconds) => :wait_until(run.now + seconds)
+    :amend(_, _) if run.measured.is_empty() => none
+    :amend(n, amendment) => :amend(n % run.measured.size, amendment, run.measured)
     :shorten_cable(limit) => {
       var setup = run.setup
       (setup.mount.min_turn, setup.mount.max_turn) = (-degree * limit, degree * limit)
@@ -108,11 +111,12 @@ test "whatever happens, all that's proposed is safe, and the record stays in ord
   set_time_limit(120s)
   var run = Run(Setup { ..plain_setup(), minutes: 12 }, invented.stars()[..256])
   for step in steps[..min(steps.size, 10)] {
-    run.apply(change_for(run, step) else continue) catch :beyond_cable {}
+    run.apply(change_for(run, step) else continue) catch :beyond_cable | :already_counted {}
     expect run.tour().visits == run.proposed
     expect json.decode<Run>(json.encode(run)) == run
     whole = run.measured + run.tour().visits
-    expect Set.of(whole.map(visit => visit.star.name)).size == whole.size
+    counted = whole.filter(visit => not visit.is_set_aside)
+    expect Set.of(counted.map(visit => visit.star.name)).size == counted.size
     for i in 1..whole.size {
       expect whole[i - 1].departure.can_reach(whole[i].arrival, run.setup.mount)
     }
@@ -202,6 +206,13 @@ test "a replan halfway through goes to the sky that hasn't been measured" {
   run.apply(:wait_until(run.now + 120))
   samples = (run.measured + run.tour().visits).map(sampled_point)
   expect (coverage.measure(run.setup, samples)?.percent_sampled else 0) >= 95
+}
+
+test "the planner leaves room for the visits that are set aside" {
+  var run = run_with_measured(3)
+  run.apply(:set_up(Setup { ..plain_setup(), max_stars: 6 }, run.setup))
+  run.apply(:amend(0, :measure_again, run.measured))
+  expect run.proposed.size == 3 and run.proposed.any(visit => visit.star == run.measured[0].star)
 }
 
 // The next three change a field directly, so that the planner gets no chance to put things right.

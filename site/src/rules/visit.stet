@@ -10,13 +10,15 @@ import ./sky { Sky, Star }
 // Where the telescope is at one moment.
 pub data Fix { second: Second, pose: Pose }
 
-// The telescope follows the star from its arrival to its departure. A visit gets its offset only
-// once it's recorded.
-pub data Visit { star: Star, arrival: Fix, departure: Fix, offset: Offset? = none }
+// The telescope follows the star from its arrival to its departure. Only a recorded visit has an
+// offset, or is set aside.
+pub data Visit { star: Star, arrival: Fix, departure: Fix, offset: Offset? = none, is_set_aside: Bool = false }
 pub Visit is Json
 
 // Just the star, the times and the places, which never change once they're recorded.
-pub fn Visit.as_planned(self) -> Visit { Visit { ..self, offset: none } }
+pub fn Visit.as_planned(self) -> Visit { Visit { ..self, offset: none, is_set_aside: false } }
+
+pub fn Visit.counts(self) -> Bool { not @is_set_aside }
 
 pub type Conditions {
   pub readonly setup: Setup,
