@@ -15,6 +15,7 @@
   --cable: #a596ff;
   --limit: #ff6b6b;
   --suspect: #ffe14d;
+  --set-aside: #9aa3b8;
   --ground: #1b1a22;
 }
 

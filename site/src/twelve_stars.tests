@@ -77,7 +77,12 @@ pub fn correct(tab: BrowserTab, visit: Str, across: Str, up: Str) {
   tab.press("enter")
 }
 
-pub fn record_rows(tab: BrowserTab) -> List<Text> { tab.texts(css(".record tbody tr")) }
+// The rows under Results, without their buttons.
+pub fn record_rows(tab: BrowserTab) -> List<Text> {
+  tab.texts(css(".record tbody tr")).map(row => {
+    row.replace(" Set aside", "").replace(" Count again", "").replace(" Measure again", "")
+  })
+}
 
 pub fn fit_summary(tab: BrowserTab) -> Text { tab.texts(css(".fit p"))[0] }
 

@@ -16,6 +16,7 @@ li::before { content: ""; box-sizing: border-box; width: 0.8rem; height: 0.8rem;
 .key-pinned::before { background: var(--pinned) }
 .key-measured::before { background: var(--measured) }
 .key-suspect::before { border: 2px solid var(--suspect) }
+.key-set-aside::before { border: 1.5px dashed var(--set-aside) }
 .key-blocked::before { border: 1px solid #4b4756; border-radius: 2px; background: var(--ground) }
 
 .key-unsampled::before {

@@ -4,6 +4,7 @@ pub view Legend() {
     <li class="key-pinned">"Pinned"</li>
     <li class="key-measured">"Measured"</li>
     <li class="key-suspect">"Suspect"</li>
+    <li class="key-set-aside">"Set aside"</li>
     <li class="key-unsampled">"Unsampled"</li>
     <li class="key-blocked">"Blocked"</li>
     <li class="key-cable">"Cable and its limits"</li>

@@ -17,6 +17,9 @@
 .marker:is(.measured, .pinned) circle { fill: currentColor }
 .marker:is(.measured, .pinned) text { fill: var(--night) }
 
+.marker.set-aside circle { fill: #0b1533; stroke: var(--set-aside); stroke-dasharray: 0.9 0.6 }
+.marker.set-aside text { fill: var(--set-aside) }
+
 .suspect { fill: none; stroke: var(--suspect); stroke-width: 0.9 }
 
 /* The numbers have to stay readable as the chart shrinks. */

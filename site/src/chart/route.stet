@@ -28,6 +28,7 @@ view Marker(stop: Stop) {
     class="marker"
     class.measured={stop.is_measured}
     class.pinned={stop.is_pinned}
+    class.set-aside={stop.visit.is_set_aside}
     data-star={stop.name}
   >
     <circle cx={spot.x} cy={spot.y} r="2.7"/>

@@ -128,7 +128,11 @@ view NothingLeft() {
       <h2>"No star can be reached"</h2>
       <p>"Erase some cloud, widen the limits, or give the run more stars or time."</p>
     } else {
-      <h2>"{session.run.measured.size.with_noun("star", "stars")} measured"</h2>
+      set_aside = session.run.measured.count(visit => visit.is_set_aside)
+      <h2>
+        "{session.run.measured.size.with_noun("star", "stars")} measured"
+        if set_aside > 0 { <small>" {set_aside} set aside"</small> }
+      </h2>
       <p>"No more fit in this run, with the sky and the setup as they are."</p>
     }
   </hgroup>

@@ -2,14 +2,23 @@
 import fields
 import icons { Icon }
 import extra/data_table { Query, column }
+import widgets/toasts
 import ../rules/itinerary { Stop }
 import ../rules/offset { Entry }
+import ../rules/run { Amendment }
 import ../rules/visit { Visit }
 import ../session
 import ../wording { to_a_tenth }
 import ./offset_dialog { OffsetDialog }
 
-data Row is fields.Fields { number: Int, star: Text, across: Text, up: Text, residual: Text }
+data Row is fields.Fields {
+  number: Int,
+  star: Text,
+  across: Text,
+  up: Text,
+  residual: Text,
+  is_set_aside: Bool,
+}
 
 const columns = [
   column("number", "#", sortable: false),
@@ -23,7 +32,21 @@ const columns = [
 fn row_for(stop: Stop) -> Row {
   entry = Entry.showing(stop.visit.offset)
   residual = session.outcome.residual_of(stop.number).map(to_a_tenth) else ""
-  Row { number: stop.number, star: stop.name, across: entry.across, up: entry.up, residual }
+  Row {
+    number: stop.number,
+    star: stop.name,
+    across: entry.across,
+    up: entry.up,
+    residual,
+    is_set_aside: stop.visit.is_set_aside,
+  }
+}
+
+fn amend(row: Row, amendment: Amendment) {
+  session.apply(:amend(row.number - 1, amendment, session.run.measured))
+  if amendment == :measure_again and not session.run.is_listed(row.star) {
+    toasts.show("{row.star} is no longer in the list, so it can't be toured again.", kind: :warning)
+  }
 }
 
 pub view RecordTable() {
@@ -51,7 +74,7 @@ pub view RecordTable() {
         >
           <Icon name={icons.pencil}/>
         </button>
-        else => "{@table.cell_text(row, field)}"
+        else => <span class.set-aside={row.is_set_aside}>{@table.cell_text(row, field)}</span>
       }
     }
   </data_table.Table>
@@ -63,4 +86,24 @@ pub view RecordTable() {
 view StarCell(row: Row) {
   "{row.star} "
   if session.outcome.suspect_number() == row.number { <span class="badge warning">"suspect"</span> }
+  if row.is_set_aside { <span class="badge">"set aside"</span> }
+  <div class="choices">
+    <AmendButton
+      row={row}
+      label={if row.is_set_aside { "Count again" } else { "Set aside" }}
+      amendment={if row.is_set_aside { :count_again } else { :set_aside }}
+    />
+    <AmendButton row={row} label="Measure again" amendment={:measure_again}/>
+  </div>
+}
+
+// The later clicks of a multiple click would land on whichever button had taken this one's place.
+view AmendButton(row: Row, label: Str, amendment: Amendment) {
+  <button
+    class="link"
+    aria-label="{label}: {row.star}, number {row.number}"
+    on.click={if event.click_count <= 1 { amend(row, amendment) }}
+  >
+    {label}
+  </button>
 }

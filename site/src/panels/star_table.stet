@@ -17,12 +17,19 @@ const columns = [
   data_table.actions_column("Pin", width: 88),
 ]
 
+// A star that has several stops is given the one that counts or is planned, or else its latest.
+live stop_numbers = {
+  var numbers = Map<Text, Int>()
+  for stop in session.stops.sorted_by(it => it.visit.counts()) { numbers[stop.name] = stop.number }
+  numbers
+}
+
 fn row_for(star: Star) -> Row {
   Row {
     name: star.name,
     magnitude: star.magnitude,
     altitude: in_degrees(session.tour.conditions.sky.locate(star, session.run.now).altitude),
-    stop: session.stops.first_where(stop => stop.name == star.name)?.number,
+    stop: @stop_numbers.get(star.name),
   }
 }
 

@@ -17,6 +17,7 @@ data Row is fields.Fields {
   altitude: Text,
   cable: Text,
   is_measured: Bool,
+  is_set_aside: Bool,
   is_pinned: Bool,
   goes_long_way: Bool,
 }
@@ -40,6 +41,7 @@ fn row_for(stop: Stop, start: Moment) -> Row {
     altitude: degrees(pose.altitude),
     cable: degrees(pose.turn),
     is_measured: stop.is_measured,
+    is_set_aside: stop.visit.is_set_aside,
     is_pinned: stop.is_pinned,
     goes_long_way: stop.goes_long_way(),
   }
@@ -61,7 +63,7 @@ fn scroll_to_last_measured() {
 pub view TourTable() {
   live rows = session.stops.map(stop => row_for(stop, session.setup.night.start))
   live table =
-    data_table.table(@rows, row => row.star, columns, Query { page_size: max(@rows.size, 1) })
+    data_table.table(@rows, row => "{row.number}", columns, Query { page_size: max(@rows.size, 1) })
 
   task follow_the_run {
     restart on session.run.measured.size
@@ -78,7 +80,7 @@ pub view TourTable() {
     empty="There are no stars on the tour."
   >
     view cell(row, field) {
-      <span class.measured={row.is_measured}>
+      <span class.measured={row.is_measured} class.set-aside={row.is_set_aside}>
         {@table.cell_text(row, field)}
         if field == "star" { <Remarks row={row}/> }
       </span>
@@ -90,7 +92,9 @@ pub view TourTable() {
 }
 
 view Remarks(row: Row) {
-  if row.is_measured {
+  if row.is_set_aside {
+    <small>" set aside"</small>
+  } else if row.is_measured {
     <i role="img" aria-label="measured"><Icon name={icons.check}/></i>
   }
   if row.is_pinned {

@@ -7,8 +7,8 @@ import ./visit { Visit }
 
 // `from` is where the slew begins. That isn't recorded for the first star measured.
 pub data Stop {
-  key name: Text,
-  number: Int,
+  name: Text,
+  key number: Int,
   from: Pose?,
   visit: Visit,
   is_measured: Bool,

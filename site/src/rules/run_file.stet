@@ -10,6 +10,10 @@ const titles: List<Text> = [
   "across", "up", "residual",
 ]
 
+fn status(stop: Stop) -> Str {
+  if stop.visit.is_set_aside { "set aside" } else if stop.is_measured { "measured" } else { "planned" }
+}
+
 pub fn to_csv(stops: [Stop], outcome: Outcome, start: Moment) -> Text {
   var file = csv.Writer.for_people(',')
   file.write_row(titles)
@@ -26,7 +30,7 @@ pub fn to_csv(stops: [Stop], outcome: Outcome, start: Moment) -> Text {
       in_degrees(pose.direction().azimuth).to_fixed(3),
       in_degrees(pose.altitude).to_fixed(3),
       in_degrees(pose.turn).to_fixed(3),
-      if stop.is_measured { "measured" } else { "planned" },
+      status(stop),
       offset.across,
       offset.up,
       outcome.residual_of(stop.number)?.to_fixed(1) else "",
