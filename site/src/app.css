@@ -23,7 +23,7 @@ aside {
   overflow-y: auto;
 }
 
-.panel-tabs { flex: none; gap: 0 }
+.panel-tabs { flex: none; flex-wrap: wrap; gap: 0 }
 .panel-tabs :global([role="tab"]) { padding-inline: 0.55rem }
 .panel { flex: 1 0 auto; display: flex; flex-direction: column; gap: 0.6rem; margin: 0; padding: 0 }
 

@@ -1,4 +1,5 @@
 import test_tabs { css, open_tab, role }
+import ./twelve_stars { measured_with, open_run, slipped_offsets }
 
 with test_tabs
 
@@ -10,8 +11,10 @@ test "the page opens on a full tour of the invented sky" {
 }
 
 test "every panel fits a phone" {
-  tab = open_tab("/")
+  set_time_limit(120s)
+  tab = if each(false, true) { open_run(measured_with(slipped_offsets())) } else { open_tab("/") }
   tab.resize(390, 800)
+  expect not tab.overflows_horizontally(css(".panel-tabs"))
   for panel in Panel.all {
     tab.click(role(:tab, panel.label))
     expect not tab.overflows_horizontally(css("html"))

@@ -63,6 +63,11 @@ view Help(on.close) {
       <p>
         "Whenever you pin a star, paint cloud or change the setup, the tour is replanned from the last star measured."
       </p>
+      <p>
+        "On the card, type how far you moved the telescope to center the star, in arcseconds on the sky. "
+        "Across is toward greater azimuth. From ten such offsets, Results fits a model of the aiming error, "
+        "and the arrows show what it leaves unexplained."
+      </p>
       <shortcuts.Sheet commands={commands}/>
       <button on.click={on.close()}>"Close"</button>
     </div>

@@ -1,0 +1,1 @@
+.suspect-notice { margin: 0; overflow-wrap: anywhere }
