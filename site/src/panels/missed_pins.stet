@@ -4,7 +4,8 @@ import ../rules/sky { Star }
 import ../session
 
 live missed = session.run.stars.filter(star => {
-  session.run.is_pinned(star.name) and not session.samples.any(visit => visit.star.name == star.name)
+  session.run.is_pinned(star.name)
+    and not session.samples.any(visit => visit.star.name == star.name)
 })
 
 fn reason(star: Star) -> Str {

@@ -2,7 +2,7 @@
 import ./angles { Direction, in_degrees }
 import ./least_squares { Equation, solve }
 import ./offset { in_arcseconds }
-import ./suspect { Suspect, find_suspect }
+import ./suspect { Length, Suspect, find_suspect }
 import ./visit { Visit }
 
 const offsets_needed = 10
@@ -40,18 +40,59 @@ fn Term.effect(self, place: Direction) -> (F64, F64) {
 pub data Miss { key number: Int, place: Direction, across: F64, up: F64 }
 
 // It's rounded far below a tenth, so that the arithmetic's own noise doesn't break a tie.
-pub fn Miss.length(self) -> F64 { @across.hypot(@up).round_to(6) }
+pub fn Miss.length(self) -> Length { @across.hypot(@up).round_to(6) }
 
 pub data Estimate { key term: Term, value: F64, error: F64 }
 
 // `before` and `after` are the root mean squares of the offsets and of the residuals.
-pub data Fit { estimates: List<Estimate>, residuals: List<Miss>, before: F64, after: F64, suspect: Suspect? }
+pub data Fit {
+  estimates: List<Estimate>,
+  residuals: List<Miss>,
+  before: F64,
+  after: F64,
+  suspect: Suspect?,
+}
 
 pub type Outcome = too_few(needed: Int) | unsettled | fitted(Fit)
 
-pub fn fit(record: [Visit]) -> Outcome { fit_to(offsets_in(record)) }
+spec fn is_fitted(visit: Visit) -> Bool { not visit.is_set_aside and visit.offset is not none }
 
+pub fn fit(record: [Visit]) -> Outcome {
+  spec count = record.count(is_fitted)
+  claim if result is :too_few(needed) { count < 10 and needed == 10 - count } else { count >= 10 }
+
+  // Just the counted visits that have offsets get residuals.
+  claim if result is :fitted(found) {
+    found.residuals.size == count and every index in 0..record.size {
+      is_fitted(record[index]) == any residual in found.residuals { residual.number == index + 1 }
+    }
+  }
+
+  fit_to(offsets_in(record))
+}
+
+spec fn Miss.is_offset_of(self, visit: Visit) -> Bool {
+  not visit.is_set_aside
+    and visit.offset is some(offset)
+    and @place == visit.arrival.pose.direction()
+    and identical((@across, @up), (in_arcseconds(offset.across), in_arcseconds(offset.up)))
+}
+
+// This is all that the fit sees of the record: each counted visit's offset, once and in order.
 fn offsets_in(record: [Visit]) -> List<Miss> {
+  claim result.size == record.count(is_fitted)
+  claim every miss in result {
+    1 <= miss.number <= record.size and miss.is_offset_of(record[miss.number - 1])
+  }
+
+  claim every index in 0..record.size {
+    if is_fitted(record[index]) {
+      any miss in result { miss.number == index + 1 }
+    }
+  }
+
+  claim every i in 1..result.size { result[i - 1].number < result[i].number }
+
   var found = List<Miss>()
   for index, visit in record {
     if visit.is_set_aside { continue }

@@ -11,7 +11,13 @@ const titles: List<Text> = [
 ]
 
 fn status(stop: Stop) -> Str {
-  if stop.visit.is_set_aside { "set aside" } else if stop.is_measured { "measured" } else { "planned" }
+  if stop.visit.is_set_aside {
+    "set aside"
+  } else if stop.is_measured {
+    "measured"
+  } else {
+    "planned"
+  }
 }
 
 pub fn to_csv(stops: [Stop], outcome: Outcome, start: Moment) -> Text {

@@ -1,9 +1,31 @@
 // Picks out a visit that the model fits far worse than the rest, as a wrong star or sign would.
 
+// In arcseconds.
+pub type Length = F64 where it >= 0.0
+
 // `index` is a place in the residuals that were judged.
 pub data Suspect { index: Int, residual: F64, median: F64 }
 
-pub fn find_suspect(residuals: [F64]) -> Suspect? {
+spec fn stands_out(residual: Length, residuals: [Length]) -> Bool {
+  not residuals.is_empty() and residual > 5.0 and residual > 4.0 * median(residuals)
+}
+
+pub fn find_suspect(residuals: [Length]) -> Suspect? {
+  // It's the largest and the earliest in a tie, and there's one just when a residual stands out.
+  claim if result is some(found) {
+    0 <= found.index < residuals.size
+      and stands_out(residuals[found.index], residuals)
+      and every i in 0..residuals.size {
+        if i < found.index {
+          residuals[i] < residuals[found.index]
+        } else {
+          residuals[i] <= residuals[found.index]
+        }
+      }
+  } else {
+    every residual in residuals { not stands_out(residual, residuals) }
+  }
+
   if residuals.is_empty() { return none }
   var index = 0
   for i, residual in residuals {
@@ -14,7 +36,7 @@ pub fn find_suspect(residuals: [F64]) -> Suspect? {
   if worst.residual > 5.0 and worst.residual > 4.0 * worst.median { worst } else { none }
 }
 
-fn median(numbers: [F64]) -> F64 {
+fn median(numbers: [Length]) -> F64 {
   require not numbers.is_empty()
 
   ordered = numbers.sorted()

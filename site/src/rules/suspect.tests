@@ -1,4 +1,4 @@
-fn suspected(residuals: [F64]) -> Int? { find_suspect(residuals)?.index }
+fn suspected(residuals: [Length]) -> Int? { find_suspect(residuals)?.index }
 
 test suspected {
   []                                  => none

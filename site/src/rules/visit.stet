@@ -12,7 +12,14 @@ pub data Fix { second: Second, pose: Pose }
 
 // The telescope follows the star from its arrival to its departure. Only a recorded visit has an
 // offset, or is set aside.
-pub data Visit { star: Star, arrival: Fix, departure: Fix, offset: Offset? = none, is_set_aside: Bool = false }
+pub data Visit {
+  star: Star,
+  arrival: Fix,
+  departure: Fix,
+  offset: Offset? = none,
+  is_set_aside: Bool = false,
+}
+
 pub Visit is Json
 
 // Just the star, the times and the places, which never change once they're recorded.
