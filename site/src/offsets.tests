@@ -57,6 +57,16 @@ test "a click and the M key record the offset too" {
   expect offsets(tab) == [Offset { across: 10, up: 20 }, Offset { across: 30, up: 40 }]
 }
 
+test "the shortcuts leave a field its keys" {
+  set_time_limit(120s)
+  tab = open_run(twelve_stars())
+  tab.click("Measured")
+  for stroke in ["m", "ctrl+z"] {
+    tab.press_in("Across", stroke)
+    expect offsets(tab) == [none]
+  }
+}
+
 test "what's typed outlasts Catch up, and any other change that keeps the star" {
   set_time_limit(120s)
   tab = open_blank_tab()

@@ -7,8 +7,8 @@ import ./rules/samples { rehearsal }
 import ./rules/setup { Setup }
 import ./rules/spot { Spot }
 import ./twelve_stars {
-  correct, csv_row, fit_summary, measured_with, open_results, record_rows, slipped_offsets,
-  suspect_marks, terms, type_offset,
+  arcseconds, correct, csv_row, fit_summary, measured_with, open_results, record_rows,
+  slipped_offsets, suspect_marks, terms, type_offset,
 }
 
 with test_tabs
@@ -114,6 +114,16 @@ test "Measure again says so when its star has left the list" {
   tab.click("Measure again: Suhail, number 1")
   expect tab.is_visible("Suhail is no longer in the list, so it can't be toured again.")
   expect record_rows(tab) == ["1 Suhail set aside"]
+}
+
+test "the record's widest rows fit a phone" {
+  set_time_limit(120s)
+  var offsets = slipped_offsets()
+  offsets[11] = arcseconds(-3600, -3600)
+  tab = open_results(measured_with(offsets))
+  tab.resize(390, 800)
+  tab.click("Set aside: Miaplacidus, number 9")
+  expect not tab.overflows_horizontally(css(".record"))
 }
 
 test "a press doesn't land on the visit that another tab has given the same number" {
