@@ -1,6 +1,6 @@
 # Star Run
 
-Star Run plans a telescope's pointing calibration. It picks stars that cover the sky evenly, and orders them into a timed tour that allows for their motion, the motors and the cable. The tour is drawn on a round chart, with the unsampled sky shaded.
+Star Run plans a telescope's pointing calibration. It picks stars that cover the sky evenly, and orders them into a timed tour that allows for their motion, the motors and the cable. The tour is drawn on a round chart, with the unsampled sky shaded. As stars are measured, it fits a model to their aiming errors, and points out one that looks wrong.
 
 It's a web page with no server, written in Stet. Stet's pages are experimental, and this one has been tried only in Chromium.
 
@@ -14,10 +14,11 @@ It opens on the coming night at Cerro Pachón, with a made-up telescope and inve
 
 1. Enter your own under **Site and time**, **Telescope** and **Horizon**. Under **Stars**, paste or open a list, with lines such as `Sirius, 06:45:09, -16:42:58, -1.5`.
 2. Click a star to pin it, or choose **Cloud** and drag over the chart. With the focus on the chart, the arrow keys and Enter do the same. **Preview** plays the hour in a minute, above a graph of how far the cable is wound.
-3. During the run, the card says where to point and how to wind the cable. Press **Measured** or **Skip** for each star. If you fall behind, both catch up with the real clock, as **Catch up** does. **Wait 1 min** gives up a minute.
-4. Download the timetable as CSV. Its `cable` column says which way the mount has to be wound.
+3. During the run, the card says where to point and how to wind the cable. For each star, type its offset and press **Measured**, or press **Skip**. If you fall behind, both catch up with the real clock, as **Catch up** does. **Wait 1 min** gives up a minute.
+4. **Results** has the fit. There you can correct an offset, set a visit aside or measure its star again.
+5. Download the timetable as CSV. Its `cable` column says which way the mount has to be wound, and its `status` is `planned`, `measured` or `set aside`. It ends with `across`, `up` and `residual`, which are blank if absent.
 
-Each change replans from the last star measured, and can be undone. The run is kept in the browser.
+Each change can be undone, and each but an offset replans from the last star measured. The run is kept in the browser.
 
 ## Keeping to the real clock
 
@@ -34,14 +35,15 @@ An *offset* is how far the telescope was moved to center a star, in arcseconds o
 
 - **Measured** records the card's two fields with the visit, or no offset if both are blank. One blank or a bad number is refused with a reason, and nothing changes.
 - Enter in either field presses Measured, unless both are blank, and the focus returns to Across. The fields empty just when the card's star changes.
-- Under **Results**, any recorded visit's offset can be entered, corrected or cleared. That doesn't replan.
+- While the focus is in a field, keys such as M and Ctrl+Z belong to that field.
+- Under **Results**, any recorded visit's offset can be entered, corrected or cleared. Its pencil opens both fields, which are saved together. That doesn't replan.
 
 A recorded visit *counts* unless it's set aside. Once ten counted visits have offsets, seven terms are fitted to them by unweighted least squares. A and E are the azimuth and altitude of the arrival.
 
     across = IA·cos(E) + CA + NPAE·sin(E) + AN·sin(A)·sin(E) + AW·cos(A)·sin(E)
     up = IE + AN·cos(A) - AW·sin(A) + TF·cos(E)
 
-- A visit's *residual* is the length of its offset minus the model's. The chart draws it as an arrow from its stop, with a scale.
+- A visit's *residual* is the length of its offset minus the model's. The chart draws it as an arrow from the rim of its stop, with a scale that suits the longest.
 - *Before* and *after* are the root mean squares of the fitted offsets' lengths and of the residuals. For the standard errors, the variance is the sum of the n squared residuals over 2n-7.
 - **The places can't settle the terms if any term's standard error would be over 1,000 times the root of that variance.** That ratio depends only on where the stars were. It's about 10 for the first ten stars of the example, and far over the limit for stars at one altitude. There are then no terms, residuals or suspect.
 - The visit with the largest residual, the earliest in a tie, is *suspect* if that's over both 5″ and four times the median residual. It's named under the card, and marked on the chart and in Results. It still counts.
@@ -50,15 +52,16 @@ A recorded visit *counts* unless it's set aside. Once ten counted visits have of
 
 - **Set aside** keeps the visit in the record, with its number and offset, and unpins its star. It no longer counts in the fit or as sampled sky, for the planner too, but still counts toward **At most**.
 - **Measure again** sets it aside and pins its star, if that's still listed. A star whose visits are all set aside is toured only while it's pinned, by any means. Measuring it adds a visit at the record's end.
-- **Count again** restores the visit, and takes its star off the tour. It's refused if the star has another counted visit.
+- **Count again** restores the visit, and unpins its star and takes it off the tour. It's refused if the star has another counted visit, and so is Measure again.
 
-Each replans from the last recorded visit, uses up no time, and keeps the next star next if it can. Each entry or press is one Undo step, and is saved. One from an outdated tab never lands on another visit.
+Each replans from the last recorded visit, uses up no time, and keeps the next star next if it can. Each entry or press is one Undo step, and is saved. It's refused if the record differs in any way from the one that was shown, as when another tab has changed it, and the newer one is then shown.
 
 ## Limits
 
 - Daylight is only a warning, since engineers rehearse by day with the dome shut. Neither the Sun nor the Moon is avoided.
 - A plan starts from the last star measured, or from the parked position. The page doesn't ask where the telescope is.
-- The record holds planned times.
+- The record holds planned times and places, and the fit uses those, even for a star that was measured late.
+- A tab that still has a version of the page from before offsets drops them when it saves, so reload any that are open.
 - A decimal comma that spills into an unused column can't be detected. `Sirius, 06:45, -16,7` is read as a declination of -16° and a magnitude of 7.
 - Two tabs' records aren't merged after a failed save.
 - Only the card is checked against the real time. The timetable, the chart and the CSV give planned positions.
@@ -69,11 +72,14 @@ The planner is a heuristic, and only proposes visits. Each time that a tour is m
 
 - **Every star is in view when it's visited.** At each whole second of its visit, it's within the altitude limits, above every obstruction and clear of painted cloud.
 - **The telescope never turns beyond its cable limit,** at any whole second of slewing, waiting or following a star. Each slew has the time that both motors need, even the long way around, and every visit ends within the run.
-- **The tour has only the stars that were asked for.** Each is in the current list, and hasn't been skipped, measured or visited earlier. With the measured stars, they come to no more than **At most**. If that's lowered past the number measured, the tour is empty.
+- **The tour has only the stars that were asked for.** Each is in the current list, and hasn't been skipped or visited earlier on the tour. One that's in the record is there only if it's pinned and all of its visits are set aside, and these rules hold for it too. With all the recorded visits, they come to no more than **At most**. If that's lowered past the number measured, the tour is empty.
 
 These are proved of the run itself.
 
-- **Measured stars keep their recorded order.** Measuring the tour's first star adds its visit to the end of the record, and the tour goes on as that star left the telescope. A visit at any other time or place is refused. Only New run, Undo and Redo change the record otherwise. Each recorded visit arrives before it departs, none begins until the earlier ones are over, and no star is there twice.
+- **Measured stars keep their recorded order.** Measuring the tour's first star adds its visit to the end of the record, with the offset given, and the tour goes on as that star left the telescope. A visit at any other time or place is refused. Only New run, Undo and Redo otherwise change which visits it has, their order, their times or their places. Each recorded visit arrives before it departs, none begins until the earlier ones are over, and no star has two counted visits.
+- **An offset stays with its visit.** Entering an offset, Set aside, Measure again and Count again change just the visit that they name, and pin or unpin just its star. An offset leaves the planned visits as they were. Each is refused just when the record isn't the one that was shown, or, for the last two, when the star has another counted visit.
+- **The fit takes just the counted visits' offsets.** They're gathered once each, with the place of the arrival, and just those visits get residuals. The fit asks for more just when there are under ten, and for the right number. Its arithmetic, and whether the places settle it, are only tested.
+- **The right residual is suspect.** Of a list of residuals, one is chosen just when any is over both 5″ and four times the median, and it's the earliest of the largest. Finding the median, and naming that residual's visit, are only tested.
 - **A change takes effect.** A list, a pin, a skip, a wait or an accepted setup is then in force, and painted cloud stays until it's erased or undone. Only measuring, catching up and waiting use up time. A setup is refused just when it was edited from one that's no longer in force, or would end the run before the present, or, once a star is measured, change the site or the start or leave the telescope beyond its cable. A refusal changes nothing.
 - **A late run catches up.** After Measured, Skip or Catch up in a live run, the tour starts from the planned time or the real second, whichever is later. Outside a live run, it starts from the planned time.
 - **The right warning is chosen for the card.** In a live run, there's one just when, at the real time's whole second, the star is outside the altitude limits, behind an obstruction or cloud, or at a winding beyond the cable. It's to wait before the planned arrival, and otherwise to catch up. There's none before the run, and from its end on, it's that the run is over. The winding that's judged faces the star. That it's the one that following the star leads to is only tested.
@@ -82,8 +88,8 @@ These are proved of the run itself.
 
 ### Checked as the page runs
 
-- Each Undo and Redo checks that the record only gains or loses visits at its end, and that the saved run is still the one on the screen. Otherwise it's refused.
-- A saved run is checked as it's read, for the record's order and repeats, and for a telescope within its cable. If it fails, the page says so and opens the example, or the run that an earlier version of the page left. Nothing checks that a recorded star was really where the record says.
+- Each Undo and Redo checks that the record only gains or loses visits at its end, whatever their offsets and whether they count, and that the saved run is still the one on the screen. Otherwise it's refused.
+- A saved run is checked as it's read, for the record's order, for a star that's counted twice, for its offsets' range, and for a telescope within its cable. If it fails, the page says so and opens the example, or the run that an earlier version of the page left. Nothing checks that a recorded star was really where the record says.
 
 ### Only tested
 
@@ -93,8 +99,10 @@ These are proved of the run itself.
 - **That Undo and Redo bring back the right version, and saving.** The page is compared with a plain list of versions through shuffled steps, which include reloads, failed saves and another tab's measurements. That the run outlasts a killed browser was only tried by hand.
 - **That there's a good tour.** An empty one would keep the rules too, so tests see that the planner fills the hour, covers the sky evenly and fits in the pins, and doesn't stop while a star could still be caught for a whole minute.
 - **That catching up keeps the next star,** in drawn runs with short cables, broken cloud, pins and delays of up to half an hour.
+- **The fit's figures.** Twelve stars give terms and errors that were worked out separately. In drawn records of up to 200 visits, the residuals agree with a second copy of the formulas, and no nearby terms leave less.
+- **That Set aside, Measure again and Count again keep the next visit,** in drawn runs, and that a visit that's set aside samples no sky.
 - **That the card shows its warning, and in time.** Stars are followed for three hours as they rise, set, climb too high, pass behind a ridge or cloud, and cross either cable limit. The card is read just before and after each change.
-- Multiple clicks, the messages of Undo and Redo, reading a star list, which change each control asks for, the next star's card, the figures, the CSV and all that the page draws.
+- Multiple clicks, the messages of Undo and Redo, reading a star list or a typed offset, when the fields empty, which change each control asks for, the next star's card, the figures, the CSV and all that the page draws.
 
 ## What the brief left open
 
@@ -118,9 +126,9 @@ Everything is in site/src.
 
 | Where | What |
 |-|-|
-| rules/ | The sky, the mount and the run. The main claims are in tour.stet, run.stet, warning.stet and clouds.stet |
-| planner/ | Spreads places over the open sky, orders them along the cable, and finds a star for each. catching_up.stet keeps the next star in a late run |
+| rules/ | The sky, the mount, the run and the fit. The main claims are in tour.stet, run.stet, fit.stet, suspect.stet, warning.stet and clouds.stet |
+| planner/ | Spreads places over the open sky, orders them along the cable, and finds a star for each. catching_up.stet keeps the next star through a replan |
 | session.stet, preview.stet | The page's state |
 | chart/, panels/ | The views |
 
-It uses Stet's look, data_table, undo, uploads, icons, dialog, toasts, tabs, tooltips and shortcuts. It leaves out zoomable, because dragging the chart paints cloud; sortable, because the planner owns the order; panes, because the chart is sized by the window's height, and the panel goes below it on a phone; and combobox, because the star table already has a search.
+It uses Stet's look, data_table, undo, uploads, icons, dialog, toasts, tabs, tooltips and shortcuts. It leaves out zoomable, because dragging the chart paints cloud; sortable, because the planner owns the order; panes, because the chart is sized by the window's height, and the panel goes below it on a phone; data_table's grid, because it edits a cell at a time, and an offset's two numbers go in together; and combobox, because the star table already has a search.
