@@ -14,7 +14,7 @@ It opens on the coming night at Cerro Pachón, with a made-up telescope and inve
 
 1. Enter your own under **Site and time**, **Telescope** and **Horizon**. Under **Stars**, paste or open a list, with lines such as `Sirius, 06:45:09, -16:42:58, -1.5`.
 2. Click a star to pin it, or choose **Cloud** and drag over the chart. With the focus on the chart, the arrow keys and Enter do the same. **Preview** plays the hour in a minute, above a graph of how far the cable is wound.
-3. During the run, the card says where to point and how to wind the cable. For each star, type its offset and press **Measured**, or press **Skip**. If you fall behind, both catch up with the real clock, as **Catch up** does. **Wait 1 min** gives up a minute.
+3. During the run, the card says where to point and how to wind the cable. For each star, type its offset and press **Measured**, or press **Skip**. If you fall behind, both catch up with the real clock, as **Catch up** does. **Wait 1 min** gives up a minute. To choose the next star yourself, press its **Go next** under Stars.
 4. **Results** has the fit. There you can correct an offset, set a visit aside or measure its star again.
 5. Download the timetable as CSV. Its `cable` column says which way the mount has to be wound, and its `status` is `planned`, `measured` or `set aside`. It ends with `across`, `up` and `residual`, which are blank if absent.
 
@@ -55,6 +55,19 @@ A recorded visit *counts* unless it's set aside. Once ten counted visits have of
 - **Count again** restores the visit, and unpins its star and takes it off the tour. It's refused if the star has another counted visit, and so is Measure again.
 
 Each replans from the last recorded visit, uses up no time, and keeps the next star next if it can. Each entry or press is one Undo step, and is saved. It's refused if the record differs in any way from the one that was shown, as when another tab has changed it, and the newer one is then shown.
+
+## Going to a chosen star
+
+Under **Stars**, each star that has no counted visit has **Go next**. It makes that star the card's next star, ahead of any pin, and pins it, even if it was skipped or its visits are all set aside.
+
+- The telescope goes straight there from where the plan starts, the shorter way around, and the visit begins at the first whole second that the motors and settling allow. A star that's already next is timed afresh in the same way.
+- **The cable comes before the shorter way.** If that way would pass a cable limit, on arriving or while following the star, the telescope goes straight there the long way around, and the card says so.
+- In a live run that has fallen behind, the plan starts from the real time. Otherwise the press uses up no time.
+- The rest of the tour is replanned after that visit, with the other pins and skips as they were. From then on it's an ordinary next star with an ordinary pin, so a later replan may move it.
+- **It never waits for a star.** It's refused if the star would be outside the altitude limits, or behind an obstruction or cloud, at any second of that visit, or if the cable allows neither way. A pin will wait for such a star.
+- It's also refused if the record has reached **At most**, if the visit would end after the run, or if another tab has since measured the star or taken it off the list. A refusal gives its reason and changes nothing, not even the pin or the plan's start.
+
+A press is one Undo step, and is saved. It never changes the record or the fit.
 
 ## Limits
 
