@@ -40,6 +40,9 @@ pub table Refusal | reason: Str {
   tour_is_newer   | "The tour has just changed, so nothing was recorded. Check the next star."
   record_is_newer | "The record was changed in another tab. Check it, and try again."
   already_counted | "That star has another visit that counts. Set that one aside first."
+  ends_after_run  | "That star can't be next, since its visit would end after the run."
+  out_of_view     | "That star can't be next, since it would be too low, too high or hidden during its visit."
+  cable_too_short | "That star can't be next, since either way around would pass a cable limit."
 }
 
 // `proposed` is only the planner's word, so everything else reads it through `tour`.

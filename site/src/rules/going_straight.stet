@@ -1,0 +1,65 @@
+// The visit that Go next asks for. The telescope goes straight to the star, and never waits for it.
+import ./angles { full_turn }
+import ./mount { Pose, Turn, unwrap }
+import ./run { Refusal }
+import ./setup { Second }
+import ./sky { Star }
+import ./visit { Conditions, Fix, Visit }
+
+// When and at what winding the telescope would get to a star, if the cable had no limits.
+data Meeting { second: Second, turn: Int }
+
+// It goes the shorter way around, unless the cable allows only the longer.
+pub fn straight_visit(conditions: Conditions, from: Fix, star: Star) -> Visit fails Refusal {
+  shorter = first_meeting(conditions, from, star, from.pose.turn)
+  visit = following(conditions, star, shorter) else long_way(conditions, from, star, shorter.turn)
+  if not visit.is_safe(conditions) { fail Refusal.out_of_view }
+  visit
+}
+
+// The other way leads a whole turn back from whichever limit the `blocked` winding is at.
+fn long_way(conditions: Conditions, from: Fix, star: Star, blocked: Int) -> Visit fails Refusal {
+  mount = conditions.setup.mount
+  back = if 2 * blocked > mount.min_turn + mount.max_turn { -full_turn } else { full_turn }
+  near = Turn.of(blocked + back) else fail Refusal.cable_too_short
+  longer = first_meeting(conditions, from, star, near)
+  following(conditions, star, longer) else fail Refusal.cable_too_short
+}
+
+// The star moves meanwhile, so this tries each second at which a visit would end within the run.
+fn first_meeting(conditions: Conditions, from: Fix, star: Star, near: Turn) -> Meeting
+    fails Refusal {
+  (setup, mount) = (conditions.setup, conditions.setup.mount)
+  for second in from.second..=setup.seconds() - setup.dwell_seconds {
+    place = conditions.sky.locate(star, second)
+    turn = unwrap(place.azimuth, near)
+    moving = second - from.second - mount.settle_seconds
+    if moving * mount.azimuth_speed >= (turn - from.pose.turn).abs()
+        and moving * mount.altitude_speed >= (place.altitude - from.pose.altitude).abs() {
+      return Meeting { second, turn }
+    }
+  }
+
+  fail Refusal.ends_after_run
+}
+
+// The visit that begins at this meeting, or none if it would pass a cable limit at any second.
+fn following(conditions: Conditions, star: Star, meeting: Meeting) -> Visit? {
+  (setup, sky) = (conditions.setup, conditions.sky)
+  (start, end) = (meeting.second, meeting.second + setup.dwell_seconds)
+  if not setup.mount.cable_allows(meeting.turn) { return none }
+  for second in start..=end {
+    turn = unwrap(sky.locate(star, second).azimuth, meeting.turn)
+    if not setup.mount.cable_allows(turn) { return none }
+  }
+
+  (first, last) = (sky.locate(star, start), sky.locate(star, end))
+  Visit {
+    star,
+    arrival: Fix { second: start, pose: Pose { turn: meeting.turn, altitude: first.altitude } },
+    departure: Fix {
+      second: end,
+      pose: Pose { turn: unwrap(last.azimuth, meeting.turn), altitude: last.altitude },
+    },
+  }
+}
