@@ -4,6 +4,7 @@ import ../planner/catching_up { plan_keeping, plan_starting_with }
 import ../planner/planner { Request, plan }
 import ./clouds { Clouds }
 import ./coverage { sampled_point }
+import ./going_straight { straight_visit }
 import ./mount { Pose }
 import ./offset { Offset }
 import ./setup { Second, Setup }
@@ -22,6 +23,7 @@ pub type Change =
   | measure(shown: Visit, offset: Offset?, at: Moment)
   | skip(name: Text, at: Moment)
   | catch_up(at: Moment)
+  | go_next(name: Text, at: Moment)
   | mark(name: Text, mark: Mark?)
   | paint(patch: Clouds)
   | erase(patch: Clouds)
@@ -40,6 +42,9 @@ pub table Refusal | reason: Str {
   tour_is_newer   | "The tour has just changed, so nothing was recorded. Check the next star."
   record_is_newer | "The record was changed in another tab. Check it, and try again."
   already_counted | "That star has another visit that counts. Set that one aside first."
+  not_listed      | "That star can't be next, since it's no longer in the list."
+  star_is_counted | "That star can't be next, since it has already been measured."
+  record_is_full  | "That star can't be next, since the record has reached “At most”."
   ends_after_run  | "That star can't be next, since its visit would end after the run."
   out_of_view     | "That star can't be next, since it would be too low, too high or hidden during its visit."
   cable_too_short | "That star can't be next, since either way around would pass a cable limit."
@@ -248,6 +253,16 @@ pub fn Run.apply(edit self, change: Change) fails Refusal {
     }
   }
 
+  // Go next pins its star, which then begins the tour.
+  claim if change is :go_next(name, at) and succeeds {
+    @tour().visits.first()?.star.name == name
+      and @now == caught_up(@setup, old @now, at)
+      and @marks.get(name) == :pinned
+      and every other: Text {
+        other == name or @marks.get(other) == (old @marks).get(other)
+      }
+  }
+
   claim if change is :skip(_, at) | :catch_up(at) { @now == caught_up(@setup, old @now, at) }
   claim if change is :wait_until(second) { @now == max(old @now, min(second, @setup.minutes * 60)) }
   claim identical(@stars, if change is :use_stars(stars) { stars } else { old @stars })
@@ -264,13 +279,17 @@ pub fn Run.apply(edit self, change: Change) fails Refusal {
   }
 
   // A pin or a skip lasts until it's changed, or its star leaves the list.
-  claim if change is not :mark(_, _) | :skip(_, _) | :amend(_, _, _) {
+  claim if change is not :mark(_, _) | :skip(_, _) | :amend(_, _, _) | :go_next(_, _) {
     every star in @stars { @marks.get(star.name) == (old @marks).get(star.name) }
   }
 
   // Only a new start sets the clock back, and only measuring, catching up and waiting use up time.
   claim @now >= old @now or @setup.night.start != old @setup.night.start
-  claim if change is not :measure(_, _, _) | :skip(_, _) | :catch_up(_) | :wait_until(_) {
+  claim if change is not :measure(_, _, _)
+      | :skip(_, _)
+      | :catch_up(_)
+      | :go_next(_, _)
+      | :wait_until(_) {
     @now == if @setup.night.start == old @setup.night.start { old @now } else { 0 }
   }
 
@@ -280,7 +299,8 @@ pub fn Run.apply(edit self, change: Change) fails Refusal {
   }
 
   claim if fails {
-    change is :set_up(_, _) | :measure(_, _, _) | :amend(_, _, _) and identical(self, old self)
+    change is :set_up(_, _) | :measure(_, _, _) | :amend(_, _, _) | :go_next(_, _)
+      and identical(self, old self)
   }
 
   match change {
@@ -294,6 +314,7 @@ pub fn Run.apply(edit self, change: Change) fails Refusal {
       if @is_late(at) { return @catch_up(at) }
     }
     :catch_up(at) => return @catch_up(at)
+    :go_next(name, at) => return @go_next(name, at)
     :mark(name, some(mark)) => @marks[name] = mark
     :mark(name, none) => @marks.retain((other, _) => other != name)
     :paint(patch) => @clouds.add(patch)
@@ -377,6 +398,19 @@ fn Run.catch_up(edit self, time: Moment) {
   visits = @tour().visits
   @now = @setup.live_second(time) else panic("a late run is live")
   @proposed = plan_keeping(@request(), visits.first())
+}
+
+fn Run.go_next(edit self, name: Str, time: Moment) {
+  star = @stars.first_where(it => it.name == name) else fail Refusal.not_listed
+  if @has_counted(name) { fail Refusal.star_is_counted }
+  if @measured.size >= @setup.max_stars { fail Refusal.record_is_full }
+  start = max(@now, @setup.live_second(time) else @now)
+  from = Fix { second: start, pose: resting_pose(@setup, @measured) }
+  visit = straight_visit(Conditions(@setup, @clouds), from, star)
+
+  @now = start
+  @marks[name] = :pinned
+  @proposed = plan_starting_with(@request(), visit)
 }
 
 fn Run.set_up(edit self, setup: Setup, shown: Setup) {

@@ -77,6 +77,7 @@ type Step =
   | pin(u8)
   | skip(late: i8)
   | catch_up(late: u8)
+  | go_next(u8, late: i8)
   | cloud(u8)
   | clear_sky
   | wait(u8)
@@ -92,6 +93,7 @@ fn change_for(run: Run, step: Step) -> Change? {
     :pin(n) => :mark(run.stars[n].name, :pinned)
     :skip(late) => :skip((try visits.first()).star.name, real_time(run, run.now + late))
     :catch_up(late) => :catch_up(real_time(run, run.now + late))
+    :go_next(n, late) => :go_next(run.stars[n].name, real_time(run, run.now + late))
     :cloud(n) => :paint(cloud_over(try (run.measured + visits).get(n % 8)))
     :clear_sky => :erase(run.clouds)
     :wait(seconds) => :wait_until(run.now + seconds)
@@ -111,7 +113,10 @@ test "whatever happens, all that's proposed is safe, and the record stays in ord
   set_time_limit(120s)
   var run = Run(Setup { ..plain_setup(), minutes: 12 }, invented.stars()[..256])
   for step in steps[..min(steps.size, 10)] {
-    run.apply(change_for(run, step) else continue) catch :beyond_cable | :already_counted {}
+    run.apply(change_for(run, step) else continue) catch refusal {
+      expect refusal is :beyond_cable | :already_counted or step is :go_next(_, _)
+    }
+
     expect run.tour().visits == run.proposed
     expect json.decode<Run>(json.encode(run)) == run
     whole = run.measured + run.tour().visits
