@@ -34,8 +34,10 @@ body { background: var(--night) }
 /* A table takes the height that the side panel has left, and scrolls inside it. */
 .fills-panel { flex: 1 1 0; min-height: 14rem; --row-background: var(--panel) }
 .fills-panel :is(th, td) { height: auto; padding: 0.35rem 0.5rem }
-.record :is(th, td) { padding-inline: 0.3rem }
-.record td:has(.choices) { white-space: normal; overflow-wrap: anywhere }
+:is(.record, .star-list) :is(th, td) { padding-inline: 0.3rem }
+.record td:has(.choices), .star-list td:first-child { white-space: normal; overflow-wrap: anywhere }
+.star-list table { min-width: 21rem }
+.star-list th button { gap: 0 }
 
 @media (width < 60rem) {
   .fills-panel { flex: none; max-height: 70dvh }

@@ -99,9 +99,9 @@ test "the star list can pin a star that's set aside, and gives the stop that cou
   row = css(".star-list tbody tr:has([aria-label='Pin Procyon'])")
   tab.click("Set aside: Procyon, number 3")
   tab.click(role(:tab, "Stars"))
-  expect tab.texts(row)[0].ends_with(" 3")
+  expect tab.texts(row)[0].ends_with(" 3 Go next")
   tab.click("Pin Procyon")
-  expect card(tab) == "Procyon Next, 13 of 13" and tab.texts(row)[0].ends_with(" 13")
+  expect card(tab) == "Procyon Next, 13 of 13" and tab.texts(row)[0].ends_with(" 13 Go next")
   tab.click(role(:tab, "Tour"))
   expect tab.count(css(".tour tbody tr")) == 13
 }

@@ -64,6 +64,9 @@ view Help(on.close) {
         "Whenever you pin a star, paint cloud or change the setup, the tour is replanned from the last star measured."
       </p>
       <p>
+        "A pin puts a star somewhere on the tour. To go straight to it now, press its Go next, under Stars."
+      </p>
+      <p>
         "On the card, type how far you moved the telescope to center the star, in arcseconds on the sky. "
         "Across is toward greater azimuth. From ten such offsets, Results fits a model of the aiming error, "
         "and the arrows show what it leaves unexplained."

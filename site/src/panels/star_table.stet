@@ -1,4 +1,4 @@
-// The whole star list, in which to find a star by name and pin it without the chart.
+// The whole star list, in which to find a star by name and pin it or go to it next.
 import fields
 import icons { Icon }
 import extra/data_table { column }
@@ -9,12 +9,13 @@ import ./list_dialog { ListDialog }
 
 data Row is fields.Fields { name: Text, magnitude: F64?, altitude: F64, stop: Int? }
 
+// The name takes whatever width is left, so that a row fits a phone.
 const columns = [
-  column("name", "Star", width: 124),
-  column("magnitude", "Mag", width: 72, searchable: false),
-  column("altitude", "Alt", width: 68, searchable: false),
-  column("stop", "Stop", width: 72, searchable: false),
-  data_table.actions_column("Pin", width: 88),
+  column("name", "Star"),
+  column("magnitude", "Mag", width: 52, searchable: false),
+  column("altitude", "Alt", width: 50, searchable: false),
+  column("stop", "Stop", width: 54, searchable: false),
+  data_table.actions_column("Go next or pin", width: 118),
 ]
 
 // A star that has several stops is given the one that counts or is planned, or else its latest.
@@ -48,12 +49,26 @@ pub view StarTable() {
       match field {
         "magnitude" => if row.magnitude is some(magnitude) { "{magnitude.to_fixed(1)}" }
         "altitude" => "{row.altitude.to_fixed(1)}°"
-        "actions" => <MarkButton name={row.name}/>
+        "actions" => <div class="choices">
+          if not session.run.has_counted(row.name) { <GoNextButton name={row.name}/> }
+          <MarkButton name={row.name}/>
+        </div>
         else => "{@table.cell_text(row, field)}"
       }
     }
   </data_table.Table>
   if @is_replacing { <ListDialog on.close={@is_replacing = false}/> }
+}
+
+// The later clicks of a multiple click would land on whichever row had taken this one's place.
+view GoNextButton(name: Str) {
+  <button
+    class="small"
+    aria-label="Go next: {name}"
+    on.click={if event.click_count <= 1 { session.apply(:go_next(name, Clock.now())) }}
+  >
+    "Go next"
+  </button>
 }
 
 view MarkButton(name: Str) {

@@ -15,12 +15,12 @@ fn open_star_list() -> BrowserTab {
 test "the list gives each star's altitude and stop, highest first" {
   tab = open_star_list()
   expect tab.texts(css(".star-list tbody tr:has(td button)")) == [
-    "Sirius -1.5 68.1° 1",
-    "Canopus -0.7 65.5° 2",
-    "Achernar 0.5 42.2° 3",
-    "Diphda 2.0 24.6° 4",
-    "Regulus 1.4 10.9° 5",
-    "Polaris 2.0 -29.7°",
+    "Sirius -1.5 68.1° 1 Go next",
+    "Canopus -0.7 65.5° 2 Go next",
+    "Achernar 0.5 42.2° 3 Go next",
+    "Diphda 2.0 24.6° 4 Go next",
+    "Regulus 1.4 10.9° 5 Go next",
+    "Polaris 2.0 -29.7° Go next",
   ]
 }
 
