@@ -12,6 +12,8 @@ pub fn plan_keeping(request: Request, next: Visit?) -> List<Visit> {
 }
 
 pub fn plan_starting_with(request: Request, kept: Visit) -> List<Visit> {
+  claim result.size > 0 and identical(result[0], kept)
+
   rest = Request {
     conditions: request.conditions,
     origin: kept.departure,

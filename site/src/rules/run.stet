@@ -172,10 +172,24 @@ pub fn Run.tour(self) -> Tour {
   // Measured stars count toward the limit, which may since have been lowered past them.
   claim result.visits.is_empty() or @measured.size + result.visits.size <= @setup.max_stars
 
+  // The first visit that's proposed begins it, if that keeps all of those rules.
+  claim if @proposed.first() is some(first) and @may_begin_with(first) {
+    result.visits.size > 0 and identical(result.visits[0], first)
+  }
+
   origin = Fix { second: @now, pose: resting_pose(@setup, @measured) }
   var offered = @proposed.filter(visit => @is_wanted(visit.star) and @stars.has(visit.star))
   offered.truncate(max(@setup.max_stars - @measured.size, 0))
   Tour(Conditions(@setup, @clouds), origin, offered)
+}
+
+spec fn Run.may_begin_with(self, visit: Visit) -> Bool {
+  origin = Fix { second: @now, pose: resting_pose(@setup, @measured) }
+  @is_wanted(visit.star)
+    and @stars.has(visit.star)
+    and @measured.size < @setup.max_stars
+    and origin.can_reach(visit.arrival, @setup.mount)
+    and visit.is_safe(Conditions(@setup, @clouds))
 }
 
 fn Run.is_wanted(self, star: Star) -> Bool {
@@ -253,14 +267,19 @@ pub fn Run.apply(edit self, change: Change) fails Refusal {
     }
   }
 
-  // Go next pins its star, which then begins the tour.
-  claim if change is :go_next(name, at) and succeeds {
-    @tour().visits.first()?.star.name == name
-      and @now == caught_up(@setup, old @now, at)
-      and @marks.get(name) == :pinned
-      and every other: Text {
-        other == name or @marks.get(other) == (old @marks).get(other)
+  // Go next is refused only if it can't be done. Otherwise the tour goes straight to its star.
+  claim if change is :go_next(name, at) { succeeds == (old self).can_go_next(name, at) }
+  claim if change is :go_next(name, _) and succeeds and has_no_nan(@stars) {
+    @goes_straight_to(name)
+      and if @tour() returns tour {
+        tour.visits.size > 0 and identical(tour.visits[0], @proposed[0])
       }
+  }
+
+  claim if change is :go_next(name, at) and succeeds {
+    @now == caught_up(@setup, old @now, at) and @marks.get(name) == :pinned and every other: Text {
+      other == name or @marks.get(other) == (old @marks).get(other)
+    }
   }
 
   claim if change is :skip(_, at) | :catch_up(at) { @now == caught_up(@setup, old @now, at) }
@@ -333,6 +352,27 @@ spec fn caught_up(setup: Setup, planned: Int, time: Moment) -> Int {
   if setup.live_second(time) is some(real) { max(planned, real) } else { planned }
 }
 
+spec fn Run.can_go_next(self, name: Str, time: Moment) -> Bool {
+  from = Fix { second: caught_up(@setup, @now, time), pose: resting_pose(@setup, @measured) }
+  @stars.first_where(it => it.name == name) is some(star)
+    and (every done in @measured { done.star.name != name or done.is_set_aside })
+    and @measured.size < @setup.max_stars
+    and straight_visit(Conditions(@setup, @clouds), from, star) returns _
+}
+
+spec fn Run.goes_straight_to(self, name: Str) -> Bool {
+  from = Fix { second: @now, pose: resting_pose(@setup, @measured) }
+  @proposed.size > 0
+    and @proposed[0].star.name == name
+    and straight_visit(Conditions(@setup, @clouds), from, @proposed[0].star) returns straight
+    and identical(@proposed[0], straight)
+}
+
+// A magnitude of NaN would make a star unequal to itself. No list or saved run can have one.
+spec fn has_no_nan(stars: [Star]) -> Bool {
+  every star in stars { star == star }
+}
+
 spec fn amended(visit: Visit, amendment: Amendment) -> Visit {
   match amendment {
     :offset(offset) => Visit { ..visit, offset }
@@ -401,6 +441,11 @@ fn Run.catch_up(edit self, time: Moment) {
 }
 
 fn Run.go_next(edit self, name: Str, time: Moment) {
+  claim succeeds == (old self).can_go_next(name, time)
+  claim if succeeds and has_no_nan(@stars) {
+    @goes_straight_to(name) and @may_begin_with(@proposed[0])
+  }
+
   star = @stars.first_where(it => it.name == name) else fail Refusal.not_listed
   if @has_counted(name) { fail Refusal.star_is_counted }
   if @measured.size >= @setup.max_stars { fail Refusal.record_is_full }

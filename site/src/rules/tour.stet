@@ -44,12 +44,41 @@ pub fn Tour.new(conditions: Conditions, origin: Fix, proposed: [Visit]) -> Tour 
 
   claim result.visits.size <= proposed.size
 
+  // A first visit that keeps the rules does begin the tour.
+  spec starts_well = proposed.size > 0
+    and origin.can_reach(proposed[0].arrival, conditions.setup.mount)
+    and proposed[0].is_safe(conditions)
+  claim if starts_well {
+    result.visits.size > 0 and identical(result.visits[0], proposed[0])
+  }
+
   var tour = Tour { conditions, origin, visits: [] }
-  for visit in proposed { tour.offer(visit) }
+  for at, visit in proposed {
+    invariant identical(tour.conditions, conditions) and tour.origin == origin
+    invariant tour.visits.size <= at
+    invariant every kept in tour.visits {
+      any offered in proposed { identical(offered, kept) }
+    }
+
+    invariant if starts_well and at > 0 {
+      tour.visits.size > 0 and identical(tour.visits[0], proposed[0])
+    }
+
+    tour.offer(visit)
+  }
+
   tour
 }
 
 fn Tour.offer(edit self, visit: Visit) {
+  claim identical((@conditions, @origin), old (@conditions, @origin))
+  claim identical(@visits, old @visits) or identical(@visits, old @visits + [visit])
+  claim if (old @visits).is_empty()
+      and @origin.can_reach(visit.arrival, @conditions.setup.mount)
+      and visit.is_safe(@conditions) {
+    @visits.size == 1
+  }
+
   if @visits.any(other => other.star.name == visit.star.name) { return }
   if not @end().can_reach(visit.arrival, @conditions.setup.mount) { return }
   if visit.is_safe(@conditions) { @visits.push(visit) }
