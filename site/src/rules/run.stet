@@ -276,8 +276,9 @@ pub fn Run.apply(edit self, change: Change) fails Refusal {
       }
   }
 
-  claim if change is :go_next(name, at) and succeeds {
-    @now == caught_up(@setup, old @now, at) and @marks.get(name) == :pinned and every other: Text {
+  claim if change is :go_next(_, at) and succeeds { @now == caught_up(@setup, old @now, at) }
+  claim if change is :go_next(name, _) and succeeds {
+    @marks.get(name) == :pinned and every other: Text {
       other == name or @marks.get(other) == (old @marks).get(other)
     }
   }
@@ -303,6 +304,7 @@ pub fn Run.apply(edit self, change: Change) fails Refusal {
   }
 
   // Only a new start sets the clock back, and only measuring, catching up and waiting use up time.
+  // Go next catches up, as is claimed above.
   claim @now >= old @now or @setup.night.start != old @setup.night.start
   claim if change is not :measure(_, _, _)
       | :skip(_, _)
@@ -453,6 +455,7 @@ fn Run.go_next(edit self, name: Str, time: Moment) {
   from = Fix { second: start, pose: resting_pose(@setup, @measured) }
   visit = straight_visit(Conditions(@setup, @clouds), from, star)
 
+  // Nothing changes until the press can no longer be refused.
   @now = start
   @marks[name] = :pinned
   @proposed = plan_starting_with(@request(), visit)

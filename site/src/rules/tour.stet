@@ -54,11 +54,7 @@ pub fn Tour.new(conditions: Conditions, origin: Fix, proposed: [Visit]) -> Tour 
 
   var tour = Tour { conditions, origin, visits: [] }
   for at, visit in proposed {
-    invariant identical(tour.conditions, conditions) and tour.origin == origin
     invariant tour.visits.size <= at
-    invariant every kept in tour.visits {
-      any offered in proposed { identical(offered, kept) }
-    }
 
     invariant if starts_well and at > 0 {
       tour.visits.size > 0 and identical(tour.visits[0], proposed[0])
