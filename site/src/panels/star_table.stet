@@ -15,7 +15,7 @@ const columns = [
   column("magnitude", "Mag", width: 52, searchable: false),
   column("altitude", "Alt", width: 50, searchable: false),
   column("stop", "Stop", width: 54, searchable: false),
-  data_table.actions_column("Go next or pin", width: 118),
+  data_table.actions_column("Actions", width: 118),
 ]
 
 // A star that has several stops is given the one that counts or is planned, or else its latest.
