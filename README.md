@@ -93,8 +93,10 @@ These are proved of the run itself.
 - **An offset stays with its visit.** Entering an offset, Set aside, Measure again and Count again change just the visit that they name, and pin or unpin just its star. An offset leaves the planned visits as they were. Each is refused just when the record isn't the one that was shown, or, for the last two, when the star has another counted visit.
 - **The fit takes just the counted visits' offsets.** They're gathered once each, with the place of the arrival, and just those visits get residuals. The fit asks for more just when there are under ten, and for the right number. Its arithmetic, and whether the places settle it, are only tested.
 - **The right residual is suspect.** Of a list of residuals, one is chosen just when any is over both 5″ and four times the median, and it's the earliest of the largest. Finding the median, and naming that residual's visit, are only tested.
-- **A change takes effect.** A list, a pin, a skip, a wait or an accepted setup is then in force, and painted cloud stays until it's erased or undone. Only measuring, catching up and waiting use up time. A setup is refused just when it was edited from one that's no longer in force, or would end the run before the present, or, once a star is measured, change the site or the start or leave the telescope beyond its cable. A refusal changes nothing.
-- **A late run catches up.** After Measured, Skip or Catch up in a live run, the tour starts from the planned time or the real second, whichever is later. Outside a live run, it starts from the planned time.
+- **A change takes effect.** A list, a pin, a skip, a wait or an accepted setup is then in force, and painted cloud stays until it's erased or undone. Only measuring, catching up and waiting use up time, and Go next only by catching up. A setup is refused just when it was edited from one that's no longer in force, or would end the run before the present, or, once a star is measured, change the site or the start or leave the telescope beyond its cable. A refusal changes nothing.
+- **After Go next, the tour begins with that star, or else the run is as it was.** The star is pinned, no other pin or skip changes, and neither does the record, from which the fit is made. Unless the cable forbids it, the visit is by the shorter way, at the first whole second that the motors allow. That the star begins the tour assumes that no magnitude is NaN, which the list's reader is tested to refuse.
+- **Go next is refused just when** the star isn't listed or has a counted visit, the record has reached At most, or no straight visit was found. It's only tested that the search misses none, and that the long way is timed to its first second too.
+- **A late run catches up.** After Measured, Skip, Catch up or an accepted Go next in a live run, the tour starts from the planned time or the real second, whichever is later. Outside a live run, it starts from the planned time.
 - **The right warning is chosen for the card.** In a live run, there's one just when, at the real time's whole second, the star is outside the altitude limits, behind an obstruction or cloud, or at a winding beyond the cable. It's to wait before the planned arrival, and otherwise to catch up. There's none before the run, and from its end on, it's that the run is over. The winding that's judged faces the star. That it's the one that following the star leads to is only tested.
 - **The cloud that's painted is the cloud that's avoided.** A stroke gathers just the squares that it touches, and painting or erasing them changes no others. A direction on the chart counts as cloudy just when its place there is in a painted square, and the rectangles that the chart is given to draw cover just those squares.
 - **New run happens only after a yes,** and only a change, New run, Undo or Redo saves anything. This rests on Stet's experimental model of a page.
@@ -112,6 +114,7 @@ These are proved of the run itself.
 - **That Undo and Redo bring back the right version, and saving.** The page is compared with a plain list of versions through shuffled steps, which include reloads, failed saves and another tab's measurements. That the run outlasts a killed browser was only tried by hand.
 - **That there's a good tour.** An empty one would keep the rules too, so tests see that the planner fills the hour, covers the sky evenly and fits in the pins, and doesn't stop while a star could still be caught for a whole minute.
 - **That catching up keeps the next star,** in drawn runs with short cables, broken cloud, pins and delays of up to half an hour.
+- **That Go next finds its visit.** For 1,500 drawn mounts and stars, it agrees with a plain search, whether that goes the shorter way, goes the long way or refuses. Page tests read back the card and the reasons.
 - **The fit's figures.** Twelve stars give terms and errors that were worked out separately. In drawn records of up to 200 visits, the residuals agree with a second copy of the formulas, and no nearby terms leave less.
 - **That Set aside, Measure again and Count again keep the next visit,** in drawn runs, and that a visit that's set aside samples no sky.
 - **That the card shows its warning, and in time.** Stars are followed for three hours as they rise, set, climb too high, pass behind a ridge or cloud, and cross either cable limit. The card is read just before and after each change.
@@ -123,7 +126,7 @@ These are proved of the run itself.
 - A run is an hour unless you change that, and can have up to 180 minutes, 200 visits and a list of 10,000 stars.
 - A star list is refused if a row has more values than its header, or than four if it has none.
 - A right ascension with minutes is in hours, and a plain number is in degrees. A header can name that column `ra_hours` or `ra_deg`, in either case, to give the unit of its plain numbers, and such a column is read in place of one named `ra`. Hours run from 0 to 24, and `ra_deg` takes only plain numbers. Without either name, a list of three or more stars is refused if every right ascension is a plain number of at most 24.
-- A multiple click on Measured or Skip acts on one star.
+- A multiple click on Measured, Skip or Go next acts on one star.
 - Undo can take back the latest measurements. Each time, a message names the star and says that Redo restores it, which it can until the next change or a reload. New run clears them all after asking, and redoing that gives a message too. Nothing reorders them.
 - Tabs share one run, and none can undo another's work. One that has missed a save refuses a setup entry or a measurement that's out of date, and shows the newer run.
 - If a save fails, the run goes on, and until one succeeds the page says so and asks before it's left. If another tab saves meanwhile, its run is the one that's kept.
@@ -139,8 +142,8 @@ Everything is in site/src.
 
 | Where | What |
 |-|-|
-| rules/ | The sky, the mount, the run and the fit. The main claims are in tour.stet, run.stet, fit.stet, suspect.stet, warning.stet and clouds.stet |
-| planner/ | Spreads places over the open sky, orders them along the cable, and finds a star for each. catching_up.stet keeps the next star through a replan |
+| rules/ | The sky, the mount, the run and the fit. The main claims are in tour.stet, run.stet, going_straight.stet, fit.stet, suspect.stet, warning.stet and clouds.stet |
+| planner/ | Spreads places over the open sky, orders them along the cable, and finds a star for each. catching_up.stet keeps the next star, or the chosen one, first in a replan |
 | session.stet, preview.stet | The page's state |
 | chart/, panels/ | The views |
 
