@@ -81,25 +81,28 @@ A press is one Undo step, and is saved. It never changes the record or the fit.
 
 ## The rules, and what's proved
 
-The planner is a heuristic, and only proposes visits. Each time that a tour is made, its visits are checked against the run as it is then, and any that fails is left out. It's proved that what comes through keeps these rules, however late the run is.
+The planner is a heuristic, and only proposes visits. Each time that a tour is made, its visits are checked against the run as it is then, and any that fails is left out. It's proved that what comes through keeps the three rules below.
+
+They hold for the plan: at its times, and from where the last star measured left the telescope, or else from the parked position. They don't cover a telescope that's early or late, or that has since moved, as to a star that was then skipped. They also rest on where each star is, which is only tested.
 
 - **Every star is in view when it's visited.** At each whole second of its visit, it's within the altitude limits, above every obstruction and clear of painted cloud.
 - **The telescope never turns beyond its cable limit,** at any whole second of slewing, waiting or following a star. Each slew has the time that both motors need, even the long way around, and every visit ends within the run.
-- **The tour has only the stars that were asked for.** Each is in the current list, and hasn't been skipped or visited earlier on the tour. One that's in the record is there only if it's pinned and all of its visits are set aside, and these rules hold for it too. With all the recorded visits, they come to no more than **At most**. If that's lowered past the number measured, the tour is empty.
+- **The tour has only the stars that were asked for.** Each is in the current list, and hasn't been skipped or visited earlier on the tour. A measured star is toured again only if it's pinned and all of its visits are set aside. Stars are told apart by name alone, so one that a new list renames counts as another star. The planned and recorded visits together come to no more than **At most**. If that's lowered past the number measured, the tour is empty.
 
-These are proved of the run itself.
+The next rules are proved of the run and its changes. It's only tested that each control asks for the right change, and that the run is saved and drawn correctly.
 
-- **Measured stars keep their recorded order.** Measuring the tour's first star adds its visit to the end of the record, with the offset given, and the tour goes on as that star left the telescope. A visit at any other time or place is refused. Only New run, Undo and Redo otherwise change which visits it has, their order, their times or their places. Each recorded visit arrives before it departs, none begins until the earlier ones are over, and no star has two counted visits.
+- **Measured stars keep their recorded order.** Measuring the tour's first star adds its visit to the end of the record, at its planned time and place and with the offset given. The tour goes on from there. Measured is refused if the visit that was shown is no longer the tour's first. Otherwise only New run, Undo and Redo change which visits the record has, their order, their times or their places. Each recorded visit arrives before it departs, none begins until the earlier ones are over, and no star has two counted visits.
 - **An offset stays with its visit.** Entering an offset, Set aside, Measure again and Count again change just the visit that they name, and pin or unpin just its star. An offset leaves the planned visits as they were. Each is refused just when the record isn't the one that was shown, or, for the last two, when the star has another counted visit.
-- **The fit takes just the counted visits' offsets.** They're gathered once each, with the place of the arrival, and just those visits get residuals. The fit asks for more just when there are under ten, and for the right number. Its arithmetic, and whether the places settle it, are only tested.
+- **The fit takes just the counted visits' offsets.** Each is taken once, with the place that was planned for its arrival, and just those visits get residuals. With under ten offsets, and only then, there's a count of how many more are needed, and it's right. Its arithmetic, and whether the places settle it, are only tested.
 - **The right residual is suspect.** Of a list of residuals, one is chosen just when any is over both 5″ and four times the median, and it's the earliest of the largest. Finding the median, and naming that residual's visit, are only tested.
-- **A change takes effect.** A list, a pin, a skip, a wait or an accepted setup is then in force, and painted cloud stays until it's erased or undone. Only measuring, catching up and waiting use up time, and Go next only by catching up. A setup is refused just when it was edited from one that's no longer in force, or would end the run before the present, or, once a star is measured, change the site or the start or leave the telescope beyond its cable. A refusal changes nothing.
-- **After Go next, the tour begins with that star, or else the run is as it was.** The star is pinned, no other pin or skip changes, and neither does the record, from which the fit is made. Unless the cable forbids it, the visit is by the shorter way, at the first whole second that the motors allow. That the star begins the tour assumes that no magnitude is NaN, which the list's reader is tested to refuse.
-- **Go next is refused just when** the star isn't listed or has a counted visit, the record has reached At most, or no straight visit was found. It's only tested that the search misses none, and that the long way is timed to its first second too.
+- **A change takes effect.** A list, a skip, a wait or an accepted setup is then in force, and painted cloud stays until it's erased or undone. A pin is kept too, but it's only tested that its star is then toured, or else named as left out. Only measuring, catching up and waiting use up time. A refusal changes nothing.
+- **A setup can't contradict what has happened.** Once its numbers are valid, it's refused just when another tab has changed the setup meanwhile, or the run would end before the time that the plan starts from. After a star is measured, it's also refused if it changes the site or the start, or leaves the telescope beyond its cable.
+- **After Go next, the tour begins with that star, or else the run is as it was.** The star is pinned. No other pin or skip changes, and neither does the record, from which the fit is made. Unless the cable forbids it, the visit is by the shorter way, at the first whole second that the motors allow. This assumes that every magnitude given is a number, which the list's reader is tested to require.
+- **Go next is refused just when** the star isn't listed or has a counted visit, the record has reached At most, or the search finds no safe visit that goes straight there. It's only tested that the search misses none, and that a visit by the long way also begins at its first possible second.
 - **A late run catches up.** After Measured, Skip, Catch up or an accepted Go next in a live run, the tour starts from the planned time or the real second, whichever is later. Outside a live run, it starts from the planned time.
-- **The right warning is chosen for the card.** In a live run, there's one just when, at the real time's whole second, the star is outside the altitude limits, behind an obstruction or cloud, or at a winding beyond the cable. It's to wait before the planned arrival, and otherwise to catch up. There's none before the run, and from its end on, it's that the run is over. The winding that's judged faces the star. That it's the one that following the star leads to is only tested.
+- **The right warning is chosen for the card.** In a live run, there's one just when, at the real time's whole second, the star is outside the altitude limits, behind an obstruction or cloud, or at a winding beyond the cable. It's to wait before the planned arrival, and otherwise to catch up. There's none before the run, and from its end on, it's that the run is over. It judges only that second, and not the slew and visit still to come. How far the cable would be wound by then is only tested.
 - **The cloud that's painted is the cloud that's avoided.** A stroke gathers just the squares that it touches, and painting or erasing them changes no others. A direction on the chart counts as cloudy just when its place there is in a painted square, and the rectangles that the chart is given to draw cover just those squares.
-- **New run happens only after a yes,** and only a change, New run, Undo or Redo saves anything. This rests on Stet's experimental model of a page.
+- **New run happens only after a yes,** though Redo can repeat it without asking. Only a change, New run, Undo or Redo saves anything. This rests on Stet's experimental model of a page.
 
 ### Checked as the page runs
 
@@ -118,7 +121,8 @@ These are proved of the run itself.
 - **The fit's figures.** Twelve stars give terms and errors that were worked out separately. In drawn records of up to 200 visits, the residuals agree with a second copy of the formulas, and no nearby terms leave less.
 - **That Set aside, Measure again and Count again keep the next visit,** in drawn runs, and that a visit that's set aside samples no sky.
 - **That the card shows its warning, and in time.** Stars are followed for three hours as they rise, set, climb too high, pass behind a ridge or cloud, and cross either cable limit. The card is read just before and after each change.
-- Multiple clicks, the messages of Undo and Redo, reading a star list or a typed offset, when the fields empty, which change each control asks for, the next star's card, the figures, the CSV and all that the page draws.
+- Multiple clicks on Measured, Skip, Set aside and Go next.
+- The messages of Undo and Redo, reading a star list or a typed offset, when the fields empty, which change each control asks for, the next star's card, the figures, the CSV and all that the page draws.
 
 ## What the brief left open
 
