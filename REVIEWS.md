@@ -60,3 +60,51 @@ These follow from README.md, so they aren't counted as bugs. I tried each, and e
 - **Two slips in a list still misplace a star silently.** `Sirius, 06:45, -16,7` is read as -16°. And a list in decimal hours is read as degrees if even one row has colons, as in `Sirius, 06:45:09, -16:42:58` followed by `Canopus, 6.3992, -52.696` and two more such rows.
 
 README.md doesn't give these two limits: Undo goes back only 50 steps, and many pins make a replan slow. One took 0.9 s with 61 pins, 3 s with 101, and about 20 s with 195 in a 180-minute run, on a busy machine.
+
+## 2027-01-08, of 46e6298
+
+The code is the same as in the review above, so I looked elsewhere, and don't repeat its findings.
+
+In Chromium, I tried entries that are pasted or left unfinished, decimal commas, keys behind each dialog, keys pressed during a replan, touch, and names such as `__proto__`, `900` and `=1+1`. I also tried opened files, a paste of 10,000 stars, runs saved by two older builds, a killed browser, Back to a page that had missed two measurements, and a run across New Year. No recorded visit was lost or reordered. Outside the page, I looked for wasted time and lost pins in the planner's tours: 1,500 drawn runs of up to 25 changes, some 27,000 choices of pins, and a year of nights for six mounts.
+
+Each bug below was seen in the built page. Unless it says otherwise, it uses the example's setup on 2027-03-02. "The twelve stars" are those of TICKET.md.
+
+### Bugs, worst first
+
+**1. A limit that's typed but not entered stays out of force, however often the card's buttons are clicked.** With the twelve stars, measure two. Under Telescope, type `-150` in Cable from, without Enter, and then click Measured six times.
+
+- Right: the first click records the star that was shown. After that, either the limit holds, or the page says that it doesn't yet. SPEC.md says that the telescope never turns beyond its cable limit, and with Enter, no planned arrival is past -139.8°.
+- Seen: the field reads -150 throughout, while the card above it comes to say "Wind the cable to -180.5°", with no warning. Click Measured once more and then Tour, and the limit is refused: "That would leave the telescope beyond its cable limit."
+- Catch up does the same. After two stars, at the real time 03:05:00, type `55` in Lowest altitude and click Catch up. The card gives Procyon at altitude 49.7°.
+- A click in Across or on a tab does enter the limit, so this needs a star for which no offset is typed.
+
+**2. A number that's pasted with a typographic minus changes sign, with no message.** With the twelve stars, paste `−120` into Parked at, and press Enter. That sign is U+2212, as in typeset manuals and papers.
+
+- Right: -120, as the star list and the offset fields read that sign. A refusal would do too, as `-30:14` and `0,5` get.
+- Seen: the field becomes 120, and that's saved. The card changes from "Wind the cable to -189.8°" to "170.1°", with no "long way around", though that's 290° from where the telescope is parked.
+- Likewise, `−30.24` or `30.24° S` in Latitude plans the tour for 30.24° north. Pollux is then next, at altitude 74.8°, when it's really under 30°. The field and the caption do show the changed value.
+
+**3. With no pin or cloud, the tour can stand idle for over five minutes.** Use the example on 2027-03-12, with Azimuth speed at 0.5 and the cable from -180 to 180.
+
+- Right: the hour is spent on stars, since hundreds are in view. After the third star, Go next on Alavar, Nashithar and then Denushia fits in two more stars, and still reaches Denushia at 03:09:51.
+- Seen: the third visit ends at 03:04:20, and the fourth, to Denushia, begins at 03:10:08 after a slew of 31 s. The preview says "Waiting for Denushia" in between. The tour has 39 stars, and 43 after just the first of those presses.
+- That mount waits over 200 s on 16 nights of 365, and for 367 s on 2027-09-04. With a faster motor or the example's cable, no night did.
+
+**4. A star that has left the list can be pinned, and is then neither toured nor named.** With the twelve stars, measure Suhail and set it aside. Change the list to the other eleven, and click marker 1 on the chart.
+
+- Right: README.md says that the page names any pinned star that it leaves out. Measure again does say that the star is no longer in the list.
+- Seen: the timetable shows Suhail as pinned, there's no new visit to it, and there's no message.
+
+**5. Two more valid lists are refused for a false reason.**
+
+- The header `name,ra_deg,dec_deg` gives "Line 1: “ra_deg” isn't a right ascension", though the dialog itself offers that name. It should be read, or else the message should name `dec_deg`.
+- An opened file whose lines end in a carriage return alone gives "Line 1: its quotes don't match", though it has no quotes.
+
+### For the owner to decide
+
+These follow from README.md, so they aren't counted as bugs. I tried each, and each could hurt.
+
+- **Painting cloud anywhere can swap the star that's being measured.** In the example, measure five stars. At the real time 03:07:00, during Lumeka's visit in the west, type its offset, and dab cloud in the east, at azimuth 68° and altitude 36°. The card changes to Aloma at 03:06:23, which is already past, and the fields empty, with no message. Retyping the offset records it against Aloma, which was never visited. Five of eight dabs swapped the star, and Undo doesn't bring back what was typed.
+- **Wait 1 min can swap it too,** though its tip offers it to those who are running late. With the twelve stars, measure two, and press it at 03:04:20, during Procyon's visit. The card changes to Canopus, and the typed offset is gone. Catch up is the one that keeps the star.
+- **A few pins can cost half of the tour, with no notice but the figures.** With the mount of bug 3 on 2027-03-02, pin Isomia, Halavar, Haladia, Galitha and Alekis. The tour falls from 43 stars and 94% of the sky to 20 stars and 55%.
+- **New run keeps the skips, and doesn't say so.** Its question lists "setup, pins and cloud" as kept. Skip Suhail in a rehearsal, and the new run has eleven of the twelve stars.
