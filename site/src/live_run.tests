@@ -1,8 +1,7 @@
 // The page against the real clock, on the example's night of 2027-03-02.
 import json
 import test_tabs { BrowserTab, css, open_blank_tab, wait }
-import time
-import ./page_helpers { saved_run }
+import ./page_helpers { open_run_at, saved_run, wait_for, wait_until }
 import ./rules/angles { degree, full_turn, half_turn }
 import ./rules/clouds { Brush, Clouds }
 import ./rules/example
@@ -20,24 +19,11 @@ with test_tabs
 // Zaurak goes under the lowest altitude at about 03:24:35.
 const sirius_and_zaurak = "Sirius, 101.287, -16.716\nZaurak, 59.507, -13.509"
 
-// The page's clock counts whole milliseconds, and the test's is a fraction of one ahead.
-fn wait_for(moment: Moment) { wait(moment - Clock.now().round_down(1ms)) }
-
-fn wait_until(clock: Str) {
-  wait_for(time.parse("2027-03-02T{clock}Z") else panic("that's a time"))
-}
-
 // Opens the page at this time, on a list that was entered before the run began.
 fn open_at(clock: Str, list: Str, parked_at: Int = -120) -> BrowserTab {
   var setup = example.tonight(Clock.now()).setup
   setup.park.turn = parked_at * degree
-
-  // A wait before there's any tab would count twice on the page's clock.
-  tab = open_blank_tab()
-  wait_until(clock)
-  tab.visit("/")
-  tab.store(:unsent, "run", json.encode(Run(setup, star_list.read(list))))
-  tab
+  open_run_at(clock, Run(setup, star_list.read(list)))
 }
 
 test "a late Measured doesn't go on to a star that has set, and one Undo takes it back" {

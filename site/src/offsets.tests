@@ -3,11 +3,9 @@ import json
 import test_tabs { BrowserTab, css, open_blank_tab, open_tab, role, wait }
 import ./page_helpers { fill_in, saved_run }
 import ./rules/offset { Offset }
-import ./twelve_stars { example_setup, open_run, twelve_stars, type_offset }
+import ./twelve_stars { example_setup, open_run, twelve_stars, type_offset, typed }
 
 with test_tabs
-
-fn typed(tab: BrowserTab) -> Text { "{tab.value("Across")}|{tab.value("Up")}" }
 
 fn offsets(tab: BrowserTab) -> List<Offset?> { saved_run(tab).measured.map(visit => visit.offset) }
 

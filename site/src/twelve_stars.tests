@@ -63,6 +63,8 @@ pub fn type_offset(tab: BrowserTab, across: Str, up: Str) {
   tab.type("Up", up)
 }
 
+pub fn typed(tab: BrowserTab) -> Text { "{tab.value("Across")}|{tab.value("Up")}" }
+
 pub fn open_results(run: Run) -> BrowserTab {
   tab = open_run(run)
   tab.click(role(:tab, "Results"))
