@@ -166,7 +166,7 @@ test "it doesn't send the telescope into cloud, or past the cable's limit" {
   spot = Spot.showing(run.tour().visits[3].arrival.pose.direction())
   clouds.stroke(Brush { radius: 5.0 }, spot, spot)
   setup.mount.min_turn = -150 * degree
-  run.apply(:paint(clouds))
+  run.apply(:paint(clouds, rehearsal))
   run.apply(:set_up(setup, run.setup))
   tab = open_stars(run)
   go_next(tab, "Rigel")

@@ -6,7 +6,7 @@ import ./rules/angles { degree, full_turn, half_turn }
 import ./rules/clouds { Brush, Clouds }
 import ./rules/example
 import ./rules/run { Run }
-import ./rules/samples { plain_setup, pose, star_at, toward }
+import ./rules/samples { plain_setup, pose, rehearsal, star_at, toward }
 import ./rules/setup { Obstruction, Setup }
 import ./rules/sky { Sky }
 import ./rules/spot { Spot }
@@ -159,7 +159,7 @@ fn run_for(fate: Fate) -> Run {
   var run = Run(setup, [star_at("Star", fate.azimuth, fate.altitude)]), clouds = Clouds {}
   spot = Spot.showing(toward(0, 47))
   clouds.stroke(Brush { radius: 5.0 }, spot, spot)
-  run.apply(:paint(clouds))
+  run.apply(:paint(clouds, rehearsal))
   run
 }
 

@@ -79,7 +79,7 @@ pub fn set_up(wanted: Setup) { apply(:set_up(wanted, @setup)) }
 
 pub fn toggle_pin(name: Str) {
   if @run.has_counted(name) { return toasts.show("{name} has already been measured.") }
-  apply(:mark(name, if @run.is_pinned(name) { none } else { :pinned }))
+  apply(:mark(name, if @run.is_pinned(name) { none } else { :pinned }, Clock.now()))
 }
 
 pub fn restart() { make_step(it => it.restart()) }

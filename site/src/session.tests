@@ -39,7 +39,11 @@ test "a stroke keeps the cloud that another tab has painted meanwhile" {
   tab.click("Cloud")
   tab.point_at(css("#chart"), 41.0, 41.0)
   tab.pointer_down()
-  change_elsewhere(tab, :paint(Clouds { cells: Set.of([(-10, -7)]) }), is_heard: each(false, true))
+  change_elsewhere(
+    tab,
+    :paint(Clouds { cells: Set.of([(-10, -7)]) }, rehearsal),
+    is_heard: each(false, true),
+  )
   tab.pointer_up()
   expect saved_run(tab).clouds.cells.has((20, 20))
   expect saved_run(tab).clouds.cells.has((-10, -7))
@@ -289,7 +293,7 @@ fn take_step(tab: BrowserTab, edit model: Model, step: Step) {
       model.add(next)
     }
     :skip => {
-      next.apply(:mark(visit?.star.name else return, :skipped))
+      next.apply(:mark(visit?.star.name else return, :skipped, rehearsal))
       tab.click("Skip")
       model.add(next)
     }

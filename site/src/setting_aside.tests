@@ -69,7 +69,7 @@ test "a repeat that has no room, or is behind cloud, is named as a pin that's le
   is_cloudy = each(false, true)
   run.apply(
     if is_cloudy {
-      :paint(clouds)
+      :paint(clouds, rehearsal)
     } else {
       :set_up(Setup { ..run.setup, max_stars: 12 }, run.setup)
     }

@@ -86,7 +86,11 @@ pub fn move(event: PointerEvent) {
 pub fn release(event: PointerEvent) {
   if @stroke?.pointer_id != event.id { return }
   finished = @stroke.take() else return
-  session.apply(if finished.erases { :erase(finished.patch) } else { :paint(finished.patch) })
+  apply_patch(finished.patch, finished.erases)
+}
+
+fn apply_patch(patch: Clouds, erases: Bool) {
+  session.apply(if erases { :erase(patch, Clock.now()) } else { :paint(patch, Clock.now()) })
 }
 
 pub fn cancel_stroke() { @stroke = none }
@@ -120,5 +124,5 @@ fn use_tool_at(spot: Spot) {
   if @tool == :pin { return pin_at(spot) }
   var patch = Clouds {}
   patch.stroke(Brush { radius: F64(@brush_radius) }, spot, spot)
-  session.apply(if @tool == :erase { :erase(patch) } else { :paint(patch) })
+  apply_patch(patch, @tool == :erase)
 }

@@ -30,7 +30,7 @@ pub view Toolbar() {
       <button
         class="small"
         disabled={session.run.clouds.cells.is_empty()}
-        on.click={session.apply(:erase(session.run.clouds))}
+        on.click={session.apply(:erase(session.run.clouds, Clock.now()))}
       >
         "Clear the sky"
       </button>

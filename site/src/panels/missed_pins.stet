@@ -25,7 +25,7 @@ pub view MissedPins() {
         <button
           class="small ghost"
           aria-label="Unpin {star.name}"
-          on.click={session.apply(:mark(star.name, none))}
+          on.click={session.apply(:mark(star.name, none, Clock.now()))}
         >
           "Unpin"
         </button>

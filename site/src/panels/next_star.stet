@@ -45,7 +45,7 @@ fn press_enter(visit: Visit) {
 }
 
 fn wait_a_minute() {
-  session.apply(:wait_until(min(session.run.now + 60, session.setup.seconds())))
+  session.apply(:wait_until(min(session.run.now + 60, session.setup.seconds()), Clock.now()))
 }
 
 pub view NextStar() {

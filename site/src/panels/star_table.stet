@@ -75,7 +75,11 @@ view MarkButton(name: Str) {
   if session.run.has_counted(name) {
     <small class="measured">"Measured"</small>
   } else if session.run.marks.get(name) == :skipped {
-    <button class="small" aria-label="Unskip {name}" on.click={session.apply(:mark(name, none))}>
+    <button
+      class="small"
+      aria-label="Unskip {name}"
+      on.click={session.apply(:mark(name, none, Clock.now()))}
+    >
       "Unskip"
     </button>
   } else {

@@ -18,12 +18,12 @@ fn is_toured(run: Run, name: Str) -> Bool { run.tour().visits.any(it => it.star.
 
 test "a star that's set aside is toured only while it's pinned" {
   var run = measured_with([none, none])
-  run.apply(:mark("Sirius", :pinned))
+  run.apply(:mark("Sirius", :pinned, rehearsal))
   amend(edit run, 1, :set_aside)
   expect not run.is_pinned("Sirius") and not is_toured(run, "Sirius")
-  run.apply(:mark("Sirius", :pinned))
+  run.apply(:mark("Sirius", :pinned, rehearsal))
   expect is_toured(run, "Sirius")
-  run.apply(:mark("Sirius", none))
+  run.apply(:mark("Sirius", none, rehearsal))
   expect not is_toured(run, "Sirius")
   run.apply(:skip("Sirius", rehearsal))
   amend(edit run, 1, :measure_again)

@@ -60,7 +60,7 @@ test "a visit that's set aside still takes up room" {
 test "afterward the star has an ordinary pin, which a new list is free to move" {
   var chosen = twelve_stars(), pinned = twelve_stars()
   chosen.apply(:go_next("Spica", rehearsal))
-  pinned.apply(:mark("Spica", :pinned))
+  pinned.apply(:mark("Spica", :pinned, rehearsal))
   chosen.apply(:use_stars(chosen.stars))
   pinned.apply(:use_stars(pinned.stars))
   expect chosen == pinned and names(chosen)[0] != "Spica"
@@ -73,7 +73,7 @@ test "in drawn runs, Go next puts its star first or changes nothing, and leaves 
   (setup.mount.min_turn, setup.mount.max_turn, setup.max_stars) = (-limit, limit, 4 + rng.below(16))
   for _ in 0..rng.below(2000) { clouds.cells.add((rng.below(90) - 45, rng.below(90) - 45)) }
   var run = Run(setup, invented.stars()[..40]), accepted = 0
-  run.apply(:paint(clouds))
+  run.apply(:paint(clouds, rehearsal))
   for step in 0..40 {
     (star, late) = (copy run.stars[rng.below(40)], rng.below(120) - 60)
     if rng.below(4) == 0 { run.apply(:skip(star.name, rehearsal)) }

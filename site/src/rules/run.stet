@@ -24,10 +24,10 @@ pub type Change =
   | skip(name: Text, at: Moment)
   | catch_up(at: Moment)
   | go_next(name: Text, at: Moment)
-  | mark(name: Text, mark: Mark?)
-  | paint(patch: Clouds)
-  | erase(patch: Clouds)
-  | wait_until(Second)
+  | mark(name: Text, mark: Mark?, at: Moment)
+  | paint(patch: Clouds, at: Moment)
+  | erase(patch: Clouds, at: Moment)
+  | wait_until(second: Second, at: Moment)
   // `shown` is the setup that was edited, which another tab may since have replaced.
   | set_up(wanted: Setup, shown: Setup)
   | use_stars(List<Star>)
@@ -239,7 +239,7 @@ pub fn Run.apply(edit self, change: Change) fails Refusal {
   }
 
   // Every other change is in force afterward.
-  claim if change is :mark(name, mark) {
+  claim if change is :mark(name, mark, _) {
     @marks.get(name) == mark and every other: Text {
       other == name or @marks.get(other) == (old @marks).get(other)
     }
@@ -267,6 +267,15 @@ pub fn Run.apply(edit self, change: Change) fails Refusal {
     }
   }
 
+  // In a live run, cloud and pins leave the next visit as it was, if it still keeps the rules.
+  claim if change is :mark(_, _, at) | :paint(_, at) | :erase(_, at)
+      and @setup.live_second(at) is not none
+      and (old self).tour().visits.first() is some(next)
+      and @may_begin_with(next)
+      and @tour() returns tour {
+    tour.visits.size > 0 and identical(tour.visits[0], next)
+  }
+
   // Go next is refused only if it can't be done. Otherwise the tour goes straight to its star.
   claim if change is :go_next(name, at) { succeeds == (old self).can_go_next(name, at) }
   claim if change is :go_next(name, _) and succeeds and has_no_nan(@stars) {
@@ -284,7 +293,10 @@ pub fn Run.apply(edit self, change: Change) fails Refusal {
   }
 
   claim if change is :skip(_, at) | :catch_up(at) { @now == caught_up(@setup, old @now, at) }
-  claim if change is :wait_until(second) { @now == max(old @now, min(second, @setup.minutes * 60)) }
+  claim if change is :wait_until(second, _) {
+    @now == max(old @now, min(second, @setup.minutes * 60))
+  }
+
   claim identical(@stars, if change is :use_stars(stars) { stars } else { old @stars })
   claim identical(@setup, if change is :set_up(setup, _) and succeeds { setup } else { old @setup })
 
@@ -292,14 +304,14 @@ pub fn Run.apply(edit self, change: Change) fails Refusal {
   claim every cell: (Int, Int) {
     was_cloudy = (old @clouds).cells.has(cell)
     @clouds.cells.has(cell) == match change {
-      :paint(patch) => was_cloudy or patch.cells.has(cell)
-      :erase(patch) => was_cloudy and not patch.cells.has(cell)
+      :paint(patch, _) => was_cloudy or patch.cells.has(cell)
+      :erase(patch, _) => was_cloudy and not patch.cells.has(cell)
       else => was_cloudy
     }
   }
 
   // A pin or a skip lasts until it's changed, or its star leaves the list.
-  claim if change is not :mark(_, _) | :skip(_, _) | :amend(_, _, _) | :go_next(_, _) {
+  claim if change is not :mark(_, _, _) | :skip(_, _) | :amend(_, _, _) | :go_next(_, _) {
     every star in @stars { @marks.get(star.name) == (old @marks).get(star.name) }
   }
 
@@ -310,7 +322,7 @@ pub fn Run.apply(edit self, change: Change) fails Refusal {
       | :skip(_, _)
       | :catch_up(_)
       | :go_next(_, _)
-      | :wait_until(_) {
+      | :wait_until(_, _) {
     @now == if @setup.night.start == old @setup.night.start { old @now } else { 0 }
   }
 
@@ -336,11 +348,11 @@ pub fn Run.apply(edit self, change: Change) fails Refusal {
     }
     :catch_up(at) => return @catch_up(at)
     :go_next(name, at) => return @go_next(name, at)
-    :mark(name, some(mark)) => @marks[name] = mark
-    :mark(name, none) => @marks.retain((other, _) => other != name)
-    :paint(patch) => @clouds.add(patch)
-    :erase(patch) => @clouds.remove(patch)
-    :wait_until(second) => @now = max(@now, min(second, @setup.seconds()))
+    :mark(name, some(mark), _) => @marks[name] = mark
+    :mark(name, none, _) => @marks.retain((other, _) => other != name)
+    :paint(patch, _) => @clouds.add(patch)
+    :erase(patch, _) => @clouds.remove(patch)
+    :wait_until(second, _) => @now = max(@now, min(second, @setup.seconds()))
     :set_up(setup, shown) => @set_up(setup, shown)
     :use_stars(stars) => @use_stars(stars)
     :amend(index, amendment, shown) => return @amend(index, amendment, shown)

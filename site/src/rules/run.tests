@@ -36,7 +36,7 @@ test "measuring records only the next star, and leaves the rest of the tour as i
 test "pinning a star that's already on the tour changes nothing" {
   var run = Run(plain_setup(), invented.stars())
   planned = run.tour().visits
-  run.apply(:mark(planned[9].star.name, :pinned))
+  run.apply(:mark(planned[9].star.name, :pinned, rehearsal))
   expect run.tour().visits == planned
 }
 
@@ -54,7 +54,7 @@ test "a setup that contradicts what's been measured is refused" {
 
 test "a run reads back as it was saved" {
   var run = run_with_measured(5)
-  run.apply(:paint(cloud_over(run.tour().visits[0])))
+  run.apply(:paint(cloud_over(run.tour().visits[0]), rehearsal))
   expect json.decode<Run>(json.encode(run)) == run
 }
 
@@ -74,13 +74,13 @@ test "a run reads back whatever its stars are called, and whatever its site and 
 
 type Step =
   | measure(late: i8)
-  | pin(u8)
+  | pin(u8, late: i8)
   | skip(late: i8)
   | catch_up(late: u8)
   | go_next(u8, late: i8)
-  | cloud(u8)
-  | clear_sky
-  | wait(u8)
+  | cloud(u8, late: i8)
+  | clear_sky(late: i8)
+  | wait(u8, late: i8)
   | shorten_cable(u8)
   | amend(u8, Amendment)
 
@@ -90,13 +90,15 @@ fn change_for(run: Run, step: Step) -> Change? {
   visits = run.tour().visits
   match step {
     :measure(late) => :measure(try visits.first(), none, real_time(run, run.now + late))
-    :pin(n) => :mark(run.stars[n].name, :pinned)
+    :pin(n, late) => :mark(run.stars[n].name, :pinned, real_time(run, run.now + late))
     :skip(late) => :skip((try visits.first()).star.name, real_time(run, run.now + late))
     :catch_up(late) => :catch_up(real_time(run, run.now + late))
     :go_next(n, late) => :go_next(run.stars[n].name, real_time(run, run.now + late))
-    :cloud(n) => :paint(cloud_over(try (run.measured + visits).get(n % 8)))
-    :clear_sky => :erase(run.clouds)
-    :wait(seconds) => :wait_until(run.now + seconds)
+    :cloud(n, late) => {
+      :paint(cloud_over(try (run.measured + visits).get(n % 8)), real_time(run, run.now + late))
+    }
+    :clear_sky(late) => :erase(run.clouds, real_time(run, run.now + late))
+    :wait(seconds, late) => :wait_until(run.now + seconds, real_time(run, run.now + late))
     :amend(_, _) if run.measured.is_empty() => none
     :amend(n, amendment) => :amend(n % run.measured.size, amendment, run.measured)
     :shorten_cable(limit) => {
@@ -154,23 +156,26 @@ fn going_straight_to(tour: Tour, star: Star, near: Int) -> Int? {
   none
 }
 
-test "however a run catches up, its next star stays next if it can, and keeps its winding" {
+test "however a live run catches up or waits, its next star stays next if it can, and keeps its winding" {
   set_time_limit(120s)
-  var rng = random.new(each(0..60)), setup = plain_setup(), clouds = Clouds {}
+  var rng = random.new(each(0..80)), setup = plain_setup(), clouds = Clouds {}
   setup.night.latitude = 140.0 * rng.float() - 70.0
   setup.dwell_seconds = 1 + rng.below(300)
   limit = [120, 180, 200, 270][rng.below(4)] * degree
   (setup.mount.min_turn, setup.mount.max_turn) = (-limit, limit)
   for _ in 0..rng.below(12_000) { clouds.cells.add((rng.below(90) - 45, rng.below(90) - 45)) }
   var run = Run(setup, invented.stars()[..60])
-  run.apply(:paint(clouds))
-  for _ in 0..3 { run.apply(:mark(run.stars[rng.below(60)].name, :pinned)) }
+  run.apply(:paint(clouds, rehearsal))
+  for _ in 0..3 {
+    run.apply(:mark(run.stars[rng.below(60)].name, :pinned, rehearsal))
+  }
 
   while run.tour().visits is [first, second, ..] {
     late = 1 + rng.below([5, 60, 600, 1800][rng.below(4)])
-    (change, next) = match rng.below(3) {
+    (change, next) = match rng.below(4) {
       0 => (Change.measure(first, none, real_time(run, first.departure.second + late)), second)
       1 => (Change.skip(first.star.name, real_time(run, run.now + late)), second)
+      2 => (Change.wait_until(run.now + late, real_time(run, rng.below(setup.seconds()))), first)
       else => (Change.catch_up(real_time(run, run.now + late)), first)
     }
 
@@ -190,17 +195,51 @@ test "however a run catches up, its next star stays next if it can, and keeps it
   }
 }
 
+// The first visit after a change, and the first of a tour that's planned with none to keep.
+fn kept_and_fresh(before: Run, change: Change) -> (Visit?, Visit?) {
+  var run = copy before
+  run.apply(change)
+  expect run.tour().visits == run.proposed
+  kept = copy run.proposed.first()
+  run.proposed = before.proposed
+  (kept, plan(run.request()).first())
+}
+
+test "cloud, pins and a wait keep the next star in a live run, and plan afresh outside one" {
+  set_time_limit(120s)
+  var run = Run(Setup { ..plain_setup(), minutes: 20 }, invented.stars()[..100])
+  run.apply(:paint(cloud_over(run.tour().visits[5]), rehearsal))
+  run.apply(:measure(run.tour().visits[0], none, rehearsal))
+  visits = run.tour().visits
+  second = each(-1, 0, 1199, 1200)
+  (at, is_live) = (real_time(run, second), 0 <= second < 1200)
+  var changes: List<Change> = [:erase(run.clouds, at), :wait_until(run.now + 60, at)]
+  for visit in visits[4..] { changes.push(:paint(cloud_over(visit), at)) }
+  for star in run.stars[..12] { changes.push(:mark(star.name, :pinned, at)) }
+
+  var swaps = 0
+  for change in changes {
+    (kept, fresh) = kept_and_fresh(run, change)
+    if is_live { expect kept?.star == visits[0].star } else { expect kept == fresh }
+    if fresh?.star != visits[0].star { swaps += 1 }
+  }
+
+  expect swaps > 0
+  (kept, fresh) = kept_and_fresh(run, :paint(cloud_over(visits[0]), at))
+  expect kept == fresh and kept?.star != visits[0].star
+}
+
 test "a new start forgets the time that was spent waiting" {
   var run = run_with_measured(0), later = plain_setup()
   later.night.start += 1h
-  run.apply(:wait_until(600))
+  run.apply(:wait_until(600, rehearsal))
   run.apply(:set_up(later, run.setup))
   expect run.now == 0
 }
 
 test "a run that's out of time or out of room proposes nothing" {
   var late = run_with_measured(3), full = run_with_measured(3)
-  late.apply(:wait_until(9000))
+  late.apply(:wait_until(9000, rehearsal))
   full.apply(:set_up(Setup { ..plain_setup(), max_stars: 1 }, full.setup))
   expect late.now == 3600 and late.tour().visits == []
   expect full.measured.size == 3 and full.tour().visits == []
@@ -208,7 +247,7 @@ test "a run that's out of time or out of room proposes nothing" {
 
 test "a replan halfway through goes to the sky that hasn't been measured" {
   var run = run_with_measured(28)
-  run.apply(:wait_until(run.now + 120))
+  run.apply(:wait_until(run.now + 120, rehearsal))
   samples = (run.measured + run.tour().visits).map(sampled_point)
   expect (coverage.measure(run.setup, samples)?.percent_sampled else 0) >= 95
 }
@@ -276,7 +315,7 @@ test "a saved record is refused if it's out of order, repeats a star or is ahead
 test "a version is restored only over the run that was shown, and never reorders the record" {
   (earlier, later) = (run_with_measured(1), run_with_measured(2))
   var run = copy later, other = run_with_measured(0)
-  other.apply(:mark(later.measured[0].star.name, :skipped))
+  other.apply(:mark(later.measured[0].star.name, :skipped, rehearsal))
   other.apply(:measure(other.tour().visits[0], none, rehearsal))
   expect not run.restore(other, later) and not run.restore(earlier, other) and run == later
   expect run.restore(earlier, later) and run == earlier
