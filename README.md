@@ -26,6 +26,7 @@ A run is *live* while the real clock is within it. At any other time the buttons
 
 - **Measured** records the visit as planned. If the real time is past that visit's end, it then catches up, so the rest is planned from the real time. **Skip** catches up too. One Undo takes back the whole press.
 - **Catching up keeps the next star next,** if it can be visited at its planned time or as soon as the telescope gets there, and keeps its winding too if it can. After Skip, that's the star that followed the skipped one. Later stars may change, and a pin doesn't go ahead of it.
+- **Cloud and pins leave the card alone.** Painting, erasing or clearing cloud, pinning, unpinning and Unskip leave the card's visit just as it was planned, with what's typed, if that visit still keeps the tour's rules. The rest is replanned after it, and a pin that then doesn't fit is named. **Wait 1 min** keeps the next star as catching up does. If the star can't be kept, or the run isn't live, these replan the whole tour.
 - **The card warns within a second** if its star is hidden at the real time, or following it from the winding shown would then be beyond a cable limit. Before the planned arrival, it says to wait until then. Afterward it says that the star is out of reach and to catch up, in place of the position and winding. Measured still works, since the star may have been measured in time.
 - Once the run has ended, a card that gives a next star warns that the run is over and its positions are out of date.
 
@@ -100,6 +101,7 @@ The next rules are proved of the run and its changes. It's only tested that each
 - **After Go next, the tour begins with that star, or else the run is as it was.** The star is pinned. No other pin or skip changes, and neither does the record, from which the fit is made. Unless the cable forbids it, the visit is by the shorter way, at the first whole second that the motors allow. This assumes that every magnitude given is a number, which the list's reader is tested to require.
 - **Go next is refused just when** the star isn't listed or has a counted visit, the record has reached At most, or the search finds no safe visit that goes straight there. It's only tested that the search misses none, and that a visit by the long way also begins at its first possible second.
 - **A late run catches up.** After Measured, Skip, Catch up or an accepted Go next in a live run, the tour starts from the planned time or the real second, whichever is later. Outside a live run, it starts from the planned time.
+- **Cloud and pins don't swap the next star.** In a live run, after painting, erasing, pinning, unpinning or Unskip, the tour begins with the very visit that it began with, if its star is still wanted and the visit passes the tour's check. It's only tested that this check passes a visit that the new cloud doesn't touch.
 - **The right warning is chosen for the card.** In a live run, there's one just when, at the real time's whole second, the star is outside the altitude limits, behind an obstruction or cloud, or at a winding beyond the cable. It's to wait before the planned arrival, and otherwise to catch up. There's none before the run, and from its end on, it's that the run is over. It judges only that second, and not the slew and visit still to come. How far the cable would be wound by then is only tested.
 - **The cloud that's painted is the cloud that's avoided.** A stroke gathers just the squares that it touches, and painting or erasing them changes no others. A direction on the chart counts as cloudy just when its place there is in a painted square, and the rectangles that the chart is given to draw cover just those squares.
 - **New run happens only after a yes,** though Redo can repeat it without asking. Only a change, New run, Undo or Redo saves anything. This rests on Stet's experimental model of a page.
@@ -116,7 +118,7 @@ The next rules are proved of the run and its changes. It's only tested that each
 - **The chart's geometry:** where a direction falls on it, that all the sky above the horizon does, and which squares a brush touches. Generated strokes are compared with a separate calculation.
 - **That Undo and Redo bring back the right version, and saving.** The page is compared with a plain list of versions through shuffled steps, which include reloads, failed saves and another tab's measurements. That the run outlasts a killed browser was only tried by hand.
 - **That there's a good tour.** An empty one would keep the rules too, so tests see that the planner fills the hour, covers the sky evenly and fits in the pins, and doesn't stop while a star could still be caught for a whole minute.
-- **That catching up keeps the next star,** in drawn runs with short cables, broken cloud, pins and delays of up to half an hour.
+- **That catching up and Wait 1 min keep the next star,** in drawn runs with short cables, broken cloud, pins and delays of up to half an hour.
 - **That Go next finds its visit.** For 1,500 drawn mounts and stars, it agrees with a plain search, whether that goes the shorter way, goes the long way or refuses. Page tests read back the card and the reasons.
 - **The fit's figures.** Twelve stars give terms and errors that were worked out separately. In drawn records of up to 200 visits, the residuals agree with a second copy of the formulas, and no nearby terms leave less.
 - **That Set aside, Measure again and Count again keep the next visit,** in drawn runs, and that a visit that's set aside samples no sky.

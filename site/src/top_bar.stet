@@ -61,7 +61,8 @@ view Help(on.close) {
         "A dashed red slew goes the long way around to stay within it."
       </p>
       <p>
-        "Whenever you pin a star, paint cloud or change the setup, the tour is replanned from the last star measured."
+        "Whenever you pin a star, paint cloud or change the setup, the tour is replanned from the last star measured. "
+        "During the real hour, pins and cloud leave the next star as it is, unless it can no longer be visited."
       </p>
       <p>
         "A pin puts a star somewhere on the tour. To go straight to it now, press its Go next, under Stars."

@@ -1,5 +1,5 @@
-// Replans a run that has fallen behind, or whose record was amended. The telescope may already be
-// slewing to the next star, so that one stays next if it can.
+// Replans a run that's under way. The telescope may already be slewing to the next star, so that
+// one stays next if it can.
 import ../rules/angles { half_turn }
 import ../rules/coverage { sampled_point }
 import ../rules/visit { Conditions, Fix, Visit }

@@ -336,6 +336,7 @@ pub fn Run.apply(edit self, change: Change) fails Refusal {
       and identical(self, old self)
   }
 
+  under_way = @visit_to_keep(change)
   match change {
     // Unless the run is late, the tour stands, so that it doesn't shift under those following it.
     :measure(shown, offset, at) => {
@@ -352,13 +353,27 @@ pub fn Run.apply(edit self, change: Change) fails Refusal {
     :mark(name, none, _) => @marks.retain((other, _) => other != name)
     :paint(patch, _) => @clouds.add(patch)
     :erase(patch, _) => @clouds.remove(patch)
-    :wait_until(second, _) => @now = max(@now, min(second, @setup.seconds()))
+    :wait_until(second, _) => {
+      @now = max(@now, min(second, @setup.seconds()))
+      @proposed = plan_keeping(@request(), under_way)
+      return
+    }
     :set_up(setup, shown) => @set_up(setup, shown)
     :use_stars(stars) => @use_stars(stars)
     :amend(index, amendment, shown) => return @amend(index, amendment, shown)
   }
 
-  @replan()
+  @replan_after(under_way)
+}
+
+// In a live run the telescope may already be on the next star, so these changes plan around it.
+fn Run.visit_to_keep(self, change: Change) -> Visit? {
+  if change is :mark(_, _, at) | :paint(_, at) | :erase(_, at) | :wait_until(_, at)
+      and @setup.live_second(at) is not none {
+    @tour().visits.first()
+  } else {
+    none
+  }
 }
 
 // A live run goes on from the real time, if that's later than the planned one.
@@ -493,9 +508,9 @@ fn Run.use_stars(edit self, stars: [Star]) {
 
 fn Run.replan(edit self) { @proposed = plan(@request()) }
 
-// No time has passed, so the next visit stands just as it was planned, if its star is still wanted.
+// No time has passed, so the next visit stands just as it was planned, if it still keeps the rules.
 fn Run.replan_after(edit self, next: Visit?) {
-  if next is some(kept) and @is_wanted(kept.star) {
+  if next is some(kept) and @is_wanted(kept.star) and kept.is_safe(Conditions(@setup, @clouds)) {
     @proposed = plan_starting_with(@request(), kept)
   } else {
     @replan()

@@ -158,7 +158,8 @@ fn going_straight_to(tour: Tour, star: Star, near: Int) -> Int? {
 
 test "however a live run catches up or waits, its next star stays next if it can, and keeps its winding" {
   set_time_limit(120s)
-  var rng = random.new(each(0..80)), setup = plain_setup(), clouds = Clouds {}
+  waits = each(false, true)
+  var rng = random.new(each(0..60)), setup = plain_setup(), clouds = Clouds {}
   setup.night.latitude = 140.0 * rng.float() - 70.0
   setup.dwell_seconds = 1 + rng.below(300)
   limit = [120, 180, 200, 270][rng.below(4)] * degree
@@ -172,10 +173,10 @@ test "however a live run catches up or waits, its next star stays next if it can
 
   while run.tour().visits is [first, second, ..] {
     late = 1 + rng.below([5, 60, 600, 1800][rng.below(4)])
-    (change, next) = match rng.below(4) {
+    (change, next) = match rng.below(3) {
       0 => (Change.measure(first, none, real_time(run, first.departure.second + late)), second)
       1 => (Change.skip(first.star.name, real_time(run, run.now + late)), second)
-      2 => (Change.wait_until(run.now + late, real_time(run, rng.below(setup.seconds()))), first)
+      _ if waits => (Change.wait_until(run.now + late, real_time(run, run.now)), first)
       else => (Change.catch_up(real_time(run, run.now + late)), first)
     }
 
