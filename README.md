@@ -20,6 +20,12 @@ It opens on the coming night at Cerro Pachón, with a made-up telescope and inve
 
 Each change can be undone, and each but an offset replans from the last star measured. The run is kept in the browser.
 
+## Entering the setup
+
+An entry under Site and time, Telescope or Horizon is made by Enter, or by leaving its field. If it's refused, the page says why, and the field shows the value in force.
+
+- **A click on one of the card's buttons first acts on the star that was shown.** An unfinished entry is then made, as its own Undo step, and the focus leaves its field.
+
 ## Keeping to the real clock
 
 A run is *live* while the real clock is within it. At any other time the buttons ignore the clock, for rehearsal. The clock alone never changes the run.
@@ -123,6 +129,7 @@ The next rules are proved of the run and its changes. It's only tested that each
 - **The fit's figures.** Twelve stars give terms and errors that were worked out separately. In drawn records of up to 200 visits, the residuals agree with a second copy of the formulas, and no nearby terms leave less.
 - **That Set aside, Measure again and Count again keep the next visit,** in drawn runs, and that a visit that's set aside samples no sky.
 - **That the card shows its warning, and in time.** Stars are followed for three hours as they rise, set, climb too high, pass behind a ridge or cloud, and cross either cable limit. The card is read just before and after each change.
+- **That a click on the card finishes an entry.** For each button, and entries under each tab, the page agrees with one where the entry was made by Enter after the click.
 - Multiple clicks on Measured, Skip, Set aside and Go next.
 - The messages of Undo and Redo, reading a star list or a typed offset, when the fields empty, which change each control asks for, the next star's card, the figures, the CSV and all that the page draws.
 

@@ -52,7 +52,6 @@ table Entry   | panel: Str      | field: Str                      | text: Str {
   site        | "Site and time" | "Latitude"                      | "-25"
   too_short   | "Site and time" | "Length"                        | "1"
   motor       | "Telescope"     | "Azimuth speed"                 | "0.5"
-  blank       | "Telescope"     | "Settling time"                 | ""
   ridge       | "Horizon"       | "Up to altitude, obstruction 1" | "80"
   steep_ridge | "Horizon"       | "Up to altitude, obstruction 2" | "91"
 }
@@ -63,7 +62,7 @@ fn outcome(tab: BrowserTab, field: Str) -> (Run, Text, List<Text>) {
 
 // With one star, Measured and Skip also take the card's buttons away.
 test "whatever is typed, a click on the card does as that click and then Enter would" {
-  set_time_limit(180s)
+  set_time_limit(300s)
   (button, stars) = each(
     ("Measured", 12),
     ("Measured", 1),

@@ -48,6 +48,11 @@ fn wait_a_minute() {
   session.apply(:wait_until(min(session.run.now + 60, session.setup.seconds()), Clock.now()))
 }
 
+// A field of the setup enters what's been typed in it as it loses the focus.
+fn finish_entry() {
+  if document.query_selector(".panel input:not([type=search]):focus") is some(field) { field.blur() }
+}
+
 pub view NextStar() {
   <section class="next" aria-label="Next star" tabindex="-1">
     if session.stops.get(session.run.measured.size) is some(stop) {
@@ -100,7 +105,8 @@ view Target(stop: Stop) {
   <OffsetFields id="next" entry={edit @entry} on.keydown.enter={press_enter(visit)}/>
 
   // Taking the focus from a half-finished entry would replan, and change the star under the click.
-  <div class="row" on.mousedown={event.prevent_default()}>
+  // So the entry waits until the click has bubbled up from its button.
+  <div class="row" role="presentation" on.mousedown={event.prevent_default()} on.click={finish_entry()}>
     // The later clicks of a multiple click would land on the following stars. A key counts as 0.
     <button class="primary" on.click={if event.click_count <= 1 { measure(visit) }}>
       <Icon name={icons.check}/>"Measured"
