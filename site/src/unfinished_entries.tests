@@ -52,6 +52,7 @@ table Entry   | panel: Str      | field: Str                      | text: Str {
   site        | "Site and time" | "Latitude"                      | "-25"
   too_short   | "Site and time" | "Length"                        | "1"
   motor       | "Telescope"     | "Azimuth speed"                 | "0.5"
+  blank       | "Telescope"     | "Settling time"                 | ""
   ridge       | "Horizon"       | "Up to altitude, obstruction 1" | "80"
   steep_ridge | "Horizon"       | "Up to altitude, obstruction 2" | "91"
 }

@@ -50,7 +50,9 @@ fn wait_a_minute() {
 
 // A field of the setup enters what's been typed in it as it loses the focus.
 fn finish_entry() {
-  if document.query_selector(".panel input:not([type=search]):focus") is some(field) { field.blur() }
+  if document.query_selector(".panel input:not([type=search]):focus") is some(field) {
+    field.blur()
+  }
 }
 
 pub view NextStar() {
@@ -106,7 +108,12 @@ view Target(stop: Stop) {
 
   // Taking the focus from a half-finished entry would replan, and change the star under the click.
   // So the entry waits until the click has bubbled up from its button.
-  <div class="row" role="presentation" on.mousedown={event.prevent_default()} on.click={finish_entry()}>
+  <div
+    class="row"
+    role="presentation"
+    on.mousedown={event.prevent_default()}
+    on.click={finish_entry()}
+  >
     // The later clicks of a multiple click would land on the following stars. A key counts as 0.
     <button class="primary" on.click={if event.click_count <= 1 { measure(visit) }}>
       <Icon name={icons.check}/>"Measured"

@@ -1,7 +1,9 @@
-import test_tabs { BrowserTab, role }
+import test_tabs { BrowserTab, css, role }
 import ../page_helpers { card_says, fill_in, saved_run }
 import ../rules/angles { degree }
-import ../twelve_stars { open_run, twelve_stars }
+import ../rules/run { Run }
+import ../rules/settings { Setting }
+import ../twelve_stars { example_setup, open_run, twelve_stars }
 
 with test_tabs
 
@@ -47,4 +49,71 @@ test "an obstruction's height is refused with either minus" {
   paste_over(tab, "Up to altitude, obstruction 1", each("-5", "\u{2212}5"))
   expect tab.is_visible("“Up to altitude” has to be from 0 to 90.")
   expect saved_run(tab) == twelve_stars() and tab.value("Up to altitude, obstruction 1") == "24"
+}
+
+// The names of the panel's fields, apart from the date and the time.
+fn number_fields(tab: BrowserTab, panel: Str) -> List<Text> {
+  var names = Setting.all.map(it => Text(it.label))
+  for edge in ["From azimuth", "To azimuth", "Up to altitude"] {
+    names += ["{edge}, obstruction 1", "{edge}, obstruction 2"]
+  }
+
+  names.retain(name => tab.count(css(".panel input[aria-label='{name}']")) == 1)
+  expect names.size == tab.count(css(".panel input:not([type=date], [type=time])"))
+  names
+}
+
+// Dropping the characters that aren't in a number would turn most of these into another one.
+const misspellings: List<Text> = [
+  "N° S",
+  "\u{2013}N",
+  "N\u{2212}",
+  "N:14",
+  "N,5",
+  "N 5",
+  "(N)",
+  "",
+  "\u{2212}",
+  "0xN",
+  "nan",
+]
+
+test "every number of the setup is taken at its value, or refused with a reason" {
+  set_time_limit(300s)
+  panel = each("Site and time", "Telescope", "Horizon")
+  tab = open_run(Run(example_setup(), twelve_stars().stars[..1]))
+  tab.click(role(:tab, panel))
+  var tries = 0
+  for field in number_fields(tab, panel) {
+    (before, in_force) = (saved_run(tab), tab.value(field))
+    wanted = (in_force.to_float() else panic("it shows a number")).round() + 1.0
+    for _ in 0..2 {
+      text = misspellings[tries % misspellings.size].replace("N", "{wanted.abs()}")
+      if tries % 3 == 0 { fill_in(tab, field, text) } else { paste_over(tab, field, text) }
+      expect saved_run(tab) == before and tab.value(field) == in_force
+      expect tab.has_text(css("[data-kind]"), "has to be a plain number")
+      tab.click("Dismiss")
+      tries += 1
+    }
+
+    fill_in(tab, field, "{wanted}")
+    plainly = saved_run(tab)
+    tab.click("Undo")
+    paste_over(tab, field, " \u{a0}{wanted}\u{2009} ".replace("-", "\u{2212}"))
+    expect saved_run(tab) == plainly and plainly != before and tab.value(field) == "{wanted}"
+  }
+
+  expect tries >= misspellings.size
+}
+
+test "the arrow keys step a number by one, from whatever has been typed" {
+  set_time_limit(120s)
+  tab = open_panel("Site and time")
+  tab.press_in("Latitude", "up")
+  expect saved_run(tab).setup.night.latitude == -29.24 and tab.value("Latitude") == "-29.24"
+  tab.type("Latitude", "1.1")
+  tab.press("down")
+  expect saved_run(tab).setup.night.latitude == 0.1 and tab.value("Latitude") == "0.1"
+  tab.click("Undo")
+  expect tab.value("Latitude") == "-29.24"
 }
