@@ -24,6 +24,7 @@ Each change can be undone, and each but an offset replans from the last star mea
 
 An entry under Site and time, Telescope or Horizon is made by Enter, or by leaving its field. If it's refused, the page says why, and the field shows the value in force.
 
+- **A number is taken at its value, or refused.** The typographic minus (−) is a minus, and spaces around a number don't matter. Anything else that isn't a plain number, such as `30.24° S`, `0,5` or a blank, is refused. Angles and speeds, apart from the site's, are kept to a thousandth of a degree. The up and down arrow keys step a number by one.
 - **A click on one of the card's buttons first acts on the star that was shown.** An unfinished entry is then made, as its own Undo step, and the focus leaves its field.
 
 ## Keeping to the real clock
@@ -129,6 +130,7 @@ The next rules are proved of the run and its changes. It's only tested that each
 - **The fit's figures.** Twelve stars give terms and errors that were worked out separately. In drawn records of up to 200 visits, the residuals agree with a second copy of the formulas, and no nearby terms leave less.
 - **That Set aside, Measure again and Count again keep the next visit,** in drawn runs, and that a visit that's set aside samples no sky.
 - **That the card shows its warning, and in time.** Stars are followed for three hours as they rise, set, climb too high, pass behind a ridge or cloud, and cross either cable limit. The card is read just before and after each change.
+- **Reading the setup's numbers.** Every field is given misspelled numbers, typed and pasted, and a good one with odd spaces and either minus.
 - **That a click on the card finishes an entry.** For each button, and entries under each tab, the page agrees with one where the entry was made by Enter after the click.
 - Multiple clicks on Measured, Skip, Set aside and Go next.
 - The messages of Undo and Redo, reading a star list or a typed offset, when the fields empty, which change each control asks for, the next star's card, the figures, the CSV and all that the page draws.

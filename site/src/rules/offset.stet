@@ -1,5 +1,6 @@
 // How far the telescope was moved to center a star, and how that's typed.
 import json { Json }
+import ./typed_number { read_number }
 
 // An offset counts whole tenths of an arcsecond, so that it reads back just as it was entered.
 pub type Tenths = Int where -36_000 <= it <= 36_000
@@ -32,8 +33,7 @@ fn read_field(label: Str, text: Str) -> Tenths {
     refuse("“{label}” is blank. Fill in both fields, or neither.")
   }
 
-  arcseconds = text.trim().replace("−", "-").to_float()
-    else refuse("“{label}” has to be a number, such as -12.5.")
+  arcseconds = read_number(text) else refuse("“{label}” has to be a number, such as -12.5.")
   if arcseconds.abs() > 3600.0 { refuse("“{label}” has to be from -3600 to 3600.") }
   (arcseconds * 10.0).round().to_int() else panic("it's within the range")
 }
