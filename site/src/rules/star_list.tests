@@ -1,3 +1,5 @@
+import random
+
 fn problem(text: Str) -> Text {
   _ = read(text) catch bad { return bad.reason }
   "none"
@@ -14,6 +16,40 @@ test "coordinates are read as degrees, or as hours and sixtieths" {
 test "a header can put the columns in any order" {
   expect read("\u{feff}Dec,Notes,RA,Name\n10,double,20,\"Mira, A\"")
     == [Star { name: "Mira, A", ra: 20.0, dec: 10.0 }]
+}
+
+// Each column has its own value for Sirius, so a name shows which one it came from.
+table Column | title: Str | cell: Str {
+  name       | "name"     | "Sirius"
+  star       | "star"     | "alf CMa"
+  id         | "id"       | "7"
+  hip        | "hip"      | "32349"
+  notes      | "notes"    | "double"
+  ra         | "ra"       | "101.25"
+  ra_deg     | "ra_deg"   | "101.250"
+  raj2000    | "raj2000"  | "06:45"
+  dec        | "dec"      | "-16.5"
+  dej2000    | "dej2000"  | "-16:30"
+  mag        | "mag"      | "-1.5"
+  vmag       | "vmag"     | "-1.50"
+}
+
+test "whatever columns a header has, in any order, the name comes from the right one" (seed: u32) {
+  var rng = random.new(seed)
+  for _ in 0..20 {
+    var columns = Column.all.filter(it => it is :ra | :dec or rng.below(3) == 0)
+    rng.shuffle(edit columns)
+    header = columns.map(it => it.title).join(",")
+    list = "{if rng.below(2) == 0 { header.upper_ascii() } else { header }}\n"
+      + columns.map(it => it.cell).join(",")
+    named_by = [Column.name, :star, :id].first_where(it => columns.has(it))
+      else columns.first_where(it => it is :hip | :notes)
+    if named_by is some(column) {
+      expect read(list).map(it => (it.name, it.ra, it.dec)) == [(column.cell, 101.25, -16.5)]
+    } else {
+      expect problem(list).starts_with("Line 1: the header has no column of names.")
+    }
+  }
 }
 
 test "a mistake is reported with its line" {
