@@ -140,6 +140,7 @@ The next rules are proved of the run and its changes. It's only tested that each
 - The mount is alt-azimuth. Its motors run at constant speeds, of at least 0.25° a second, and it follows no star above 89°. A slew may pass across cloud or an obstruction.
 - A run is an hour unless you change that, and can have up to 180 minutes, 200 visits and a list of 10,000 stars.
 - A star list is refused if a row has more values than its header, or than four if it has none.
+- Under a header, names come from the column headed `name`, or failing that `star`, or failing that `id`, wherever it stands. With none of those, they come from the first column that isn't headed as a coordinate or a magnitude, and if there's no such column the list is refused.
 - A right ascension with minutes is in hours, and a plain number is in degrees. A header can name that column `ra_hours` or `ra_deg`, in either case, to give the unit of its plain numbers, and such a column is read in place of one named `ra`. Hours run from 0 to 24, and `ra_deg` takes only plain numbers. Without either name, a list of three or more stars is refused if every right ascension is a plain number of at most 24.
 - A multiple click on Measured, Skip or Go next acts on one star.
 - Undo can take back the latest measurements. Each time, a message names the star and says that Redo restores it, which it can until the next change or a reload. New run clears them all after asking, and redoing that gives a message too. Nothing reorders them.

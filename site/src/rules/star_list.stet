@@ -71,15 +71,33 @@ fn split_cells(line: Str) -> List<Text> {
 fn read_header(cells: [Text]) -> Columns? {
   titles = cells.map(cell => cell.lower_ascii())
   ra = titles.find_where(title => unit_of(title) != :unstated)
-    else try titles.find_where(title => title is "ra" | "raj2000" | "right ascension")
+    else try titles.find_where(title => quantity_of(title) == :ra)
+  dec = try titles.find_where(title => quantity_of(title) == :dec)
   Columns {
     count: titles.size,
-    name: titles.find_where(title => title is "name" | "star" | "id") else 0,
+    name: name_column(titles)
+      else refuse("the header has no column of names. Add one, and call it “name”."),
     ra,
     ra_unit: unit_of(titles[ra]),
-    dec: try titles.find_where(title => title is "dec" | "dej2000" | "declination"),
-    magnitude: titles.find_where(title => title is "mag" | "vmag" | "magnitude"),
+    dec,
+    magnitude: titles.find_where(title => quantity_of(title) == :magnitude),
   }
+}
+
+fn name_column(titles: [Text]) -> Int? {
+  titles.find("name")
+    else titles.find("star")
+    else titles.find("id")
+    else titles.find_where(title => quantity_of(title) is none)
+}
+
+type Quantity = ra | dec | magnitude
+
+table quantity_of(title: Str) -> Quantity? {
+  "ra" or "raj2000" or "right ascension" or "ra_hours" or "ra_deg" => :ra
+  "dec" or "dej2000" or "declination" => :dec
+  "mag" or "vmag" or "magnitude"      => :magnitude
+  else                                => none
 }
 
 table unit_of(title: Str) -> Unit {
