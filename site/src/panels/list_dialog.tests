@@ -47,3 +47,20 @@ test "a list with no column of names is refused" {
   expect tab.texts(css("dialog .alert"))
     == ["Line 1: the header has no column of names. Add one, and call it “name”."]
 }
+
+test "a header can give both coordinates in degrees" {
+  set_time_limit(120s)
+  tab = open_star_list()
+  use_list(tab, "name,ra_deg,DEC_DEG\nSirius,101.287,-16.716")
+  expect card_says(tab, "Sirius", "03:00:29", cable: "-72.9°")
+}
+
+test "a file's lines can end in a carriage return alone" {
+  set_time_limit(120s)
+  tab = open_star_list()
+  tab.click("Change list")
+  tab.add_file("stars.csv", "text/csv", "name,ra,dec\rSirius,101.287,-16.716\r".bytes)
+  tab.drop_files(css(".drop-zone"), ["stars.csv"])
+  tab.click("Use this list")
+  expect card_says(tab, "Sirius", "03:00:29", cable: "-72.9°")
+}

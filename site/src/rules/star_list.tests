@@ -166,6 +166,19 @@ test "of two columns of right ascension, the one that names its unit is read" {
   expect read("name,ra,ra_deg,dec\nSirius,6.7525,101.287,-16.716")[0].ra == 101.287
 }
 
+test "dec_deg takes only plain numbers, and is read in place of dec" {
+  expect problem("name,ra_deg,dec_deg\nSirius,101.287,-16:42:58")
+    == "Line 2: “-16:42:58” isn't a declination, which under dec_deg is a plain number, such as -16.716."
+  expect problem("name,ra,dec_deg\nA,1,90.1").starts_with("Line 2: “90.1” isn't a declination")
+  expect read("name,ra,dec,dec_deg\nSirius,101.287,-16:00,−16.716")[0].dec == -16.716
+}
+
+const no_declination = "the header has no declination column. Call it “dec” or “dec_deg”."
+
+test "a header with no declination is refused for that" {
+  expect problem("name,ra_deg,delta\nSirius,101.287,-16.716") == "Line 1: {no_declination}"
+}
+
 test "a magnitude that couldn't be saved is refused" {
   magnitude = each("nan", "inf", "-inf", "1e999")
   expect problem("A,1,2,{magnitude}") == "Line 1: “{magnitude}” isn't a magnitude."
