@@ -30,26 +30,67 @@ table Column | title: Str | cell: Str {
   raj2000    | "raj2000"  | "06:45"
   dec        | "dec"      | "-16.5"
   dej2000    | "dej2000"  | "-16:30"
+  dec_deg    | "dec_deg"  | "-16.50"
   mag        | "mag"      | "-1.5"
   vmag       | "vmag"     | "-1.50"
 }
 
-test "whatever columns a header has, in any order, the name comes from the right one" (seed: u32) {
+test "whatever columns a header has, they're read rightly, or it's told which it lacks" (
+  seed: u32,
+) {
   var rng = random.new(seed)
   for _ in 0..20 {
-    var columns = Column.all.filter(it => it is :ra | :dec or rng.below(3) == 0)
+    ra = [Column.ra, :ra_deg, :raj2000][rng.below(3)]
+    var columns = Column.all.filter(it => it == ra or rng.below(3) == 0)
     rng.shuffle(edit columns)
     header = columns.map(it => it.title).join(",")
     list = "{if rng.below(2) == 0 { header.upper_ascii() } else { header }}\n"
       + columns.map(it => it.cell).join(",")
     named_by = [Column.name, :star, :id].first_where(it => columns.has(it))
       else columns.first_where(it => it is :hip | :notes)
-    if named_by is some(column) {
+    if not columns.any(it => it is :dec | :dej2000 | :dec_deg) {
+      expect problem(list) == "Line 1: {no_declination}"
+    } else if named_by is some(column) {
       expect read(list).map(it => (it.name, it.ra, it.dec)) == [(column.cell, 101.25, -16.5)]
     } else {
       expect problem(list).starts_with("Line 1: the header has no column of names.")
     }
   }
+}
+
+test "a star's row isn't taken for a header because it says Ra" {
+  expect read("Ra,101.25,-16.5") == [Star { name: "Ra", ra: 101.25, dec: -16.5 }]
+  expect read("name,notes,ra,dec\nA,ra,06:45,-16.5") == [Star { name: "A", ra: 101.25, dec: -16.5 }]
+  expect problem("Ra,101.25,-91").starts_with("Line 1: “-91” isn't a declination")
+}
+
+table Ending | text: Str {
+  lf         | "\n"
+  cr_lf      | "\r\n"
+  cr         | "\r"
+}
+
+type Line = star | comment | blank
+
+test "however its lines end, a list has the same stars and line numbers" (
+  lines: List<(Line, Ending)>,
+) {
+  var text = "name,ra,dec\r", names = List<Text>()
+  for i, (line, ending) in lines {
+    if line == :star { names.push("S{i}") }
+
+    // A blank line has a space, or a CR before it and its LF would be one ending.
+    text.add(match line {
+      :star => "\"S{i}\",100,2"
+      :comment => "# note"
+      :blank => " "
+    })
+
+    text.add(ending.text)
+  }
+
+  expect read("{text}Last,100,2").map(it => it.name) == names + ["Last"]
+  expect problem("{text}Last,100").starts_with("Line {lines.size + 2}: a star needs")
 }
 
 test "a mistake is reported with its line" {
