@@ -142,6 +142,8 @@ The next rules are proved of the run and its changes. It's only tested that each
 - A star list is refused if a row has more values than its header, or than four if it has none.
 - Under a header, names come from the column headed `name`, or failing that `star`, or failing that `id`, wherever it stands. With none of those, they come from the first column that isn't headed as a coordinate or a magnitude, and if there's no such column the list is refused.
 - A right ascension with minutes is in hours, and a plain number is in degrees. A header can name that column `ra_hours` or `ra_deg`, in either case, to give the unit of its plain numbers, and such a column is read in place of one named `ra`. Hours run from 0 to 24, and `ra_deg` takes only plain numbers. Without either name, a list of three or more stars is refused if every right ascension is a plain number of at most 24.
+- A header can name the declination `dec_deg`, in either case. That column takes only plain numbers, and is read in place of one named `dec`. A header that names a right ascension but no declination is refused.
+- A list's lines may end in a line feed, a carriage return or both.
 - A multiple click on Measured, Skip or Go next acts on one star.
 - Undo can take back the latest measurements. Each time, a message names the star and says that Redo restores it, which it can until the next change or a reload. New run clears them all after asking, and redoing that gives a message too. Nothing reorders them.
 - Tabs share one run, and none can undo another's work. One that has missed a save refuses a setup entry or a measurement that's out of date, and shows the newer run.

@@ -50,7 +50,8 @@ pub view ListDialog(on.close) {
         <small>
           "Give its name, its J2000 right ascension and declination, and its magnitude if you like. "
           "A right ascension with colons is in hours, and a plain number is in degrees. "
-          "A header can name that column ra_hours or ra_deg, to give the unit of its plain numbers."
+          "A header can name that column ra_hours or ra_deg, to give the unit of its plain numbers. "
+          "It can call the others name, dec or dec_deg, and mag."
         </small>
       </label>
       <uploads.DropZone on.files={for file in value { open_file(file) }}>

@@ -21,6 +21,7 @@ type Columns {
   ra: Int = 1,
   ra_unit: Unit = :unstated,
   dec: Int = 2,
+  is_dec_plain: Bool = false,
   magnitude: Int? = 3,
 }
 
@@ -28,11 +29,12 @@ type Columns {
 // them in another order. One bad row refuses the whole list, so that no star goes missing unseen.
 pub fn read(text: Str) -> List<Star> fails BadList {
   var stars = List<Star>(), names = Set<Text>(), columns = Columns {}, may_be_hours = true
-  for index, line in text.replace("\u{feff}", "").lines() {
+  tidied = text.replace("\u{feff}", "").replace("\r\n", "\n").replace("\r", "\n")
+  for index, line in tidied.lines() {
     if line.is_blank() or line.trim().starts_with("#") { continue }
     {
       cells = split_cells(line)
-      if stars.is_empty() and read_header(cells) is some(named) {
+      if stars.is_empty() and read_header(cells, columns) is some(named) {
         columns = named
         continue
       }
@@ -68,11 +70,19 @@ fn split_cells(line: Str) -> List<Text> {
   rows.flat_map(row => row.map(cell => Text(cell.trim())))
 }
 
-fn read_header(cells: [Text]) -> Columns? {
+fn read_header(cells: [Text], so_far: Columns) -> Columns? {
   titles = cells.map(cell => cell.lower_ascii())
   ra = titles.find_where(title => unit_of(title) != :unstated)
     else try titles.find_where(title => quantity_of(title) == :ra)
-  dec = try titles.find_where(title => quantity_of(title) == :dec)
+  dec = titles.find("dec_deg") else titles.find_where(title => quantity_of(title) == :dec) else {
+    // This may be the row of a star that's called Ra.
+    if cells.get(so_far.ra) is some(cell) and read_ra(cell, so_far.ra_unit) is not none {
+      return none
+    }
+
+    refuse("the header has no declination column. Call it “dec” or “dec_deg”.")
+  }
+
   Columns {
     count: titles.size,
     name: name_column(titles)
@@ -80,6 +90,7 @@ fn read_header(cells: [Text]) -> Columns? {
     ra,
     ra_unit: unit_of(titles[ra]),
     dec,
+    is_dec_plain: titles[dec] == "dec_deg",
     magnitude: titles.find_where(title => quantity_of(title) == :magnitude),
   }
 }
@@ -95,9 +106,9 @@ type Quantity = ra | dec | magnitude
 
 table quantity_of(title: Str) -> Quantity? {
   "ra" or "raj2000" or "right ascension" or "ra_hours" or "ra_deg" => :ra
-  "dec" or "dej2000" or "declination" => :dec
-  "mag" or "vmag" or "magnitude"      => :magnitude
-  else                                => none
+  "dec" or "dej2000" or "declination" or "dec_deg" => :dec
+  "mag" or "vmag" or "magnitude" => :magnitude
+  else                           => none
 }
 
 table unit_of(title: Str) -> Unit {
@@ -124,7 +135,8 @@ fn read_star(cells: [Text], columns: Columns) -> Star {
     name,
     ra: read_ra(ra, columns.ra_unit)
       else refuse("“{ra}” isn't a right ascension, {columns.ra_unit.hint}."),
-    dec: read_dec(dec) else refuse("“{dec}” isn't a declination, such as -16:42:58 or -16.716."),
+    dec: read_dec(dec, columns.is_dec_plain)
+      else refuse("“{dec}” isn't a declination, {dec_hint(columns.is_dec_plain)}."),
   }
 
   if columns.magnitude is some(at) and cells.get(at) is some(cell) and cell != "" {
@@ -143,13 +155,19 @@ fn read_ra(text: Str, unit: Unit) -> RightAscension? {
   })
 }
 
-fn read_dec(text: Str) -> Latitude? {
-  plain = text.replace("−", "-")
-  if plain.to_float() is some(degrees) { return Latitude.of(degrees) }
+table dec_hint(is_plain: Bool) -> Str {
+  true  => "which under dec_deg is a plain number, such as -16.716"
+  false => "such as -16:42:58 or -16.716"
+}
+
+fn read_dec(text: Str, is_plain: Bool) -> Latitude? {
+  signed = text.replace("−", "-")
+  if signed.to_float() is some(degrees) { return Latitude.of(degrees) }
+  if is_plain { return none }
 
   // The sign is read apart from the degrees, or -00:30 would come out positive.
-  if plain.strip_prefix("-") is some(south) { return Latitude.of(-(try read_sixtieths(south))) }
-  Latitude.of(try read_sixtieths(plain.strip_prefix("+") else plain))
+  if signed.strip_prefix("-") is some(south) { return Latitude.of(-(try read_sixtieths(south))) }
+  Latitude.of(try read_sixtieths(signed.strip_prefix("+") else signed))
 }
 
 // Reads "6:45", "06:45:08.9" or "06 45 08.9".
