@@ -13,8 +13,10 @@ pub view NumberField(
   on.enter: F64,
 ) {
   fn enter(text: Str, step: F64? = none) {
-    typed = read_number(text)
-      else return toasts.show("“{label}” has to be a plain number, such as -12.5.", kind: :warning)
+    typed = read_number(text) else return toasts.show(
+      "“{label}” has to be a plain number, such as {number}.",
+      kind: :warning,
+    )
 
     // Without the rounding, a step down from 1.1 would give 0.10000000000000009.
     on.enter(if step is some(by) { ((typed + by) * 1e9).round() / 1e9 } else { typed })

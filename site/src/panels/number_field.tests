@@ -39,7 +39,7 @@ test "a southern latitude is never taken for a northern one" {
     fill_in(tab, "Latitude", "30.24° S")
   }
 
-  expect tab.is_visible("“Latitude” has to be a plain number, such as -12.5.")
+  expect tab.is_visible("“Latitude” has to be a plain number, such as -30.24.")
   expect saved_run(tab).setup.night.latitude == -30.24 and tab.value("Latitude") == "-30.24"
 }
 
