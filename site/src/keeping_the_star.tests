@@ -5,6 +5,7 @@ import ./rules/angles { Direction }
 import ./rules/invented
 import ./rules/run { Run }
 import ./rules/samples { rehearsal, toward }
+import ./rules/setup { Setup }
 import ./rules/spot { Spot }
 import ./rules/visit { Visit }
 import ./twelve_stars { arcseconds, example_setup, measured_with, type_offset, typed }
@@ -61,4 +62,29 @@ test "cloud on the star that's being measured takes it off the card" {
   tab = measuring_procyon()
   dab_cloud(tab, Direction { azimuth: 328_600, altitude: 49_900 })
   expect card_says(tab, "Canopus", "03:04:02") and typed(tab) == "|"
+}
+
+test "a pin doesn't take the last place from the star that's being measured, and is named" {
+  set_time_limit(120s)
+  var run = measured_with([none, none])
+  run.apply(:set_up(Setup { ..run.setup, max_stars: 3 }, run.setup))
+  tab = open_run_at("03:04:20", run)
+  tab.click(role(:tab, "Stars"))
+  tab.click("Pin Miaplacidus")
+  expect saved_run(tab).tour().visits == run.tour().visits
+  expect tab.is_visible("Miaplacidus is pinned, but couldn't be fitted in while it's in view.")
+}
+
+test "Unskip leaves the next star, but a repeat goes with its pin" {
+  set_time_limit(120s)
+  var run = measured_with([none, none])
+  run.apply(:skip("Canopus", rehearsal))
+  run.apply(:amend(0, :set_aside, run.measured))
+  run.apply(:go_next("Suhail", rehearsal))
+  tab = open_run_at("03:04:20", run)
+  tab.click(role(:tab, "Stars"))
+  tab.click("Unskip Canopus")
+  expect saved_run(tab).tour().visits[0] == run.tour().visits[0]
+  tab.click("Pin Suhail")
+  expect saved_run(tab).tour().visits.size == 10 and not tab.has_text(css(".next h2"), "Suhail")
 }
