@@ -1,6 +1,6 @@
-// Cloud, pins and Wait 1 min, while a star is being measured.
+// Which changes keep the next star on the card, with what has been typed for it.
 import test_tabs { BrowserTab, css, role }
-import ./page_helpers { card_says, open_run_at, saved_run }
+import ./page_helpers { card_says, fill_in, open_run_at, saved_run }
 import ./rules/angles { Direction }
 import ./rules/invented
 import ./rules/run { Run }
@@ -87,4 +87,36 @@ test "Unskip leaves the next star, but a repeat goes with its pin" {
   expect saved_run(tab).tour().visits[0] == run.tour().visits[0]
   tab.click("Pin Suhail")
   expect saved_run(tab).tour().visits.size == 10 and not tab.has_text(css(".next h2"), "Suhail")
+}
+
+// Sirius is planned until 03:03:23.
+test "Skip keeps the following star only in a late run, and a rehearsed wait plans afresh" {
+  (pressed_at, button, star, arrival, start) = each(
+    ("03:03:00", "Skip", "Canopus", "03:04:02", "03:03:23"),
+    ("03:04:20", "Skip", "Rigel", "03:04:49", "03:04:20"),
+    ("02:00:00", "Wait 1 min", "Canopus", "03:05:02", "03:04:23"),
+  )
+  tab = open_run_at(pressed_at, measured_with([none, none]))
+  tab.click(button)
+  expect card_says(tab, star, arrival)
+  expect tab.is_visible("Planned from Sirius, the last star measured, at {start}.")
+}
+
+test "pinning the next star, or setting another aside, leaves its visit and what's typed" {
+  (panel, button) = each(("Stars", "Pin Procyon"), ("Results", "Set aside: Suhail, number 1"))
+  tab = measuring_procyon()
+  tab.click(role(:tab, panel))
+  tab.click(button)
+  expect tab.is_enabled("Undo") and card_says(tab, "Procyon", "03:03:50") and typed(tab) == "5|5"
+}
+
+test "a setup entry replans the whole tour even in a live run, which may swap the star" {
+  (panel, field, text, star, arrival, offset) = each(
+    ("Site and time", "Sampled within", "10", "Procyon", "03:03:50", "5|5"),
+    ("Telescope", "Settling time", "6", "Canopus", "03:04:03", "|"),
+  )
+  tab = measuring_procyon()
+  tab.click(role(:tab, panel))
+  fill_in(tab, field, text)
+  expect tab.value(field) == text and card_says(tab, star, arrival) and typed(tab) == offset
 }

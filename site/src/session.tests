@@ -7,6 +7,7 @@ import ./rules/clouds { Clouds }
 import ./rules/samples { plain_setup, rehearsal }
 import ./rules/setup { Obstruction }
 import ./rules/star_list
+import ./twelve_stars { open_run, twelve_stars }
 
 with test_tabs
 
@@ -161,6 +162,16 @@ test "Undo and Redo give a message just when they take something from the record
       wait(10s)
     }
   }
+}
+
+test "Undo goes back fifty steps" {
+  set_time_limit(120s)
+  tab = open_run(twelve_stars())
+  tab.click("Site and time")
+  for _ in 0..51 { tab.press_in("At most", "up") }
+  expect tab.value("At most") == "151"
+  for _ in 0..50 { tab.click("Undo") }
+  expect tab.value("At most") == "101" and tab.is_disabled("Undo")
 }
 
 // A test can't kill the browser, but only this area is copied to where a crash can't reach it.

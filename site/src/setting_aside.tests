@@ -61,6 +61,18 @@ test "a star that's measured again is added at the end, and its first visit can'
   expect saved_run(tab) == measured_with(slipped_offsets())
 }
 
+test "a suspect repeat goes by its own number, and not by its star's first" {
+  tab = open_results(measured_with(slipped_offsets()))
+  tab.click("Measure again: Procyon, number 3")
+  type_offset(tab, "-24", "-6")
+  tab.press("enter")
+  expect tab.is_visible(
+    "Procyon, number 13, is suspect. Its residual is 38.4\u{2033}, against a median of 5.6\u{2033}."
+  )
+  expect record_rows(tab)[12].starts_with("13 Procyon suspect") and suspect_marks(tab) == 3
+  expect record_rows(tab)[2] == "3 Procyon set aside -24.0 -6.0"
+}
+
 test "a repeat that has no room, or is behind cloud, is named as a pin that's left out" {
   set_time_limit(120s)
   var run = measured_with(slipped_offsets()), clouds = Clouds {}

@@ -1,7 +1,7 @@
 // A click on the card, while an entry in the setup has been typed without Enter.
 import json
 import test_tabs { BrowserTab, css, open_tab, role }
-import ./page_helpers { fill_in, open_run_at, saved_run }
+import ./page_helpers { card_says, fill_in, open_run_at, saved_run }
 import ./rules/angles { degree }
 import ./rules/run { Refusal, Run }
 import ./twelve_stars { example_setup, measured_with, open_run, twelve_stars }
@@ -133,4 +133,15 @@ test "a click that misses the buttons, or that's refused, still enters what's ty
     expect saved_run(tab).setup.mount.max_turn == limit * degree
     expect saved_run(tab).measured == [] and saved_run(tab).marks.is_empty()
   }
+}
+
+test "the search box isn't an entry, so it keeps the focus and its text" {
+  search = css("input[type=search]")
+  tab = open_run(twelve_stars())
+  tab.click(role(:tab, "Stars"))
+  tab.type(search, "Rig")
+  tab.click(role(:button, "Measured"))
+  expect saved_run(tab) == measured_with([none]) and card_says(tab, "Sirius", "03:02:33")
+  rows = tab.texts(css(".star-list tbody tr:has(td button)"))
+  expect tab.is_focused(search) and rows.size == 1 and rows[0].starts_with("Rigel")
 }

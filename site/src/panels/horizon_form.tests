@@ -1,5 +1,6 @@
 import test_tabs { css }
-import ../page_helpers { figures, fill_in, is_on_tour, open_real_sky }
+import ../page_helpers { figures, fill_in, is_on_tour, open_real_sky, saved_run }
+import ../twelve_stars { open_run, twelve_stars }
 
 with test_tabs
 
@@ -18,4 +19,17 @@ test "an obstruction is drawn where it's entered, and hides a star until it's re
   expect tab.is_visible("“Up to altitude” has to be from 0 to 90.")
   tab.click("Remove obstruction 1")
   expect is_on_tour(tab, "Achernar") and tab.is_visible("Nothing blocks the horizon.")
+}
+
+test "an azimuth can be 360 but no more, and an angle is kept to a thousandth of a degree" {
+  (to, height) = ("To azimuth, obstruction 1", "Up to altitude, obstruction 1")
+  tab = open_run(twelve_stars())
+  tab.click("Horizon")
+  fill_in(tab, to, "361")
+  expect tab.is_visible("“To azimuth” has to be from 0 to 360.") and tab.value(to) == "125"
+  fill_in(tab, to, "360")
+  fill_in(tab, height, "24.0006")
+  expect tab.value(to) == "360" and tab.value(height) == "24.001"
+  ridge = saved_run(tab).setup.obstructions[0]
+  expect (ridge.from, ridge.to, ridge.height) == (55_000, 360_000, 24_001)
 }

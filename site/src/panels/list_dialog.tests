@@ -1,6 +1,6 @@
 import test_tabs { BrowserTab, css, role }
 import ../page_helpers { card_says, saved_run }
-import ../twelve_stars { open_run, twelve_stars }
+import ../twelve_stars { csv_row, open_run, twelve_stars }
 
 with test_tabs
 
@@ -63,4 +63,14 @@ test "a file's lines can end in a carriage return alone" {
   tab.drop_files(css(".drop-zone"), ["stars.csv"])
   tab.click("Use this list")
   expect card_says(tab, "Sirius", "03:00:29", cable: "-72.9°")
+}
+
+test "a list can have full titles, semicolons and typographic minus signs" {
+  tab = open_star_list()
+  use_list(
+    tab,
+    "Right Ascension;Declination;Magnitude;Star\n06 45 09;\u{2212}16 42 58;\u{2212}1.5;Sirius",
+  )
+  expect card_says(tab, "Sirius", "03:00:29") and saved_run(tab).stars[0].magnitude == -1.5
+  expect csv_row(tab, 1).starts_with("1,Sirius,101.287500,-16.716111,")
 }

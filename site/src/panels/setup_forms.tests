@@ -1,5 +1,6 @@
 import test_tabs { css, open_tab }
-import ../page_helpers { figures, fill_in, is_on_tour, open_real_sky }
+import ../page_helpers { figures, fill_in, is_on_tour, open_real_sky, saved_run }
+import ../twelve_stars { open_run, twelve_stars }
 
 with test_tabs
 
@@ -47,6 +48,23 @@ test "a bad entry is explained, and the field goes back to what's in force" {
   expect tab.is_visible("That would leave the telescope beyond its cable limit.")
   expect tab.value("Azimuth speed") == "2" and tab.value("Cable to") == "270"
   expect tab.value("Settling time") == "5"
+}
+
+test "a number that isn't whole, or that clashes with another, is refused with its own reason" {
+  run = twelve_stars()
+  tab = open_run(run)
+  for (panel, field, text, reason) in [
+    ("Site and time", "Length", "30.5", "“Length” has to be a whole number."),
+    ("Telescope", "Lowest altitude", "86", "The lowest altitude has to be below the highest."),
+    ("Telescope", "Cable from", "270", "“Cable from” has to be less than “Cable to”."),
+    ("Telescope", "Cable from", "0", "“Parked at” has to be within the cable's limits."),
+  ] {
+    tab.click(panel)
+    in_force = tab.value(field)
+    fill_in(tab, field, text)
+    expect tab.is_visible(reason) and tab.value(field) == in_force and saved_run(tab) == run
+    tab.click("Dismiss")
+  }
 }
 
 test "the start can be set to now, until a star is measured" {

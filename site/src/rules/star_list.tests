@@ -207,6 +207,12 @@ test "of two columns of right ascension, the one that names its unit is read" {
   expect read("name,ra,ra_deg,dec\nSirius,6.7525,101.287,-16.716")[0].ra == 101.287
 }
 
+test "of two columns that name their unit, the first is read" {
+  expect read("name,ra_hours,ra_deg,dec\nSirius,6.7525,100,-16.716")[0].ra.to_fixed(6)
+    == "101.287500"
+  expect read("name,ra_deg,ra_hours,dec\nSirius,100,6.7525,-16.716")[0].ra == 100.0
+}
+
 test "dec_deg takes only plain numbers, and is read in place of dec" {
   expect problem("name,ra_deg,dec_deg\nSirius,101.287,-16:42:58")
     == "Line 2: “-16:42:58” isn't a declination, which under dec_deg is a plain number, such as -16.716."
