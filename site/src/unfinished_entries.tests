@@ -3,7 +3,8 @@ import json
 import test_tabs { BrowserTab, css, open_tab, role }
 import ./page_helpers { card_says, fill_in, open_run_at, saved_run }
 import ./rules/angles { degree }
-import ./rules/run { Refusal, Run }
+import ./rules/refusal { Refusal }
+import ./rules/run { Run }
 import ./twelve_stars { example_setup, measured_with, open_run, twelve_stars }
 
 with test_tabs

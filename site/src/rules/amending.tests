@@ -5,7 +5,8 @@ import ../twelve_stars { arcseconds, measured_with }
 import ./angles { degree }
 import ./coverage { sampled_point }
 import ./invented
-import ./run { Amendment, Refusal, Run }
+import ./refusal { Refusal }
+import ./run { Amendment, Run }
 import ./samples { plain_setup, rehearsal }
 import ./setup { Setup }
 import ./visit { Visit }

@@ -7,7 +7,8 @@ import ./clouds { Clouds }
 import ./fit { fit }
 import ./going_straight { straight_visit }
 import ./invented
-import ./run { Refusal, Run }
+import ./refusal { Refusal }
+import ./run { Run }
 import ./samples { plain_setup, rehearsal, star_at }
 import ./setup { Setup }
 import ./visit { Fix }

@@ -1,7 +1,7 @@
 // The visit that Go next asks for. The telescope goes straight to the star, and never waits for it.
 import ./angles { full_turn }
 import ./mount { Pose, Turn, unwrap }
-import ./run { Refusal }
+import ./refusal { Refusal }
 import ./setup { Second }
 import ./sky { Star }
 import ./visit { Conditions, Fix, Visit }

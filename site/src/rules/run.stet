@@ -1,12 +1,13 @@
 // A calibration run: what's been entered, what's been measured, and what's proposed for the rest.
 import json { Json }
-import ../planner/catching_up { plan_keeping, plan_starting_with }
+import ../planner/next_first { plan_keeping, plan_starting_with }
 import ../planner/planner { Request, plan }
 import ./clouds { Clouds }
 import ./coverage { sampled_point }
 import ./going_straight { straight_visit }
 import ./mount { Pose }
 import ./offset { Offset }
+import ./refusal { Refusal }
 import ./setup { Second, Setup }
 import ./sky { Sky, Star }
 import ./tour { Tour }
@@ -33,22 +34,6 @@ pub type Change =
   | use_stars(List<Star>)
   // `index` is a place in the record that was `shown`, which another tab may since have changed.
   | amend(index: Int, amendment: Amendment, shown: List<Visit>)
-
-pub table Refusal | reason: Str {
-  night_has_begun | "Stars have been measured, so the site and the start can't change until a new run."
-  beyond_cable    | "That would leave the telescope beyond its cable limit."
-  time_has_passed | "More of the run than that has already gone."
-  setup_is_newer  | "The setup was changed in another tab. Check it, and make your entry again."
-  tour_is_newer   | "The tour has just changed, so nothing was recorded. Check the next star."
-  record_is_newer | "The record was changed in another tab. Check it, and try again."
-  already_counted | "That star has another visit that counts. Set that one aside first."
-  not_listed      | "That star can't be next, since it's no longer in the list."
-  star_is_counted | "That star can't be next, since it has already been measured."
-  record_is_full  | "That star can't be next, since the record has reached “At most”."
-  ends_after_run  | "That star can't be next, since its visit would end after the run."
-  out_of_view     | "That star can't be next, since it would be too low, too high or hidden during its visit."
-  cable_too_short | "That star can't be next, since either way around would pass a cable limit."
-}
 
 // `proposed` is only the planner's word, so everything else reads it through `tour`.
 pub type Run {

@@ -1,16 +1,18 @@
-// Replans a run that's under way. The telescope may already be slewing to the next star, so that
-// one stays next if it can.
+// Replans a tour whose next star is already settled, because the telescope may be on its way there
+// or because someone chose it. That star goes first, ahead of any pin.
 import ../rules/angles { half_turn }
 import ../rules/coverage { sampled_point }
 import ../rules/visit { Conditions, Fix, Visit }
 import ./planner { Request, plan }
 
+// The plan starts later than it did, so the next star is timed again, or given up if it can't be.
 pub fn plan_keeping(request: Request, next: Visit?) -> List<Visit> {
   planned = next else return plan(request)
   kept = retimed(request.conditions, request.origin, planned) else return plan(request)
   plan_starting_with(request, kept)
 }
 
+// The visit stands just as it is, and the rest is planned from its end.
 pub fn plan_starting_with(request: Request, kept: Visit) -> List<Visit> {
   claim result.size > 0 and identical(result[0], kept)
 
