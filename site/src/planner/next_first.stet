@@ -6,8 +6,7 @@ import ../rules/visit { Conditions, Fix, Visit }
 import ./planner { Request, plan }
 
 // The plan starts later than it did, so the next star is timed again, or given up if it can't be.
-pub fn plan_keeping(request: Request, next: Visit?) -> List<Visit> {
-  planned = next else return plan(request)
+pub fn plan_keeping(request: Request, planned: Visit) -> List<Visit> {
   kept = retimed(request.conditions, request.origin, planned) else return plan(request)
   plan_starting_with(request, kept)
 }

@@ -35,6 +35,17 @@ pub type Change =
   // `index` is a place in the record that was `shown`, which another tab may since have changed.
   | amend(index: Int, amendment: Amendment, shown: List<Visit>)
 
+// What a change keeps of the tour. The rest is planned again.
+type Kept =
+  | whole_tour
+  // This visit comes first, just as it is, if it keeps the rules once the change is made.
+  | visit(Visit?)
+  // The plan starts later, so this visit's star is timed again, and comes first if it can.
+  | star(Visit?)
+  // Go next has found this visit and checked it, so it comes first.
+  | chosen(Visit)
+  | nothing
+
 // `proposed` is only the planner's word, so everything else reads it through `tour`.
 pub type Run {
   pub readonly setup: Setup,
@@ -84,7 +95,7 @@ fn resting_pose(setup: Setup, measured: [Visit]) -> Pose {
 
 pub fn Run.new(setup: Setup, stars: [Star]) -> Run {
   var run = Run { setup, stars }
-  run.replan()
+  run.replan(:nothing)
   run
 }
 
@@ -94,7 +105,7 @@ pub fn Run.restart(edit self) {
   claim identical((@setup, @stars, @marks, @clouds), old (@setup, @stars, @marks, @clouds))
 
   (@measured, @now, @proposed) = ([], 0, [])
-  @replan()
+  @replan(:nothing)
 }
 
 // Undo and Redo put another version in place of the run that's `shown`. That's refused if the run
@@ -264,7 +275,8 @@ pub fn Run.apply(edit self, change: Change) fails Refusal {
   // Go next is refused only if it can't be done. Otherwise the tour goes straight to its star.
   claim if change is :go_next(name, at) { succeeds == (old self).can_go_next(name, at) }
   claim if change is :go_next(name, _) and succeeds and has_no_nan(@stars) {
-    @goes_straight_to(name)
+    @proposed.size > 0
+      and @is_straight_to(name, @now, @proposed[0])
       and if @tour() returns tour {
         tour.visits.size > 0 and identical(tour.visits[0], @proposed[0])
       }
@@ -321,44 +333,73 @@ pub fn Run.apply(edit self, change: Change) fails Refusal {
       and identical(self, old self)
   }
 
-  under_way = @visit_to_keep(change)
+  kept = @kept_by(change)
   match change {
-    // Unless the run is late, the tour stands, so that it doesn't shift under those following it.
     :measure(shown, offset, at) => {
       @measure(shown, offset)
-      return @catch_up(at)
+      @catch_up(at)
     }
     :skip(name, at) => {
       @marks[name] = :skipped
-      if @is_late(at) { return @catch_up(at) }
+      @catch_up(at)
     }
-    :catch_up(at) => return @catch_up(at)
-    :go_next(name, at) => return @go_next(name, at)
+    :go_next(name, at) => {
+      @marks[name] = :pinned
+      @catch_up(at)
+    }
+    :catch_up(at) => @catch_up(at)
+    :wait_until(second, _) => @now = max(@now, min(second, @setup.seconds()))
     :mark(name, some(mark), _) => @marks[name] = mark
-    :mark(name, none, _) => @marks.retain((other, _) => other != name)
+    :mark(name, none, _) => @unmark(name)
     :paint(patch, _) => @clouds.add(patch)
     :erase(patch, _) => @clouds.remove(patch)
-    :wait_until(second, _) => {
-      @now = max(@now, min(second, @setup.seconds()))
-      @proposed = plan_keeping(@request(), under_way)
-      return
-    }
     :set_up(setup, shown) => @set_up(setup, shown)
     :use_stars(stars) => @use_stars(stars)
-    :amend(index, amendment, shown) => return @amend(index, amendment, shown)
+    :amend(index, amendment, shown) => @amend(index, amendment, shown)
   }
 
-  @replan_after(under_way)
+  @replan(kept)
 }
 
-// In a live run the telescope may already be on the next star, so these changes plan around it.
-fn Run.visit_to_keep(self, change: Change) -> Visit? {
-  if change is :mark(_, _, at) | :paint(_, at) | :erase(_, at) | :wait_until(_, at)
-      and @setup.live_second(at) is not none {
-    @tour().visits.first()
-  } else {
-    none
+// This alone decides which changes keep the next star. It's asked before the change is made, and
+// the first row that matches wins.
+fn Run.kept_by(self, change: Change) -> Kept fails Refusal {
+  match change {
+    // In a live run the telescope may already be on the next star, or on its way there.
+    :measure(shown, _, at) if @is_past(shown.departure.second, at) => :star(@tour().visits.get(1))
+    :skip(name, at) if @is_late(at) => :star(@tour().visits.first_where(it => it.star.name != name))
+    :catch_up(at) if @is_late(at) => :star(@next_visit())
+    :wait_until(_, at) if @is_live(at) => :star(@next_visit())
+    :mark(_, _, at) | :paint(_, at) | :erase(_, at) if @is_live(at) => :visit(@next_visit())
+
+    // Nothing calls for a new plan, and the tour shouldn't shift under those following it.
+    :measure(_, _, _) | :catch_up(_) | :amend(_, :offset(_), _) => :whole_tour
+
+    // These keep a star first whether the run is live or not.
+    :amend(_, _, _) => :visit(@next_visit())
+    :go_next(name, at) => :chosen(@straight_to(name, at))
+
+    :skip(_, _) | :wait_until(_, _) | :mark(_, _, _) | :paint(_, _) | :erase(_, _) => :nothing
+    :set_up(_, _) | :use_stars(_) => :nothing
   }
+}
+
+fn Run.replan(edit self, kept: Kept) {
+  claim if kept is :visit(some(visit)) | :chosen(visit) and (old self).may_begin_with(visit) {
+    @proposed.size > 0 and identical(@proposed[0], visit) and @may_begin_with(visit)
+  }
+
+  match kept {
+    :whole_tour => {}
+    :visit(some(visit)) if @allows(visit) => @proposed = plan_starting_with(@request(), visit)
+    :chosen(visit) => @proposed = plan_starting_with(@request(), visit)
+    :star(some(visit)) => @proposed = plan_keeping(@request(), visit)
+    else => @proposed = plan(@request())
+  }
+}
+
+fn Run.allows(self, visit: Visit) -> Bool {
+  @is_wanted(visit.star) and visit.is_safe(Conditions(@setup, @clouds))
 }
 
 // A live run goes on from the real time, if that's later than the planned one.
@@ -374,12 +415,12 @@ spec fn Run.can_go_next(self, name: Str, time: Moment) -> Bool {
     and straight_visit(Conditions(@setup, @clouds), from, star) returns _
 }
 
-spec fn Run.goes_straight_to(self, name: Str) -> Bool {
-  from = Fix { second: @now, pose: resting_pose(@setup, @measured) }
-  @proposed.size > 0
-    and @proposed[0].star.name == name
-    and straight_visit(Conditions(@setup, @clouds), from, @proposed[0].star) returns straight
-    and identical(@proposed[0], straight)
+spec fn Run.is_straight_to(self, name: Str, start: Int, visit: Visit) -> Bool {
+  from = Fix { second: start, pose: resting_pose(@setup, @measured) }
+  visit.star.name == name
+    and straight_visit(Conditions(@setup, @clouds), from, visit.star) returns straight
+    and identical(visit, straight)
+    and from.can_reach(visit.arrival, @setup.mount)
 }
 
 // A magnitude of NaN would make a star unequal to itself. No list or saved run can have one.
@@ -419,6 +460,10 @@ fn Run.measure(edit self, shown: Visit, offset: Offset?) {
   @proposed = visits[1..]
 }
 
+fn Run.catch_up(edit self, time: Moment) { @now = @start_at(time) }
+
+fn Run.unmark(edit self, name: Str) { @marks.retain((other, _) => other != name) }
+
 fn Run.amend(edit self, index: Int, amendment: Amendment, shown: [Visit]) {
   // A new run may repeat a visit to the second, so it isn't enough to compare just this one.
   if shown != @measured { fail Refusal.record_is_newer }
@@ -432,45 +477,12 @@ fn Run.amend(edit self, index: Int, amendment: Amendment, shown: [Visit]) {
     fail Refusal.already_counted
   }
 
-  visits = @tour().visits
   @measured[index].is_set_aside = amendment != :count_again
   if amendment == :measure_again and @is_listed(name) {
     @marks[name] = :pinned
   } else if @is_pinned(name) {
-    @marks.retain((other, _) => other != name)
+    @unmark(name)
   }
-
-  @replan_after(visits.first())
-}
-
-pub fn Run.is_late(self, time: Moment) -> Bool {
-  @setup.live_second(time) is some(second) and second > @now
-}
-
-fn Run.catch_up(edit self, time: Moment) {
-  if not @is_late(time) { return }
-  visits = @tour().visits
-  @now = @setup.live_second(time) else panic("a late run is live")
-  @proposed = plan_keeping(@request(), visits.first())
-}
-
-fn Run.go_next(edit self, name: Str, time: Moment) {
-  claim succeeds == (old self).can_go_next(name, time)
-  claim if succeeds and has_no_nan(@stars) {
-    @goes_straight_to(name) and @may_begin_with(@proposed[0])
-  }
-
-  star = @stars.first_where(it => it.name == name) else fail Refusal.not_listed
-  if @has_counted(name) { fail Refusal.star_is_counted }
-  if @measured.size >= @setup.max_stars { fail Refusal.record_is_full }
-  start = max(@now, @setup.live_second(time) else @now)
-  from = Fix { second: start, pose: resting_pose(@setup, @measured) }
-  visit = straight_visit(Conditions(@setup, @clouds), from, star)
-
-  // Nothing changes until the press can no longer be refused.
-  @now = start
-  @marks[name] = :pinned
-  @proposed = plan_starting_with(@request(), visit)
 }
 
 fn Run.set_up(edit self, setup: Setup, shown: Setup) {
@@ -491,15 +503,20 @@ fn Run.use_stars(edit self, stars: [Star]) {
   @proposed.clear()
 }
 
-fn Run.replan(edit self) { @proposed = plan(@request()) }
-
-// No time has passed, so the next visit stands just as it was planned, if it still keeps the rules.
-fn Run.replan_after(edit self, next: Visit?) {
-  if next is some(kept) and @is_wanted(kept.star) and kept.is_safe(Conditions(@setup, @clouds)) {
-    @proposed = plan_starting_with(@request(), kept)
-  } else {
-    @replan()
+// The visit that Go next asks for.
+fn Run.straight_to(self, name: Str, time: Moment) -> Visit fails Refusal {
+  claim succeeds == @can_go_next(name, time)
+  claim if succeeds and has_no_nan(@stars) {
+    @is_straight_to(name, @start_at(time), result)
+      and @stars.has(result.star)
+      and result.is_safe(Conditions(@setup, @clouds))
   }
+
+  star = @stars.first_where(it => it.name == name) else fail Refusal.not_listed
+  if @has_counted(name) { fail Refusal.star_is_counted }
+  if @measured.size >= @setup.max_stars { fail Refusal.record_is_full }
+  from = Fix { second: @start_at(time), pose: resting_pose(@setup, @measured) }
+  straight_visit(Conditions(@setup, @clouds), from, star)
 }
 
 fn Run.request(self) -> Request {
@@ -515,6 +532,19 @@ fn Run.request(self) -> Request {
     current: if tour.visits.size == @proposed.size { tour.visits } else { [] },
   }
 }
+
+fn Run.next_visit(self) -> Visit? { @tour().visits.first() }
+
+// Where the plan starts once it has caught up with this real time.
+fn Run.start_at(self, time: Moment) -> Second { max(@now, @setup.live_second(time) else @now) }
+
+fn Run.is_live(self, time: Moment) -> Bool { @setup.live_second(time) is not none }
+
+fn Run.is_past(self, planned: Second, time: Moment) -> Bool {
+  @setup.live_second(time) is some(real) and real > planned
+}
+
+pub fn Run.is_late(self, time: Moment) -> Bool { @is_past(@now, time) }
 
 pub fn Run.is_pinned(self, name: Str) -> Bool { @marks.get(name) == :pinned }
 
