@@ -109,7 +109,8 @@ pub fn Run.restart(edit self) {
 }
 
 // Undo and Redo put another version in place of the run that's `shown`. That's refused if the run
-// has changed since it was shown, or if the two records disagree.
+// has changed since it was shown, or if the two records disagree. So the record only gains or loses
+// visits at its end.
 pub fn Run.restore(edit self, version: Run, shown: Run) -> Bool {
   spec both = min((old @measured).size, version.measured.size)
   claim result
@@ -118,16 +119,6 @@ pub fn Run.restore(edit self, version: Run, shown: Run) -> Bool {
     })
 
   claim identical(self, if result { version } else { old self })
-
-  // The record only gains or loses visits at its end.
-  claim if result {
-    every i in 0..both {
-      (after, before) = (@measured[i], (old @measured)[i])
-      after.star == before.star
-        and after.arrival == before.arrival
-        and after.departure == before.departure
-    }
-  }
 
   if self != shown { return false }
   for i in 0..min(@measured.size, version.measured.size) {
@@ -194,10 +185,29 @@ fn Run.is_wanted(self, star: Star) -> Bool {
   })
 }
 
-// Short of starting over or restoring, this is the only way to change a run.
+// Short of starting over or restoring, this is the only way to change a run. Its claims are grouped
+// by what they're about: refusals, the record, the clock, the marks, the next star and the rest.
 pub fn Run.apply(edit self, change: Change) fails Refusal {
-  // Only measuring adds to the record, and a visit there changes only by its own amendment.
-  claim @measured.size >= (old @measured).size
+  // Refusals. One changes nothing, and comes just when a change is out of date or can't be made.
+  claim if fails { identical(self, old self) }
+  claim succeeds == match change {
+    :measure(shown, _, _) => (old self).tour().visits.first() is some(next) and next == shown
+    :amend(index, amendment, shown) => {
+      shown == old @measured and not would_count_twice(old @measured, index, amendment)
+    }
+    :set_up(setup, shown) => shown == old @setup and (old self).agrees_with(setup)
+    :go_next(name, at) => (old self).can_go_next(name, at)
+    else => true
+  }
+
+  // The record. Only measuring adds to it, and it adds the tour's first visit, which kept the
+  // tour's rules. A visit there changes only by its own amendment.
+  claim if change is :measure(_, offset, _) and succeeds {
+    identical(@measured, old @measured + [Visit { ..(old self).tour().visits[0], offset }])
+  } else {
+    @measured.size == (old @measured).size
+  }
+
   claim every i in 0..(old @measured).size {
     if change is :amend(index, amendment, _) and index == i and succeeds {
       identical(@measured[i], amended((old @measured)[i], amendment))
@@ -206,62 +216,35 @@ pub fn Run.apply(edit self, change: Change) fails Refusal {
     }
   }
 
-  claim if change is not :measure(_, _, _) { @measured.size == (old @measured).size }
-
-  // An amendment is refused just when it was meant for another record, or would count a star twice.
-  claim if change is :amend(index, amendment, shown) {
-    succeeds == (shown == old @measured and not would_count_twice(old @measured, index, amendment))
-  }
-
-  // An offset changes nothing else, so the tour stands.
-  claim if change is :amend(_, :offset(_), _) {
-    identical((@marks, @proposed), old (@marks, @proposed))
-  }
-
-  // What's recorded is the tour's first visit, so it kept the tour's rules.
-  claim if @measured.size > (old @measured).size {
-    change is :measure(_, offset, _)
-      and identical(@measured, old @measured + [Visit { ..(old self).tour().visits[0], offset }])
-  }
-
-  // Measuring the next visit does record it, and one at any other time or place is refused.
-  claim if change is :measure(shown, offset, at) {
-    if (old self).tour().visits.first() is some(next) and next == shown {
-      identical(@measured, old @measured + [Visit { ..next, offset }])
-        and @now == caught_up(@setup, next.departure.second, at)
-    } else {
-      fails
+  // The clock. Only a new start sets it back, and only measuring, catching up and waiting use up
+  // time. Measured, Skip and Go next all catch up.
+  claim @now >= old @now or @setup.night.start != old @setup.night.start
+  claim if succeeds {
+    @now == match change {
+      :measure(shown, _, at) => caught_up(@setup, shown.departure.second, at)
+      :skip(_, at) | :catch_up(at) | :go_next(_, at) => caught_up(@setup, old @now, at)
+      :wait_until(second, _) => max(old @now, min(second, @setup.minutes * 60))
+      else => if @setup.night.start == old @setup.night.start { old @now } else { 0 }
     }
   }
 
-  // Every other change is in force afterward.
-  claim if change is :mark(name, mark, _) {
-    @marks.get(name) == mark and every other: Text {
-      other == name or @marks.get(other) == (old @marks).get(other)
-    }
-  }
-
-  claim if change is :skip(name, _) {
-    @marks.get(name) == :skipped and every other: Text {
-      other == name or @marks.get(other) == (old @marks).get(other)
-    }
-  }
-
-  // Measure again pins its star if that's listed, and Set aside and Count again unpin it.
-  claim if change is :amend(index, amendment, _) and amendment is not :offset(_) and succeeds {
-    name = (old @measured)[index].star.name
-    every other: Text {
-      if other == name
-          and amendment == :measure_again
-          and any star in @stars { star.name == name } {
-        @marks.get(other) == :pinned
-      } else if other == name and (old @marks).get(other) == :pinned {
-        @marks.get(other) is none
-      } else {
-        @marks.get(other) == (old @marks).get(other)
+  // The marks. A pin or a skip lasts until it's changed, or its star leaves the list.
+  claim if succeeds {
+    match change {
+      :mark(name, mark, _) => is_only_change(old @marks, @marks, name, mark)
+      :skip(name, _) => is_only_change(old @marks, @marks, name, :skipped)
+      :go_next(name, _) => is_only_change(old @marks, @marks, name, :pinned)
+      :amend(_, :offset(_), _) => identical(@marks, old @marks)
+      :amend(index, amendment, _) => {
+        name = (old @measured)[index].star.name
+        is_only_change(old @marks, @marks, name, (old self).mark_after(amendment, name))
       }
+      else => every star in @stars { @marks.get(star.name) == (old @marks).get(star.name) }
     }
   }
+
+  // The next star. An offset leaves the whole tour standing.
+  claim if change is :amend(_, :offset(_), _) { identical(@proposed, old @proposed) }
 
   // In a live run, cloud and pins leave the next visit as it was, if it still keeps the rules.
   claim if change is :mark(_, _, at) | :paint(_, at) | :erase(_, at)
@@ -272,8 +255,7 @@ pub fn Run.apply(edit self, change: Change) fails Refusal {
     tour.visits.size > 0 and identical(tour.visits[0], next)
   }
 
-  // Go next is refused only if it can't be done. Otherwise the tour goes straight to its star.
-  claim if change is :go_next(name, at) { succeeds == (old self).can_go_next(name, at) }
+  // After Go next, the tour goes straight to its star.
   claim if change is :go_next(name, _) and succeeds and has_no_nan(@stars) {
     @proposed.size > 0
       and @is_straight_to(name, @now, @proposed[0])
@@ -282,22 +264,9 @@ pub fn Run.apply(edit self, change: Change) fails Refusal {
       }
   }
 
-  claim if change is :go_next(_, at) and succeeds { @now == caught_up(@setup, old @now, at) }
-  claim if change is :go_next(name, _) and succeeds {
-    @marks.get(name) == :pinned and every other: Text {
-      other == name or @marks.get(other) == (old @marks).get(other)
-    }
-  }
-
-  claim if change is :skip(_, at) | :catch_up(at) { @now == caught_up(@setup, old @now, at) }
-  claim if change is :wait_until(second, _) {
-    @now == max(old @now, min(second, @setup.minutes * 60))
-  }
-
+  // The rest. A list, a setup or cloud is in force until it's replaced or erased.
   claim identical(@stars, if change is :use_stars(stars) { stars } else { old @stars })
   claim identical(@setup, if change is :set_up(setup, _) and succeeds { setup } else { old @setup })
-
-  // Painted cloud stays until it's erased, whoever painted it.
   claim every cell: (Int, Int) {
     was_cloudy = (old @clouds).cells.has(cell)
     @clouds.cells.has(cell) == match change {
@@ -305,32 +274,6 @@ pub fn Run.apply(edit self, change: Change) fails Refusal {
       :erase(patch, _) => was_cloudy and not patch.cells.has(cell)
       else => was_cloudy
     }
-  }
-
-  // A pin or a skip lasts until it's changed, or its star leaves the list.
-  claim if change is not :mark(_, _, _) | :skip(_, _) | :amend(_, _, _) | :go_next(_, _) {
-    every star in @stars { @marks.get(star.name) == (old @marks).get(star.name) }
-  }
-
-  // Only a new start sets the clock back, and only measuring, catching up and waiting use up time.
-  // Go next catches up, as is claimed above.
-  claim @now >= old @now or @setup.night.start != old @setup.night.start
-  claim if change is not :measure(_, _, _)
-      | :skip(_, _)
-      | :catch_up(_)
-      | :go_next(_, _)
-      | :wait_until(_, _) {
-    @now == if @setup.night.start == old @setup.night.start { old @now } else { 0 }
-  }
-
-  // A setup is refused just when it would replace an unseen one, or contradicts what has happened.
-  claim if change is :set_up(setup, shown) {
-    succeeds == (shown == old @setup and (old self).agrees_with(setup))
-  }
-
-  claim if fails {
-    change is :set_up(_, _) | :measure(_, _, _) | :amend(_, _, _) | :go_next(_, _)
-      and identical(self, old self)
   }
 
   kept = @kept_by(change)
@@ -362,7 +305,7 @@ pub fn Run.apply(edit self, change: Change) fails Refusal {
 }
 
 // This alone decides which changes keep the next star. It's asked before the change is made, and
-// the first row that matches wins.
+// the first row that matches wins. It fails if Go next has no visit to put first.
 fn Run.kept_by(self, change: Change) -> Kept fails Refusal {
   match change {
     // In a live run the telescope may already be on the next star, or on its way there.
@@ -391,65 +334,15 @@ fn Run.replan(edit self, kept: Kept) {
 
   match kept {
     :whole_tour => {}
-    :visit(some(visit)) if @allows(visit) => @proposed = plan_starting_with(@request(), visit)
+    :visit(some(visit)) if @can_keep(visit) => @proposed = plan_starting_with(@request(), visit)
     :chosen(visit) => @proposed = plan_starting_with(@request(), visit)
     :star(some(visit)) => @proposed = plan_keeping(@request(), visit)
     else => @proposed = plan(@request())
   }
 }
 
-fn Run.allows(self, visit: Visit) -> Bool {
+fn Run.can_keep(self, visit: Visit) -> Bool {
   @is_wanted(visit.star) and visit.is_safe(Conditions(@setup, @clouds))
-}
-
-// A live run goes on from the real time, if that's later than the planned one.
-spec fn caught_up(setup: Setup, planned: Int, time: Moment) -> Int {
-  if setup.live_second(time) is some(real) { max(planned, real) } else { planned }
-}
-
-spec fn Run.can_go_next(self, name: Str, time: Moment) -> Bool {
-  from = Fix { second: caught_up(@setup, @now, time), pose: resting_pose(@setup, @measured) }
-  @stars.first_where(it => it.name == name) is some(star)
-    and (every done in @measured { done.star.name != name or done.is_set_aside })
-    and @measured.size < @setup.max_stars
-    and straight_visit(Conditions(@setup, @clouds), from, star) returns _
-}
-
-spec fn Run.is_straight_to(self, name: Str, start: Int, visit: Visit) -> Bool {
-  from = Fix { second: start, pose: resting_pose(@setup, @measured) }
-  visit.star.name == name
-    and straight_visit(Conditions(@setup, @clouds), from, visit.star) returns straight
-    and identical(visit, straight)
-    and from.can_reach(visit.arrival, @setup.mount)
-}
-
-// A magnitude of NaN would make a star unequal to itself. No list or saved run can have one.
-spec fn has_no_nan(stars: [Star]) -> Bool {
-  every star in stars { star == star }
-}
-
-spec fn amended(visit: Visit, amendment: Amendment) -> Visit {
-  match amendment {
-    :offset(offset) => Visit { ..visit, offset }
-    :set_aside | :measure_again => Visit { ..visit, is_set_aside: true }
-    :count_again => Visit { ..visit, is_set_aside: false }
-  }
-}
-
-spec fn would_count_twice(record: [Visit], index: Int, amendment: Amendment) -> Bool {
-  amendment is :measure_again | :count_again and any other in 0..record.size {
-    other != index
-      and record[other].star.name == record[index].star.name
-      and not record[other].is_set_aside
-  }
-}
-
-spec fn Run.agrees_with(self, setup: Setup) -> Bool {
-  @now <= setup.minutes * 60
-    and if @measured.last() is some(last) {
-      setup.night == @setup.night
-        and setup.mount.min_turn <= last.departure.pose.turn <= setup.mount.max_turn
-    }
 }
 
 fn Run.measure(edit self, shown: Visit, offset: Offset?) {
@@ -460,7 +353,7 @@ fn Run.measure(edit self, shown: Visit, offset: Offset?) {
   @proposed = visits[1..]
 }
 
-fn Run.catch_up(edit self, time: Moment) { @now = @start_at(time) }
+fn Run.catch_up(edit self, time: Moment) { @now = @plan_start(time) }
 
 fn Run.unmark(edit self, name: Str) { @marks.retain((other, _) => other != name) }
 
@@ -507,7 +400,7 @@ fn Run.use_stars(edit self, stars: [Star]) {
 fn Run.straight_to(self, name: Str, time: Moment) -> Visit fails Refusal {
   claim succeeds == @can_go_next(name, time)
   claim if succeeds and has_no_nan(@stars) {
-    @is_straight_to(name, @start_at(time), result)
+    @is_straight_to(name, @plan_start(time), result)
       and @stars.has(result.star)
       and result.is_safe(Conditions(@setup, @clouds))
   }
@@ -515,7 +408,7 @@ fn Run.straight_to(self, name: Str, time: Moment) -> Visit fails Refusal {
   star = @stars.first_where(it => it.name == name) else fail Refusal.not_listed
   if @has_counted(name) { fail Refusal.star_is_counted }
   if @measured.size >= @setup.max_stars { fail Refusal.record_is_full }
-  from = Fix { second: @start_at(time), pose: resting_pose(@setup, @measured) }
+  from = Fix { second: @plan_start(time), pose: resting_pose(@setup, @measured) }
   straight_visit(Conditions(@setup, @clouds), from, star)
 }
 
@@ -536,7 +429,7 @@ fn Run.request(self) -> Request {
 fn Run.next_visit(self) -> Visit? { @tour().visits.first() }
 
 // Where the plan starts once it has caught up with this real time.
-fn Run.start_at(self, time: Moment) -> Second { max(@now, @setup.live_second(time) else @now) }
+fn Run.plan_start(self, time: Moment) -> Second { max(@now, @setup.live_second(time) else @now) }
 
 fn Run.is_live(self, time: Moment) -> Bool { @setup.live_second(time) is not none }
 
@@ -549,3 +442,76 @@ pub fn Run.is_late(self, time: Moment) -> Bool { @is_past(@now, time) }
 pub fn Run.is_pinned(self, name: Str) -> Bool { @marks.get(name) == :pinned }
 
 pub fn Run.is_listed(self, name: Str) -> Bool { @stars.any(star => star.name == name) }
+
+// The rest of this file is what the claims of `apply` are worded in. The code uses none of it.
+
+spec fn would_count_twice(record: [Visit], index: Int, amendment: Amendment) -> Bool {
+  amendment is :measure_again | :count_again and any other in 0..record.size {
+    other != index
+      and record[other].star.name == record[index].star.name
+      and not record[other].is_set_aside
+  }
+}
+
+spec fn Run.agrees_with(self, setup: Setup) -> Bool {
+  @now <= setup.minutes * 60
+    and if @measured.last() is some(last) {
+      setup.night == @setup.night
+        and setup.mount.min_turn <= last.departure.pose.turn <= setup.mount.max_turn
+    }
+}
+
+spec fn Run.can_go_next(self, name: Str, time: Moment) -> Bool {
+  from = Fix { second: caught_up(@setup, @now, time), pose: resting_pose(@setup, @measured) }
+  @stars.first_where(it => it.name == name) is some(star)
+    and (every done in @measured { done.star.name != name or done.is_set_aside })
+    and @measured.size < @setup.max_stars
+    and straight_visit(Conditions(@setup, @clouds), from, star) returns _
+}
+
+spec fn amended(visit: Visit, amendment: Amendment) -> Visit {
+  match amendment {
+    :offset(offset) => Visit { ..visit, offset }
+    :set_aside | :measure_again => Visit { ..visit, is_set_aside: true }
+    :count_again => Visit { ..visit, is_set_aside: false }
+  }
+}
+
+// A live run goes on from the real time, if that's later than the planned one.
+spec fn caught_up(setup: Setup, planned: Int, time: Moment) -> Int {
+  if setup.live_second(time) is some(real) { max(planned, real) } else { planned }
+}
+
+spec fn is_only_change(
+  before: Map<Text, Mark>,
+  after: Map<Text, Mark>,
+  name: Str,
+  mark: Mark?,
+) -> Bool {
+  after.get(name) == mark
+    and every other: Text { other == name or after.get(other) == before.get(other) }
+}
+
+// Measure again pins its star if that's listed, and Set aside and Count again unpin it.
+spec fn Run.mark_after(self, amendment: Amendment, name: Str) -> Mark? {
+  if amendment == :measure_again and any star in @stars { star.name == name } {
+    :pinned
+  } else if @marks.get(name) == :pinned {
+    none
+  } else {
+    @marks.get(name)
+  }
+}
+
+spec fn Run.is_straight_to(self, name: Str, start: Int, visit: Visit) -> Bool {
+  from = Fix { second: start, pose: resting_pose(@setup, @measured) }
+  visit.star.name == name
+    and straight_visit(Conditions(@setup, @clouds), from, visit.star) returns straight
+    and identical(visit, straight)
+    and from.can_reach(visit.arrival, @setup.mount)
+}
+
+// A magnitude of NaN would make a star unequal to itself. No list or saved run can have one.
+spec fn has_no_nan(stars: [Star]) -> Bool {
+  every star in stars { star == star }
+}
