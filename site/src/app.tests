@@ -1,12 +1,13 @@
 import test_tabs { css, open_tab, role }
-import ./twelve_stars { measured_with, open_run, slipped_offsets }
+import ./page_helpers { figures, open_run }
+import ./rules/twelve_stars { measured_with, slipped_offsets }
 
 with test_tabs
 
 test "the page opens on a full tour of the invented sky" {
   tab = open_tab("/")
   count = tab.count(css(".marker"))
-  expect count > 45 and tab.texts(css(".figures dd"))[0] == "{count}"
+  expect count > 45 and figures(tab)[0] == "{count}"
   expect tab.texts(css(".marker")) == List.filled_by(count, i => "{i + 1}")
 }
 

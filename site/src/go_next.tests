@@ -1,26 +1,19 @@
 // Go next, on the page.
-import json
-import test_tabs { BrowserTab, css, open_blank_tab, role, wait }
-import ./page_helpers { fill_in, is_on_tour, saved_run }
+import test_tabs { BrowserTab, css, role }
+import ./page_helpers {
+  card_says, card_title, fill_in, is_on_tour, open_panel, open_run, open_run_at, saved_run,
+  store_run, type_offset,
+}
+import ./results_helpers { fit_summary, record_rows, terms }
 import ./rules/angles { degree }
 import ./rules/clouds { Brush, Clouds }
-import ./rules/run { Run }
 import ./rules/samples { rehearsal }
 import ./rules/spot { Spot }
-import ./twelve_stars {
-  arcseconds, example_setup, fit_summary, good_offsets, measured_with, open_results, open_run,
-  record_rows, terms, twelve_stars, type_offset,
-}
+import ./rules/twelve_stars { arcseconds, example_setup, good_offsets, measured_with, twelve_stars }
 
 with test_tabs
 
 const from_the_park = "Planned from the parked position at 03:00:00."
-
-fn open_stars(run: Run) -> BrowserTab {
-  tab = open_run(run)
-  tab.click(role(:tab, "Stars"))
-  tab
-}
 
 fn go_next(tab: BrowserTab, star: Str) {
   tab.click(role(:tab, "Stars"))
@@ -30,14 +23,6 @@ fn go_next(tab: BrowserTab, star: Str) {
 fn set(tab: BrowserTab, field: Str, value: Str) {
   tab.click(role(:tab, "Site and time"))
   fill_in(tab, field, value)
-}
-
-fn card(tab: BrowserTab) -> Text { tab.texts(css(".next h2"))[0] }
-
-fn is_next(tab: BrowserTab, star: Str, at: Str, cable: Str) -> Bool {
-  card(tab).starts_with("{star} Next")
-    and tab.has_text(css(".where"), "{at} UTC")
-    and tab.is_visible("Wind the cable to {cable}°.")
 }
 
 fn is_pinned(tab: BrowserTab, star: Str) -> Bool {
@@ -54,7 +39,7 @@ test "the chosen star is next and pinned, in one step that's saved" {
   timetable = tab.texts(css(".tour tbody tr"))
   type_offset(tab, "5", "5")
   go_next(tab, "Rigel")
-  expect is_next(tab, "Rigel", "03:00:41", "-78.7") and tab.is_visible(from_the_park)
+  expect card_says(tab, "Rigel", "03:00:41", cable: "-78.7°") and tab.is_visible(from_the_park)
   expect tab.is_visible("03:00:41 UTC · azimuth 281.3° · altitude 34.1°")
   expect tab.value("Across") == "" and tab.value("Up") == ""
   expect is_pinned(tab, "Rigel") and is_on_tour(tab, "Suhail")
@@ -64,15 +49,16 @@ test "the chosen star is next and pinned, in one step that's saved" {
   expect tab.texts(css(".tour tbody tr")) == timetable
   tab.click("Redo")
   tab.reload()
-  expect is_next(tab, "Rigel", "03:00:41", "-78.7")
+  expect card_says(tab, "Rigel", "03:00:41", cable: "-78.7°")
 }
 
 test "it goes on from the last star measured, and measured stars have no Go next" {
   set_time_limit(120s)
   six = measured_with(List.filled(6, none))
-  tab = open_stars(six)
+  tab = open_panel("Stars", six)
   go_next(tab, "Acrux")
-  expect card(tab) == "Acrux Next, 7 of 12" and is_next(tab, "Acrux", "03:10:51", "151.1")
+  expect card_title(tab) == "Acrux Next, 7 of 12"
+    and card_says(tab, "Acrux", "03:10:51", cable: "151.1°")
   expect tab.is_visible("Planned from Alphard, the last star measured, at 03:09:38.")
   expect saved_run(tab).measured == six.measured
   for star in six.stars {
@@ -87,10 +73,10 @@ test "it goes on from the last star measured, and measured stars have no Go next
 
 test "it goes ahead of other pins, which stay" {
   set_time_limit(120s)
-  tab = open_stars(twelve_stars())
+  tab = open_panel("Stars", twelve_stars())
   tab.click("Pin Pollux")
   for star in ["Rigel", "Canopus"] { go_next(tab, star) }
-  expect is_next(tab, "Canopus", "03:00:21", "-140.2")
+  expect card_says(tab, "Canopus", "03:00:21", cable: "-140.2°")
   for star in ["Pollux", "Rigel", "Canopus"] {
     expect is_pinned(tab, star) and is_on_tour(tab, star)
   }
@@ -98,35 +84,33 @@ test "it goes ahead of other pins, which stay" {
 
 test "it brings back a star that was skipped" {
   set_time_limit(120s)
-  tab = open_stars(twelve_stars())
+  tab = open_panel("Stars", twelve_stars())
   tab.click("Skip")
   expect tab.is_visible("Unskip Suhail")
   go_next(tab, "Suhail")
-  expect is_next(tab, "Suhail", "03:00:40", "-189.8")
+  expect card_says(tab, "Suhail", "03:00:40", cable: "-189.8°")
   expect is_pinned(tab, "Suhail") and not tab.is_visible("Unskip Suhail")
 }
 
 test "it brings back a star that was set aside, and leaves that visit as it was" {
   set_time_limit(120s)
-  tab = open_results(measured_with([arcseconds(24, -30), none]))
+  tab = open_panel("Results", measured_with([arcseconds(24, -30), none]))
   tab.click("Set aside: Suhail, number 1")
   go_next(tab, "Suhail")
-  expect card(tab) == "Suhail Next, 3 of 13" and is_next(tab, "Suhail", "03:04:25", "-186.9")
+  expect card_title(tab) == "Suhail Next, 3 of 13"
+    and card_says(tab, "Suhail", "03:04:25", cable: "-186.9°")
   tab.click(role(:tab, "Results"))
   expect record_rows(tab) == ["1 Suhail set aside 24.0 -30.0", "2 Sirius"]
 }
 
 test "in a run that has fallen behind, it starts from the real time, and one Undo takes that back" {
   set_time_limit(120s)
-  tab = open_blank_tab()
-  wait(example_setup().night.start + 5m - Clock.now().round_down(1ms))
-  tab.visit("/")
-  tab.store(:unsent, "run", json.encode(measured_with([none, none])))
+  tab = open_run_at("03:05:00", measured_with([none, none]))
   go_next(tab, "Regulus")
-  expect is_next(tab, "Regulus", "03:05:54", "23.9")
+  expect card_says(tab, "Regulus", "03:05:54", cable: "23.9°")
   expect tab.is_visible("Planned from Sirius, the last star measured, at 03:05:00.")
   tab.click("Undo")
-  expect is_next(tab, "Procyon", "03:03:50", "-31.4")
+  expect card_says(tab, "Procyon", "03:03:50", cable: "-31.4°")
   expect tab.is_visible("Planned from Sirius, the last star measured, at 03:03:23.")
 }
 
@@ -141,7 +125,7 @@ test "it's refused when the record is full, and takes the last place from a pin"
   tab.click(role(:tab, "Stars"))
   tab.click("Pin Pollux")
   go_next(tab, "Regulus")
-  expect card(tab) == "Regulus Next, 3 of 3" and tab.has_text(css(".where"), "03:04:17 UTC")
+  expect card_title(tab) == "Regulus Next, 3 of 3" and tab.has_text(css(".where"), "03:04:17 UTC")
   expect tab.texts(css(".missed p"))
     == ["Pollux is pinned, but couldn't be fitted in while it's in view."]
 }
@@ -156,7 +140,7 @@ test "it's refused when the visit would end after the run, and leaves nothing to
   expect is_refused(tab, "its visit would end after the run")
   expect saved_run(tab) == short and tab.is_disabled("Undo")
   go_next(tab, "Rigel")
-  expect is_next(tab, "Rigel", "03:00:41", "-78.7")
+  expect card_says(tab, "Rigel", "03:00:41", cable: "-78.7°")
   expect saved_run(tab).tour().visits[0].departure.second == 91
 }
 
@@ -168,32 +152,32 @@ test "it doesn't send the telescope into cloud, or past the cable's limit" {
   setup.mount.min_turn = -150 * degree
   run.apply(:paint(clouds, rehearsal))
   run.apply(:set_up(setup, run.setup))
-  tab = open_stars(run)
+  tab = open_panel("Stars", run)
   go_next(tab, "Rigel")
   expect is_refused(tab, "it would be too low, too high or hidden during its visit")
   expect saved_run(tab) == run
   tab.click("Dismiss")
   go_next(tab, "Suhail")
-  expect card(tab).starts_with("Suhail Next") and tab.has_text(css(".where"), "03:02:31 UTC")
+  expect card_title(tab).starts_with("Suhail Next") and tab.has_text(css(".where"), "03:02:31 UTC")
   expect tab.is_visible("Wind the cable to 171.7°, the long way around.")
 }
 
 test "it leaves the fit as it was, and keeps what's typed if the star was next already" {
   set_time_limit(120s)
-  tab = open_results(measured_with(good_offsets()[..10]))
+  tab = open_panel("Results", measured_with(good_offsets()[..10]))
   fitted = (fit_summary(tab), terms(tab), record_rows(tab))
   type_offset(tab, "45", "7")
   go_next(tab, "Denebola")
   expect is_pinned(tab, "Denebola") and tab.value("Across") == "45"
   go_next(tab, "Spica")
-  expect card(tab) == "Spica Next, 11 of 12"
+  expect card_title(tab) == "Spica Next, 11 of 12"
   tab.click(role(:tab, "Results"))
   expect (fit_summary(tab), terms(tab), record_rows(tab)) == fitted and terms(tab).size == 7
 }
 
 test "a press is refused if another tab has since measured the star, or taken it off the list" {
   set_time_limit(120s)
-  tab = open_stars(twelve_stars())
+  tab = open_panel("Stars", twelve_stars())
   var newer = twelve_stars()
   is_measured = each(true, false)
   newer.apply(
@@ -203,7 +187,7 @@ test "a press is refused if another tab has since measured the star, or taken it
       :use_stars(newer.stars[1..])
     }
   )
-  tab.store(:unsent, "run", json.encode(newer), is_heard: false)
+  store_run(tab, newer, is_heard: false)
   tab.click("Go next: Suhail")
   why = if is_measured { "it has already been measured" } else { "it's no longer in the list" }
   expect is_refused(tab, why) and saved_run(tab) == newer and not tab.is_visible("Go next: Suhail")
@@ -212,23 +196,23 @@ test "a press is refused if another tab has since measured the star, or taken it
 // Sorted by stop, the chosen star's row moves to the top.
 test "it works from the keyboard and keeps the focus, and a double click chooses one star" {
   set_time_limit(120s)
-  tab = open_stars(twelve_stars())
+  tab = open_panel("Stars", twelve_stars())
   tab.resize(1280, 1200)
   tab.click("Stop")
   tab.focus("Pin Rigel")
   tab.press("shift+tab")
   tab.press(each("enter", "space"))
-  expect card(tab).starts_with("Rigel") and tab.is_focused("Go next: Rigel")
+  expect card_title(tab).starts_with("Rigel") and tab.is_focused("Go next: Rigel")
   tab.press("ctrl+z")
   tab.double_click("Go next: Canopus")
-  expect card(tab).starts_with("Canopus") and saved_run(tab).marks.keys() == ["Canopus"]
+  expect card_title(tab).starts_with("Canopus") and saved_run(tab).marks.keys() == ["Canopus"]
 }
 
 test "the widest rows fit a phone, and the help mentions the button" {
   set_time_limit(120s)
   var run = measured_with([none])
   run.apply(:skip("Miaplacidus", rehearsal))
-  tab = open_stars(run)
+  tab = open_panel("Stars", run)
   tab.resize(each(360, 390), 800)
   expect not tab.overflows_horizontally(css(".star-list"))
   expect not tab.overflows_horizontally(css(".star-list td:has([aria-label='Unskip Miaplacidus'])"))

@@ -1,14 +1,14 @@
 // Which changes keep the next star on the card, with what has been typed for it.
 import test_tabs { BrowserTab, css, role }
-import ./page_helpers { card_says, fill_in, open_run_at, saved_run }
+import ./page_helpers { card_says, fill_in, open_run_at, saved_run, type_offset, typed }
 import ./rules/angles { Direction }
 import ./rules/invented
 import ./rules/run { Run }
 import ./rules/samples { rehearsal, toward }
 import ./rules/setup { Setup }
 import ./rules/spot { Spot }
+import ./rules/twelve_stars { arcseconds, example_setup, measured_with }
 import ./rules/visit { Visit }
-import ./twelve_stars { arcseconds, example_setup, measured_with, type_offset, typed }
 
 with test_tabs
 

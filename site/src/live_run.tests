@@ -1,7 +1,6 @@
 // The page against the real clock, on the example's night of 2027-03-02.
-import json
-import test_tabs { BrowserTab, css, open_blank_tab, wait }
-import ./page_helpers { open_run_at, saved_run, wait_for, wait_until }
+import test_tabs { BrowserTab, css, wait }
+import ./page_helpers { open_run_at, open_run_when, saved_run, wait_for, wait_until }
 import ./rules/angles { degree, full_turn, half_turn }
 import ./rules/clouds { Brush, Clouds }
 import ./rules/example
@@ -181,10 +180,7 @@ test "however a star comes into reach or leaves it, the card changes in that sec
   run = run_for(Fate.all[each(0..Fate.all.size)])
   (tour, start) = (run.tour(), run.setup.night.start)
   visit = tour.visits[0]
-  tab = open_blank_tab()
-  wait_for(start - 100ms)
-  tab.visit("/")
-  tab.store(:unsent, "run", json.encode(run))
+  tab = open_run_when(start - 100ms, run)
   expect warnings(tab) == []
 
   var expected = List<Text>(), changes = 0

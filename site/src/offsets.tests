@@ -1,9 +1,8 @@
 // Entering offsets on the page.
-import json
-import test_tabs { BrowserTab, css, open_blank_tab, open_tab, role, wait }
-import ./page_helpers { fill_in, saved_run }
+import test_tabs { BrowserTab, css, open_tab, role, wait }
+import ./page_helpers { fill_in, open_run, open_run_at, saved_run, type_offset, typed }
 import ./rules/offset { Offset }
-import ./twelve_stars { example_setup, open_run, twelve_stars, type_offset, typed }
+import ./rules/twelve_stars { twelve_stars }
 
 with test_tabs
 
@@ -67,10 +66,7 @@ test "the shortcuts leave a field its keys" {
 
 test "what's typed outlasts Catch up, and any other change that keeps the star" {
   set_time_limit(120s)
-  tab = open_blank_tab()
-  wait(example_setup().night.start + 10.5s - Clock.now())
-  tab.visit("/")
-  tab.store(:unsent, "run", json.encode(twelve_stars()))
+  tab = open_run_at("03:00:10.500", twelve_stars())
   type_offset(tab, "24", "-30")
   tab.click("Catch up")
   expect tab.is_visible("Planned from the parked position at 03:00:10.")

@@ -1,19 +1,19 @@
 // What the page makes of the offsets.
 import test_tabs { css, role }
-import ./page_helpers { saved_run }
+import ./page_helpers { open_panel, saved_run, type_offset }
+import ./results_helpers { correct, csv_row, fit_summary, record_rows, suspect_marks, terms }
 import ./rules/run { Run }
 import ./rules/samples { rehearsal }
 import ./rules/sky { Star }
-import ./twelve_stars {
-  Sample, arcseconds, correct, csv_row, example_setup, fit_summary, measured_with, open_results,
-  record_rows, terms, good_offsets, slipped_offsets, suspect_marks, twelve_stars, type_offset,
+import ./rules/twelve_stars {
+  Sample, arcseconds, example_setup, good_offsets, measured_with, slipped_offsets, twelve_stars,
 }
 
 with test_tabs
 
 test "the fit comes with the tenth offset, and is the same after a reload" {
   set_time_limit(180s)
-  tab = open_results(twelve_stars())
+  tab = open_panel("Results", twelve_stars())
   var summaries: List<Text> = [fit_summary(tab)]
   for sample in Sample.all {
     type_offset(tab, "{sample.across}", "{sample.up}")
@@ -40,7 +40,7 @@ test "the fit comes with the tenth offset, and is the same after a reload" {
 
 test "the same offset everywhere is just CA and IE, and clearing one of ten takes the fit away" {
   set_time_limit(120s)
-  tab = open_results(measured_with(List.filled(10, arcseconds(10, -20)) + [none, none]))
+  tab = open_panel("Results", measured_with(List.filled(10, arcseconds(10, -20)) + [none, none]))
   expect fit_summary(tab) == "Root mean square of 10 visits: before 22.4\u{2033}, after 0.0\u{2033}"
   expect terms(tab) == [
     "IA 0.0 ± 0.0", "IE -20.0 ± 0.0", "CA 10.0 ± 0.0", "NPAE 0.0 ± 0.0", "AN 0.0 ± 0.0",
@@ -64,7 +64,7 @@ test "at the pole, stars of one declination can't settle the terms" {
     run.apply(:measure(visit, arcseconds(if i == 3 { 500 } else { i }, -20), rehearsal))
   }
 
-  tab = open_results(run)
+  tab = open_panel("Results", run)
   expect fit_summary(tab).starts_with("These stars' places can't settle the terms.")
   expect suspect_marks(tab) == 0
   expect terms(tab) == [] and csv_row(tab, 4).ends_with(",measured,500.0,-20.0,")
@@ -75,7 +75,7 @@ test "a slipped sign is suspect whichever tab is open, until it's corrected" {
   notice =
     "Procyon, number 3, is suspect. Its residual is 36.7\u{2033}, against a median of 5.2\u{2033}."
   slipped = measured_with(slipped_offsets())
-  tab = open_results(slipped)
+  tab = open_panel("Results", slipped)
   for panel in ["Tour", "Horizon", "Results"] {
     tab.click(role(:tab, panel))
     expect tab.is_visible(notice)
@@ -98,7 +98,7 @@ test "the suspect has its own number, when an earlier visit has no offset" {
   set_time_limit(120s)
   var offsets = slipped_offsets()
   offsets[0] = none
-  tab = open_results(measured_with(offsets))
+  tab = open_panel("Results", measured_with(offsets))
   expect tab.has_text(css(".suspect-notice"), "Procyon, number 3, is suspect.")
   expect record_rows(tab)[2].starts_with("3 Procyon suspect")
 }

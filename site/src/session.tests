@@ -1,13 +1,12 @@
 import json
 import random
 import test_tabs { BrowserTab, css, open_blank_tab, open_tab, wait }
-import ./page_helpers { fill_in, open_real_sky, real_stars, saved_run }
+import ./page_helpers { fill_in, open_real_sky, open_run, real_sky, saved_run, store_run }
 import ./rules/angles { degree }
 import ./rules/clouds { Clouds }
 import ./rules/samples { plain_setup, rehearsal }
 import ./rules/setup { Obstruction }
-import ./rules/star_list
-import ./twelve_stars { open_run, twelve_stars }
+import ./rules/twelve_stars { twelve_stars }
 
 with test_tabs
 
@@ -23,11 +22,10 @@ fn shown_record(tab: BrowserTab) -> List<Text> {
   tab.texts(css(".tour tbody tr:has(.measured)")).map(row => Text(row.words().list()[1]))
 }
 
-// A tab that the browser has frozen doesn't hear what another one saves.
 fn change_elsewhere(tab: BrowserTab, change: Change, is_heard: Bool = false) {
   var elsewhere = saved_run(tab)
   elsewhere.apply(change)
-  tab.store(:unsent, "run", json.encode(elsewhere), is_heard: is_heard)
+  store_run(tab, elsewhere, is_heard: is_heard)
 }
 
 fn measure_unheard(tab: BrowserTab) {
@@ -182,7 +180,7 @@ test "a measurement is saved where it outlasts a crash" {
 }
 
 test "a run that an earlier version saved is carried on" {
-  var earlier = Run(plain_setup(), star_list.read(real_stars))
+  var earlier = real_sky()
   earlier.apply(:measure(earlier.tour().visits[0], none, rehearsal))
   tab = open_blank_tab()
   tab.store(:local, "run", json.encode(earlier))
@@ -334,7 +332,7 @@ fn take_step(tab: BrowserTab, edit model: Model, step: Step) {
     // A tab with unsaved changes doesn't follow another, which has its own test above.
     :measure_elsewhere => if next == model.stored and not model.is_full {
       model.stored.apply(:measure(visit else return, none, rehearsal))
-      tab.store(:unsent, "run", json.encode(model.stored))
+      store_run(tab, model.stored)
       model.load()
     }
   }

@@ -1,19 +1,14 @@
 // Set aside, Measure again and Count again, on the page.
-import json
 import test_tabs { BrowserTab, css, role }
-import ./page_helpers { figures, saved_run }
+import ./page_helpers { card_title, figures, open_panel, saved_run, store_run, type_offset }
+import ./results_helpers { correct, csv_row, fit_summary, record_rows, suspect_marks, terms }
 import ./rules/clouds { Brush, Clouds }
 import ./rules/samples { rehearsal }
 import ./rules/setup { Setup }
 import ./rules/spot { Spot }
-import ./twelve_stars {
-  arcseconds, correct, csv_row, fit_summary, measured_with, open_results, record_rows,
-  slipped_offsets, suspect_marks, terms, type_offset,
-}
+import ./rules/twelve_stars { arcseconds, measured_with, slipped_offsets }
 
 with test_tabs
-
-fn card(tab: BrowserTab) -> Text { tab.texts(css(".next h2"))[0] }
 
 fn sampled_patches(tab: BrowserTab) -> Int {
   (tab.attribute(css(".sampled"), "d") else "").bytes.count(letter => letter == 'Z')
@@ -22,7 +17,7 @@ fn sampled_patches(tab: BrowserTab) -> Int {
 test "a visit that's set aside keeps its place, but leaves the fit and the sampled sky" {
   set_time_limit(120s)
   slipped = measured_with(slipped_offsets())
-  tab = open_results(slipped)
+  tab = open_panel("Results", slipped)
   expect figures(tab)[1] == "36%" and sampled_patches(tab) == 12
   tab.double_click("Set aside: Procyon, number 3")
   tab.reload()
@@ -33,16 +28,16 @@ test "a visit that's set aside keeps its place, but leaves the fit and the sampl
   expect terms(tab)[0] == "IA 44.4 ± 4.8" and suspect_marks(tab) == 0
   expect tab.texts(css(".marker.set-aside")) == ["3"] and tab.count(css("path.residual")) == 11
   expect figures(tab)[1] == "33%" and sampled_patches(tab) == 11
-  expect card(tab) == "12 stars measured 1 set aside"
+  expect card_title(tab) == "12 stars measured 1 set aside"
   tab.click("Count again: Procyon, number 3")
   expect saved_run(tab) == slipped and suspect_marks(tab) == 3
 }
 
 test "a star that's measured again is added at the end, and its first visit can't count too" {
   set_time_limit(120s)
-  tab = open_results(measured_with(slipped_offsets()))
+  tab = open_panel("Results", measured_with(slipped_offsets()))
   tab.click("Measure again: Procyon, number 3")
-  expect card(tab) == "Procyon Next, 13 of 13" and tab.has_text(css(".where"), "03:21:43 UTC")
+  expect card_title(tab) == "Procyon Next, 13 of 13" and tab.has_text(css(".where"), "03:21:43 UTC")
   expect tab.is_visible("Planned from Spica, the last star measured, at 03:20:36.")
   type_offset(tab, "24", "-7")
   tab.press("enter")
@@ -62,7 +57,7 @@ test "a star that's measured again is added at the end, and its first visit can'
 }
 
 test "a suspect repeat goes by its own number, and not by its star's first" {
-  tab = open_results(measured_with(slipped_offsets()))
+  tab = open_panel("Results", measured_with(slipped_offsets()))
   tab.click("Measure again: Procyon, number 3")
   type_offset(tab, "-24", "-6")
   tab.press("enter")
@@ -86,20 +81,20 @@ test "a repeat that has no room, or is behind cloud, is named as a pin that's le
       :set_up(Setup { ..run.setup, max_stars: 12 }, run.setup)
     }
   )
-  tab = open_results(run)
+  tab = open_panel("Results", run)
   tab.click("Measure again: Procyon, number 3")
   reason = if is_cloudy { "isn't in view" } else { "couldn't be fitted in" }
   expect tab.has_text(css(".missed"), "Procyon is pinned, but {reason}")
-  expect card(tab) == "12 stars measured 1 set aside"
+  expect card_title(tab) == "12 stars measured 1 set aside"
 }
 
 test "Measure again and Count again keep the next star next" {
   set_time_limit(120s)
-  tab = open_results(measured_with([none, none]))
+  tab = open_panel("Results", measured_with([none, none]))
   for (button, stops_at_sirius) in [("Measure again", 2), ("Count again", 1)] {
     type_offset(tab, "24", "-6")
     tab.click("{button}: Sirius, number 2")
-    expect card(tab).starts_with("Procyon") and tab.has_text(css(".where"), "03:03:50 UTC")
+    expect card_title(tab).starts_with("Procyon") and tab.has_text(css(".where"), "03:03:50 UTC")
     expect tab.is_visible("Planned from Sirius, the last star measured, at 03:03:23.")
     expect tab.count(css("[data-star=Sirius]")) == stops_at_sirius and tab.value("Up") == "-6"
   }
@@ -107,13 +102,13 @@ test "Measure again and Count again keep the next star next" {
 
 test "the star list can pin a star that's set aside, and gives the stop that counts" {
   set_time_limit(120s)
-  tab = open_results(measured_with(slipped_offsets()))
+  tab = open_panel("Results", measured_with(slipped_offsets()))
   row = css(".star-list tbody tr:has([aria-label='Pin Procyon'])")
   tab.click("Set aside: Procyon, number 3")
   tab.click(role(:tab, "Stars"))
   expect tab.texts(row)[0].ends_with(" 3 Go next")
   tab.click("Pin Procyon")
-  expect card(tab) == "Procyon Next, 13 of 13" and tab.texts(row)[0].ends_with(" 13 Go next")
+  expect card_title(tab) == "Procyon Next, 13 of 13" and tab.texts(row)[0].ends_with(" 13 Go next")
   tab.click(role(:tab, "Tour"))
   expect tab.count(css(".tour tbody tr")) == 13
 }
@@ -122,7 +117,7 @@ test "Measure again says so when its star has left the list" {
   set_time_limit(120s)
   var run = measured_with([none])
   run.apply(:use_stars(run.stars[1..]))
-  tab = open_results(run)
+  tab = open_panel("Results", run)
   tab.click("Measure again: Suhail, number 1")
   expect tab.is_visible("Suhail is no longer in the list, so it can't be toured again.")
   expect record_rows(tab) == ["1 Suhail set aside"]
@@ -132,7 +127,7 @@ test "the record's widest rows fit a phone" {
   set_time_limit(120s)
   var offsets = slipped_offsets()
   offsets[11] = arcseconds(-3600, -3600)
-  tab = open_results(measured_with(offsets))
+  tab = open_panel("Results", measured_with(offsets))
   tab.resize(390, 800)
   tab.click("Set aside: Miaplacidus, number 9")
   expect not tab.overflows_horizontally(css(".record"))
@@ -140,11 +135,11 @@ test "the record's widest rows fit a phone" {
 
 test "a press doesn't land on the visit that another tab has given the same number" {
   set_time_limit(120s)
-  tab = open_results(measured_with([none, none]))
+  tab = open_panel("Results", measured_with([none, none]))
   var newer = measured_with([none])
   newer.apply(:skip("Sirius", rehearsal))
   newer.apply(:measure(newer.tour().visits[0], none, rehearsal))
-  tab.store(:unsent, "run", json.encode(newer), is_heard: false)
+  store_run(tab, newer, is_heard: false)
   tab.click("{each("Set aside", "Measure again")}: Sirius, number 2")
   expect saved_run(tab) == newer and tab.screen().contains("The record was changed in another tab.")
   expect record_rows(tab)[1] == "2 {newer.measured[1].star.name}"

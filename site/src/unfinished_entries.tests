@@ -1,11 +1,12 @@
 // A click on the card, while an entry in the setup has been typed without Enter.
-import json
 import test_tabs { BrowserTab, css, open_tab, role }
-import ./page_helpers { card_says, fill_in, open_run_at, saved_run }
+import ./page_helpers {
+  card_says, fill_in, open_panel, open_run, open_run_at, saved_run, store_run,
+}
 import ./rules/angles { degree }
 import ./rules/refusal { Refusal }
 import ./rules/run { Run }
-import ./twelve_stars { example_setup, measured_with, open_run, twelve_stars }
+import ./rules/twelve_stars { example_setup, measured_with, twelve_stars }
 
 with test_tabs
 
@@ -80,7 +81,7 @@ test "whatever is typed, a click on the card does as that click and then Enter w
     // Measured locks the site, which has its own test below.
     if button == "Measured" and entry == :site { continue }
     for tab in [hasty, careful] {
-      tab.store(:unsent, "run", json.encode(run))
+      store_run(tab, run)
       tab.click(role(:tab, entry.panel))
     }
 
@@ -107,8 +108,7 @@ test "a latitude that the first measurement locks out is refused, and its field 
 test "a date or a time that's half erased is refused, and its field goes back" {
   set_time_limit(120s)
   (field, in_force) = each(("Date", "2027-03-02"), ("Time", "03:00"))
-  tab = open_run(twelve_stars())
-  tab.click(role(:tab, "Site and time"))
+  tab = open_panel("Site and time", twelve_stars())
   for button in ["Wait 1 min", "Measured"] {
     tab.press_in(field, "backspace")
     expect tab.value(field) == "" and tab.count(role(:alert)) == 0
@@ -138,8 +138,7 @@ test "a click that misses the buttons, or that's refused, still enters what's ty
 
 test "the search box isn't an entry, so it keeps the focus and its text" {
   search = css("input[type=search]")
-  tab = open_run(twelve_stars())
-  tab.click(role(:tab, "Stars"))
+  tab = open_panel("Stars", twelve_stars())
   tab.type(search, "Rig")
   tab.click(role(:button, "Measured"))
   expect saved_run(tab) == measured_with([none]) and card_says(tab, "Sirius", "03:02:33")

@@ -1,9 +1,9 @@
 // These read the drawing back. The spots that they expect were worked out separately.
 import test_tabs { BrowserTab, css }
-import ../page_helpers { open_real_sky }
+import ../page_helpers { open_real_sky, open_run }
 import ../rules/angles { degree }
 import ../rules/samples { plain_setup }
-import ../twelve_stars { measured_with, open_run, slipped_offsets }
+import ../rules/twelve_stars { measured_with, slipped_offsets }
 
 with test_tabs
 

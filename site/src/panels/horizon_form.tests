@@ -1,6 +1,6 @@
 import test_tabs { css }
-import ../page_helpers { figures, fill_in, is_on_tour, open_real_sky, saved_run }
-import ../twelve_stars { open_run, twelve_stars }
+import ../page_helpers { figures, fill_in, is_on_tour, open_real_sky, open_run, saved_run }
+import ../rules/twelve_stars { twelve_stars }
 
 with test_tabs
 

@@ -1,14 +1,9 @@
 import test_tabs { BrowserTab, css, role }
-import ../page_helpers { card_says, saved_run }
-import ../twelve_stars { csv_row, open_run, twelve_stars }
+import ../page_helpers { card_says, open_panel, saved_run }
+import ../results_helpers { csv_row }
+import ../rules/twelve_stars { twelve_stars }
 
 with test_tabs
-
-fn open_star_list() -> BrowserTab {
-  tab = open_run(twelve_stars())
-  tab.click(role(:tab, "Stars"))
-  tab
-}
 
 fn use_list(tab: BrowserTab, list: Str) {
   tab.click("Change list")
@@ -19,7 +14,7 @@ fn use_list(tab: BrowserTab, list: Str) {
 test "a list that's renumbered keeps its names, and so which star was measured" {
   set_time_limit(120s)
   (suhail, sirius) = ("Suhail,136.999,-43.433", "Sirius,101.287,-16.716")
-  tab = open_star_list()
+  tab = open_panel("Stars", twelve_stars())
   use_list(tab, "id,name,ra,dec\n1,{suhail}\n2,{sirius}\n3,Rigel,78.634,-8.202")
   expect tab.texts(css(".next h2")) == ["Suhail Next, 1 of 3"]
   tab.click(role(:button, "Measured"))
@@ -31,7 +26,7 @@ test "a list that's renumbered keeps its names, and so which star was measured" 
 
 test "a catalog number is the name if there's no other, wherever it stands" {
   set_time_limit(120s)
-  tab = open_star_list()
+  tab = open_panel("Stars", twelve_stars())
   use_list(
     tab,
     each("ra,dec,mag,hip\n101.287,-16.716,-1.5,32349", "hip,ra,dec\n32349,101.287,-16.716"),
@@ -41,7 +36,7 @@ test "a catalog number is the name if there's no other, wherever it stands" {
 
 test "a list with no column of names is refused" {
   set_time_limit(120s)
-  tab = open_star_list()
+  tab = open_panel("Stars", twelve_stars())
   use_list(tab, "ra,dec,mag\n101.287,-16.716,-1.5")
   expect saved_run(tab) == twelve_stars()
   expect tab.texts(css("dialog .alert"))
@@ -50,14 +45,14 @@ test "a list with no column of names is refused" {
 
 test "a header can give both coordinates in degrees" {
   set_time_limit(120s)
-  tab = open_star_list()
+  tab = open_panel("Stars", twelve_stars())
   use_list(tab, "name,ra_deg,DEC_DEG\nSirius,101.287,-16.716")
   expect card_says(tab, "Sirius", "03:00:29", cable: "-72.9°")
 }
 
 test "a file's lines can end in a carriage return alone" {
   set_time_limit(120s)
-  tab = open_star_list()
+  tab = open_panel("Stars", twelve_stars())
   tab.click("Change list")
   tab.add_file("stars.csv", "text/csv", "name,ra,dec\rSirius,101.287,-16.716\r".bytes)
   tab.drop_files(css(".drop-zone"), ["stars.csv"])
@@ -66,7 +61,7 @@ test "a file's lines can end in a carriage return alone" {
 }
 
 test "a list can have full titles, semicolons and typographic minus signs" {
-  tab = open_star_list()
+  tab = open_panel("Stars", twelve_stars())
   use_list(
     tab,
     "Right Ascension;Declination;Magnitude;Star\n06 45 09;\u{2212}16 42 58;\u{2212}1.5;Sirius",

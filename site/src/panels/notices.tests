@@ -1,4 +1,4 @@
-import test_tabs { css, open_tab, role }
+import test_tabs { css }
 import ../page_helpers { fill_in, open_real_sky }
 
 with test_tabs

@@ -1,17 +1,11 @@
-import test_tabs { BrowserTab, css, role }
-import ../page_helpers { card_says, fill_in, saved_run }
+import test_tabs { BrowserTab, css }
+import ../page_helpers { card_says, fill_in, open_panel, saved_run }
 import ../rules/angles { degree }
 import ../rules/run { Run }
 import ../rules/settings { Setting }
-import ../twelve_stars { example_setup, open_run, twelve_stars }
+import ../rules/twelve_stars { example_setup, twelve_stars }
 
 with test_tabs
-
-fn open_panel(panel: Str) -> BrowserTab {
-  tab = open_run(twelve_stars())
-  tab.click(role(:tab, panel))
-  tab
-}
 
 fn paste_over(tab: BrowserTab, field: Str, text: Str) {
   tab.type(field, "")
@@ -21,7 +15,7 @@ fn paste_over(tab: BrowserTab, field: Str, text: Str) {
 
 test "a parked position that's pasted with a typographic minus keeps its sign" {
   set_time_limit(120s)
-  tab = open_panel("Telescope")
+  tab = open_panel("Telescope", twelve_stars())
   paste_over(tab, "Parked at", "\u{2212}200")
   expect saved_run(tab).setup.park.turn == -200 * degree and tab.value("Parked at") == "-200"
   expect card_says(tab, "Suhail", "03:00:12", cable: "-190.1°")
@@ -29,7 +23,7 @@ test "a parked position that's pasted with a typographic minus keeps its sign" {
 
 test "a southern latitude is never taken for a northern one" {
   set_time_limit(120s)
-  tab = open_panel("Site and time")
+  tab = open_panel("Site and time", twelve_stars())
   fill_in(tab, "Latitude", "-20")
   paste_over(tab, "Latitude", "\u{2212}30.24")
   expect saved_run(tab).setup.night.latitude == -30.24
@@ -45,7 +39,7 @@ test "a southern latitude is never taken for a northern one" {
 
 test "an obstruction's height is refused with either minus" {
   set_time_limit(120s)
-  tab = open_panel("Horizon")
+  tab = open_panel("Horizon", twelve_stars())
   paste_over(tab, "Up to altitude, obstruction 1", each("-5", "\u{2212}5"))
   expect tab.is_visible("“Up to altitude” has to be from 0 to 90.")
   expect saved_run(tab) == twelve_stars() and tab.value("Up to altitude, obstruction 1") == "24"
@@ -81,8 +75,7 @@ const misspellings: List<Text> = [
 test "every number of the setup is taken at its value, or refused with a reason" {
   set_time_limit(300s)
   panel = each("Site and time", "Telescope", "Horizon")
-  tab = open_run(Run(example_setup(), twelve_stars().stars[..1]))
-  tab.click(role(:tab, panel))
+  tab = open_panel(panel, Run(example_setup(), twelve_stars().stars[..1]))
   var tries = 0
   for field in number_fields(tab, panel) {
     (before, in_force) = (saved_run(tab), tab.value(field))
@@ -108,7 +101,7 @@ test "every number of the setup is taken at its value, or refused with a reason"
 
 test "the arrow keys step a number by one, from whatever has been typed" {
   set_time_limit(120s)
-  tab = open_panel("Site and time")
+  tab = open_panel("Site and time", twelve_stars())
   tab.press_in("Latitude", "up")
   expect saved_run(tab).setup.night.latitude == -29.24 and tab.value("Latitude") == "-29.24"
   tab.type("Latitude", "1.1")

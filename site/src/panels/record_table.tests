@@ -1,18 +1,16 @@
-import json
 import test_tabs { css }
-import ../page_helpers { saved_run }
-import ../twelve_stars {
-  arcseconds, correct, good_offsets, measured_with, open_results, record_rows, twelve_stars,
-}
+import ../page_helpers { open_panel, saved_run, store_run }
+import ../results_helpers { correct, record_rows }
 import ../rules/offset { Offset }
 import ../rules/samples { rehearsal }
+import ../rules/twelve_stars { arcseconds, good_offsets, measured_with, twelve_stars }
 
 with test_tabs
 
 test "an offset is entered, corrected or cleared as one step, which changes nothing else" {
   set_time_limit(120s)
   (suhail, sirius) = (arcseconds(24, -30), arcseconds(16, -18))
-  tab = open_results(measured_with([suhail, none]))
+  tab = open_panel("Results", measured_with([suhail, none]))
   expect record_rows(tab) == ["1 Suhail 24.0 -30.0", "2 Sirius"]
   correct(tab, "Sirius, number 2", "16", "-18")
   expect saved_run(tab) == measured_with([suhail, sirius])
@@ -40,7 +38,7 @@ test "an offset is entered, corrected or cleared as one step, which changes noth
 test "a bad entry is refused, and stays to be mended" {
   set_time_limit(120s)
   run = measured_with(good_offsets()[..1])
-  tab = open_results(run)
+  tab = open_panel("Results", run)
   correct(tab, "Suhail, number 1", "24", "")
   expect tab.texts(css("dialog .alert")) == ["“Up” is blank. Fill in both fields, or neither."]
   expect tab.value(css("#edited-across")) == "24" and saved_run(tab) == run
@@ -50,7 +48,7 @@ const out_of_date = "The record was changed in another tab. Check it, and try ag
 
 test "an entry doesn't land on a visit of another tab's new run, even one to the same star" {
   set_time_limit(120s)
-  tab = open_results(measured_with([none, none]))
+  tab = open_panel("Results", measured_with([none, none]))
   tab.click("Edit the offset of Suhail, number 1")
   tab.type(css("#edited-across"), "1")
   tab.type(css("#edited-up"), "2")
@@ -58,7 +56,7 @@ test "an entry doesn't land on a visit of another tab's new run, even one to the
   var newer = twelve_stars()
   if each(false, true) { newer.apply(:skip("Suhail", rehearsal)) }
   newer.apply(:measure(newer.tour().visits[0], none, rehearsal))
-  tab.store(:unsent, "run", json.encode(newer), is_heard: each(false, true))
+  store_run(tab, newer, is_heard: each(false, true))
   tab.click("Save")
   expect saved_run(tab) == newer and tab.is_visible(out_of_date) and record_rows(tab).size == 1
 }

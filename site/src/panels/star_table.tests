@@ -1,19 +1,13 @@
 import csv
-import test_tabs { BrowserTab, css, role }
-import ../page_helpers { figures, is_on_tour, open_real_sky }
+import test_tabs { css, role }
+import ../page_helpers { figures, is_on_tour, open_panel, real_sky }
 import ../rules/samples { plain_setup }
 import ../rules/setup { Setup }
 
 with test_tabs
 
-fn open_star_list() -> BrowserTab {
-  tab = open_real_sky()
-  tab.click(role(:tab, "Stars"))
-  tab
-}
-
 test "the list gives each star's altitude and stop, highest first" {
-  tab = open_star_list()
+  tab = open_panel("Stars", real_sky())
   expect tab.texts(css(".star-list tbody tr:has(td button)")) == [
     "Sirius -1.5 68.1° 1 Go next",
     "Canopus -0.7 65.5° 2 Go next",
@@ -25,7 +19,7 @@ test "the list gives each star's altitude and stop, highest first" {
 }
 
 test "a pin that can't be kept is explained" {
-  tab = open_star_list()
+  tab = open_panel("Stars", real_sky())
   tab.click("Pin Polaris")
   expect tab.has_text(css(".missed"), "Polaris is pinned, but isn't in view")
   expect not is_on_tour(tab, "Polaris")
@@ -34,7 +28,7 @@ test "a pin that can't be kept is explained" {
 }
 
 test "a skipped star can be brought back" {
-  tab = open_star_list()
+  tab = open_panel("Stars", real_sky())
   tab.click("Skip")
   expect not is_on_tour(tab, "Sirius")
   tab.click("Unskip Sirius")
@@ -42,7 +36,7 @@ test "a skipped star can be brought back" {
 }
 
 test "a list with a mistake changes nothing, and a good one keeps what's been measured" {
-  tab = open_star_list()
+  tab = open_panel("Stars", real_sky())
   tab.click(role(:button, "Measured"))
   tab.click("Change list")
   tab.type("One star to a line", "Procyon, 07:39:18, +05:13:30\nAldebaran, 68.98")
@@ -57,7 +51,7 @@ test "a list with a mistake changes nothing, and a good one keeps what's been me
 test "a list in decimal hours is taken once it says so, and the CSV has it in degrees" {
   set_time_limit(120s)
   list = "Sirius, 6.7525, -16.716\nCanopus, 6.3992, -52.696\nRegulus, 10.1395, 11.967"
-  tab = open_star_list()
+  tab = open_panel("Stars", real_sky())
   tab.click("Change list")
   tab.type("One star to a line", list)
   tab.click("Use this list")
@@ -70,7 +64,7 @@ test "a list in decimal hours is taken once it says so, and the CSV has it in de
 }
 
 test "a list can come from a file, or be invented" {
-  tab = open_star_list()
+  tab = open_panel("Stars", real_sky())
   tab.click("Change list")
   tab.add_file("stars.csv", "text/csv", "name,ra,dec\nAldebaran,68.98,16.509".bytes)
   tab.drop_files(css(".drop-zone"), ["stars.csv"])
@@ -82,8 +76,7 @@ test "a list can come from a file, or be invented" {
 }
 
 test "a pin that there's no room for is explained" {
-  tab = open_real_sky(setup: Setup { ..plain_setup(), max_stars: 1 })
-  tab.click(role(:tab, "Stars"))
+  tab = open_panel("Stars", real_sky(setup: Setup { ..plain_setup(), max_stars: 1 }))
   tab.click("Pin Sirius")
   tab.click("Pin Diphda")
   expect tab.is_visible("Sirius is pinned, but couldn't be fitted in while it's in view.")
@@ -92,7 +85,7 @@ test "a pin that there's no room for is explained" {
 
 test "a list that's half typed is still there, however its dialog was left" {
   set_time_limit(120s)
-  tab = open_star_list()
+  tab = open_panel("Stars", real_sky())
   tab.click("Change list")
   tab.type("One star to a line", "Procyon, 07:39")
   way_out = each("Escape", "Cancel", "Use invented stars")

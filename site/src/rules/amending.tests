@@ -1,7 +1,7 @@
 // Setting visits aside, measuring them again and counting them again.
 import json
 import random
-import ../twelve_stars { arcseconds, measured_with }
+import ./twelve_stars { arcseconds, measured_with }
 import ./angles { degree }
 import ./coverage { sampled_point }
 import ./invented

@@ -1,5 +1,5 @@
 import random
-import ../twelve_stars { Sample, arcseconds, good_offsets, measured_with }
+import ./twelve_stars { Sample, arcseconds, good_offsets, measured_with }
 import ./angles { degree }
 import ./mount { Pose }
 import ./offset { Offset }

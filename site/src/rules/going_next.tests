@@ -1,7 +1,7 @@
 // Go next, as a change to the run.
 import json
 import random
-import ../twelve_stars { arcseconds, measured_with, twelve_stars }
+import ./twelve_stars { arcseconds, measured_with, twelve_stars }
 import ./angles { degree }
 import ./clouds { Clouds }
 import ./fit { fit }

@@ -1,15 +1,12 @@
 // Twelve stars on the example's night of 2027-03-02, in the order that they're toured, with where
 // each is met and its offset in arcseconds.
-import csv
-import json
-import test_tabs { BrowserTab, css, open_tab, role }
 import time
-import ./rules/example
-import ./rules/offset { Offset }
-import ./rules/run { Run }
-import ./rules/samples { rehearsal }
-import ./rules/setup { Setup }
-import ./rules/star_list
+import ./example
+import ./offset { Offset }
+import ./run { Run }
+import ./samples { rehearsal }
+import ./setup { Setup }
+import ./star_list
 
 pub table Sample | line: Str                       | azimuth: Int | altitude: Int | across: Int | up: Int {
   suhail         | "Suhail, 136.999, -43.433"      | 170_239      | 76_464        | 24          | -30
@@ -50,56 +47,4 @@ pub fn measured_with(offsets: [Offset?]) -> Run {
   var run = twelve_stars()
   for offset in offsets { run.apply(:measure(run.tour().visits[0], offset, rehearsal)) }
   run
-}
-
-pub fn open_run(run: Run) -> BrowserTab {
-  tab = open_tab("/")
-  tab.store(:unsent, "run", json.encode(run))
-  tab
-}
-
-pub fn type_offset(tab: BrowserTab, across: Str, up: Str) {
-  tab.type("Across", across)
-  tab.type("Up", up)
-}
-
-pub fn typed(tab: BrowserTab) -> Text { "{tab.value("Across")}|{tab.value("Up")}" }
-
-pub fn open_results(run: Run) -> BrowserTab {
-  tab = open_run(run)
-  tab.click(role(:tab, "Results"))
-  tab
-}
-
-// A visit is named as in "Procyon, number 3".
-pub fn correct(tab: BrowserTab, visit: Str, across: Str, up: Str) {
-  tab.click("Edit the offset of {visit}")
-  tab.type(css("#edited-across"), across)
-  tab.type(css("#edited-up"), up)
-  tab.press("enter")
-}
-
-// The rows under Results, without their buttons.
-pub fn record_rows(tab: BrowserTab) -> List<Text> {
-  tab.texts(css(".record tbody tr")).map(row => {
-    row.replace(" Set aside", "").replace(" Count again", "").replace(" Measure again", "")
-  })
-}
-
-pub fn fit_summary(tab: BrowserTab) -> Text { tab.texts(css(".fit p"))[0] }
-
-pub fn terms(tab: BrowserTab) -> List<Text> { tab.texts(css(".fit dl div")) }
-
-// A row of the CSV without its quotes. This leaves Results open.
-pub fn csv_row(tab: BrowserTab, number: Int) -> Text {
-  tab.click(role(:tab, "Tour"))
-  tab.click("Download as CSV")
-  tab.click(role(:tab, "Results"))
-  file = tab.downloads().last() else panic("a file was downloaded")
-  csv.rows(file.text(), ',')[number].join(",")
-}
-
-// The suspect is named or marked in three places, or else in none.
-pub fn suspect_marks(tab: BrowserTab) -> Int {
-  tab.count(css(".suspect-notice, #chart .suspect, .record .badge.warning"))
 }
