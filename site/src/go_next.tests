@@ -6,9 +6,7 @@ import ./page_helpers {
 }
 import ./results_helpers { fit_summary, record_rows, terms }
 import ./rules/angles { degree }
-import ./rules/clouds { Brush, Clouds }
-import ./rules/samples { rehearsal }
-import ./rules/spot { Spot }
+import ./rules/fixtures { cloud_over, rehearsal }
 import ./rules/twelve_stars { arcseconds, example_setup, good_offsets, measured_with, twelve_stars }
 
 with test_tabs
@@ -146,11 +144,9 @@ test "it's refused when the visit would end after the run, and leaves nothing to
 
 test "it doesn't send the telescope into cloud, or past the cable's limit" {
   set_time_limit(120s)
-  var run = twelve_stars(), setup = example_setup(), clouds = Clouds {}
-  spot = Spot.showing(run.tour().visits[3].arrival.pose.direction())
-  clouds.stroke(Brush { radius: 5.0 }, spot, spot)
+  var run = twelve_stars(), setup = example_setup()
   setup.mount.min_turn = -150 * degree
-  run.apply(:paint(clouds, rehearsal))
+  run.apply(:paint(cloud_over(run.tour().visits[3], radius: 5.0), rehearsal))
   run.apply(:set_up(setup, run.setup))
   tab = open_panel("Stars", run)
   go_next(tab, "Rigel")

@@ -1,10 +1,10 @@
 // Which changes keep the next star on the card, with what has been typed for it.
 import test_tabs { BrowserTab, css, role }
-import ./page_helpers { card_says, fill_in, open_run_at, saved_run, type_offset, typed }
+import ./page_helpers { card_says, click_at, fill_in, open_run_at, saved_run, type_offset, typed }
 import ./rules/angles { Direction }
+import ./rules/fixtures { rehearsal, toward }
 import ./rules/invented
 import ./rules/run { Run }
-import ./rules/samples { rehearsal, toward }
 import ./rules/setup { Setup }
 import ./rules/spot { Spot }
 import ./rules/twelve_stars { arcseconds, example_setup, measured_with }
@@ -15,9 +15,7 @@ with test_tabs
 fn dab_cloud(tab: BrowserTab, place: Direction) {
   spot = Spot.showing(place)
   tab.click("Cloud")
-  tab.point_at(css("#chart"), spot.x, spot.y)
-  tab.pointer_down()
-  tab.pointer_up()
+  click_at(tab, spot.x, spot.y)
 }
 
 test "cloud and a pin elsewhere leave the star that's being measured, and what's typed for it" {

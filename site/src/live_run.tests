@@ -2,13 +2,11 @@
 import test_tabs { BrowserTab, css, wait }
 import ./page_helpers { open_run_at, open_run_when, saved_run, wait_for, wait_until }
 import ./rules/angles { degree, full_turn, half_turn }
-import ./rules/clouds { Brush, Clouds }
 import ./rules/example
+import ./rules/fixtures { cloud_toward, plain_setup, pose, rehearsal, star_at, toward }
 import ./rules/run { Run }
-import ./rules/samples { plain_setup, pose, rehearsal, star_at, toward }
 import ./rules/setup { Obstruction, Setup }
 import ./rules/sky { Sky }
-import ./rules/spot { Spot }
 import ./rules/star_list
 import ./rules/visit { Visit }
 import ./wording
@@ -155,10 +153,8 @@ fn run_for(fate: Fate) -> Run {
   setup.night.start += 53 * 86_164s  // The sky is the same after a whole number of sidereal days.
   (setup.mount.min_turn, setup.mount.max_turn) = (fate.min_turn * degree, fate.max_turn * degree)
   setup.obstructions = [Obstruction { from: 200 * degree, to: 240 * degree, height: 35 * degree }]
-  var run = Run(setup, [star_at("Star", fate.azimuth, fate.altitude)]), clouds = Clouds {}
-  spot = Spot.showing(toward(0, 47))
-  clouds.stroke(Brush { radius: 5.0 }, spot, spot)
-  run.apply(:paint(clouds, rehearsal))
+  var run = Run(setup, [star_at("Star", fate.azimuth, fate.altitude)])
+  run.apply(:paint(cloud_toward(toward(0, 47), 5.0), rehearsal))
   run
 }
 

@@ -2,8 +2,8 @@
 import json
 import test_tabs { BrowserTab, css, open_blank_tab, open_tab, role, wait }
 import time
+import ./rules/fixtures { plain_setup }
 import ./rules/run { Run }
-import ./rules/samples { plain_setup }
 import ./rules/setup { Setup }
 import ./rules/star_list
 
@@ -67,6 +67,13 @@ pub fn open_run_at(clock: Str, run: Run) -> BrowserTab { open_run_when(that_nigh
 pub fn fill_in(tab: BrowserTab, field: Str, text: Str) {
   tab.type(field, text)
   tab.press("enter")
+}
+
+// Clicks the chart at a spot, which is given in degrees right of and below the zenith.
+pub fn click_at(tab: BrowserTab, x: F64, y: F64) {
+  tab.point_at(css("#chart"), x, y)
+  tab.pointer_down()
+  tab.pointer_up()
 }
 
 pub fn figures(tab: BrowserTab) -> List<Text> { tab.texts(css(".figures dd")) }

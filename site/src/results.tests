@@ -2,11 +2,11 @@
 import test_tabs { css, role }
 import ./page_helpers { open_panel, saved_run, type_offset }
 import ./results_helpers { correct, csv_row, fit_summary, record_rows, suspect_marks, terms }
+import ./rules/fixtures { rehearsal }
 import ./rules/run { Run }
-import ./rules/samples { rehearsal }
 import ./rules/sky { Star }
 import ./rules/twelve_stars {
-  Sample, arcseconds, example_setup, good_offsets, measured_with, slipped_offsets, twelve_stars,
+  KnownStar, arcseconds, example_setup, good_offsets, measured_with, slipped_offsets, twelve_stars,
 }
 
 with test_tabs
@@ -15,8 +15,8 @@ test "the fit comes with the tenth offset, and is the same after a reload" {
   set_time_limit(180s)
   tab = open_panel("Results", twelve_stars())
   var summaries: List<Text> = [fit_summary(tab)]
-  for sample in Sample.all {
-    type_offset(tab, "{sample.across}", "{sample.up}")
+  for star in KnownStar.all {
+    type_offset(tab, "{star.across}", "{star.up}")
     tab.press("enter")
     summaries.push(fit_summary(tab))
   }

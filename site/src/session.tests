@@ -4,7 +4,7 @@ import test_tabs { BrowserTab, css, open_blank_tab, open_tab, wait }
 import ./page_helpers { fill_in, open_real_sky, open_run, real_sky, saved_run, store_run }
 import ./rules/angles { degree }
 import ./rules/clouds { Clouds }
-import ./rules/samples { plain_setup, rehearsal }
+import ./rules/fixtures { plain_setup, rehearsal }
 import ./rules/setup { Obstruction }
 import ./rules/twelve_stars { twelve_stars }
 

@@ -2,10 +2,8 @@
 import test_tabs { BrowserTab, css, role }
 import ./page_helpers { card_title, figures, open_panel, saved_run, store_run, type_offset }
 import ./results_helpers { correct, csv_row, fit_summary, record_rows, suspect_marks, terms }
-import ./rules/clouds { Brush, Clouds }
-import ./rules/samples { rehearsal }
+import ./rules/fixtures { cloud_over, rehearsal }
 import ./rules/setup { Setup }
-import ./rules/spot { Spot }
 import ./rules/twelve_stars { arcseconds, measured_with, slipped_offsets }
 
 with test_tabs
@@ -70,13 +68,11 @@ test "a suspect repeat goes by its own number, and not by its star's first" {
 
 test "a repeat that has no room, or is behind cloud, is named as a pin that's left out" {
   set_time_limit(120s)
-  var run = measured_with(slipped_offsets()), clouds = Clouds {}
-  spot = Spot.showing(run.measured[2].arrival.pose.direction())
-  clouds.stroke(Brush { radius: 25.0 }, spot, spot)
+  var run = measured_with(slipped_offsets())
   is_cloudy = each(false, true)
   run.apply(
     if is_cloudy {
-      :paint(clouds, rehearsal)
+      :paint(cloud_over(run.measured[2], radius: 25.0), rehearsal)
     } else {
       :set_up(Setup { ..run.setup, max_stars: 12 }, run.setup)
     }

@@ -1,14 +1,7 @@
 import test_tabs { BrowserTab, css, open_blank_tab }
-import ../page_helpers { figures, open_real_sky }
+import ../page_helpers { click_at, figures, open_real_sky }
 
 with test_tabs
-
-// A spot is given in degrees right of and below the zenith.
-fn click_at(tab: BrowserTab, x: F64, y: F64) {
-  tab.point_at(css("#chart"), x, y)
-  tab.pointer_down()
-  tab.pointer_up()
-}
 
 // Achernar moves from (29.7, 37.5) to (35.1, 43.6) during the hour.
 fn begin_stroke_over_achernar(tab: BrowserTab) {

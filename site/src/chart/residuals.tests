@@ -1,4 +1,4 @@
-import ../rules/samples { toward }
+import ../rules/fixtures { toward }
 
 fn miss(azimuth: Int, altitude: Int, across: F64, up: F64) -> Miss {
   Miss { number: 1, place: toward(azimuth, altitude), across, up }

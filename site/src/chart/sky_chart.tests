@@ -2,7 +2,7 @@
 import test_tabs { BrowserTab, css }
 import ../page_helpers { open_real_sky, open_run }
 import ../rules/angles { degree }
-import ../rules/samples { plain_setup }
+import ../rules/fixtures { plain_setup }
 import ../rules/twelve_stars { measured_with, slipped_offsets }
 
 with test_tabs

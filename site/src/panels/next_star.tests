@@ -1,7 +1,7 @@
 import test_tabs { BrowserTab, css, open_tab, wait }
 import ../page_helpers { figures, open_real_sky, saved_run }
 import ../rules/example
-import ../rules/samples { plain_setup, pose }
+import ../rules/fixtures { plain_setup, pose }
 
 with test_tabs
 

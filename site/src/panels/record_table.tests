@@ -1,8 +1,8 @@
 import test_tabs { css }
 import ../page_helpers { open_panel, saved_run, store_run }
 import ../results_helpers { correct, record_rows }
+import ../rules/fixtures { rehearsal }
 import ../rules/offset { Offset }
-import ../rules/samples { rehearsal }
 import ../rules/twelve_stars { arcseconds, good_offsets, measured_with, twelve_stars }
 
 with test_tabs

@@ -1,7 +1,7 @@
 import csv
 import test_tabs { css, role }
 import ../page_helpers { figures, is_on_tour, open_panel, real_sky }
-import ../rules/samples { plain_setup }
+import ../rules/fixtures { plain_setup }
 import ../rules/setup { Setup }
 
 with test_tabs

@@ -1,7 +1,7 @@
 import csv
 import test_tabs { css, open_tab }
 import ../page_helpers { figures, open_real_sky }
-import ../rules/samples { plain_setup, pose }
+import ../rules/fixtures { plain_setup, pose }
 
 with test_tabs
 

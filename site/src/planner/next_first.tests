@@ -1,6 +1,6 @@
 import ../rules/angles { degree }
 import ../rules/clouds { Clouds }
-import ../rules/samples { plain_setup, star_at }
+import ../rules/fixtures { plain_setup, star_at }
 import ../rules/setup { Setup }
 import ../rules/sky { Star }
 

@@ -1,5 +1,5 @@
 import ../rules/angles { degree }
-import ../rules/samples { plain_mount, pose, toward }
+import ../rules/fixtures { plain_mount, pose, toward }
 
 fn quickest_turns(start: Int, azimuths: [Int]) -> List<Int> {
   aims = azimuths.map(azimuth => Aim { direction: toward(azimuth, 45) })

@@ -1,5 +1,5 @@
 import ../rules/clouds { Clouds }
-import ../rules/samples { plain_setup, pose, star_at }
+import ../rules/fixtures { plain_setup, pose, star_at }
 
 fn reserved(stars: [Star], room: Int = 10) -> List<Text> {
   parked = Fix { second: 0, pose: pose(90, 60) }

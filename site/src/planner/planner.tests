@@ -2,9 +2,9 @@ import random
 import ../rules/angles { degree, half_turn }
 import ../rules/clouds { Brush, Clouds }
 import ../rules/coverage { measure }
+import ../rules/fixtures { cloud_at, plain_setup, star_at }
 import ../rules/invented
 import ../rules/mount { Mount, Pose }
-import ../rules/samples { plain_setup, star_at }
 import ../rules/setup { Dwell, Setup }
 import ../rules/sky { Latitude }
 import ../rules/spot { Spot }
@@ -92,8 +92,7 @@ test "pins that set at once or rise at the end are both visited, and the sky is 
 }
 
 test "an overcast sky gets no tour" {
-  var clouds = Clouds {}
-  clouds.stroke(Brush { radius: 95.0 }, Spot { x: 0.0, y: 0.0 }, Spot { x: 0.0, y: 0.0 })
+  clouds = cloud_at(Spot { x: 0.0, y: 0.0 }, 95.0)
   expect plan(request_for(plain_setup(), clouds: clouds)) == []
 }
 

@@ -1,14 +1,14 @@
 // Setting visits aside, measuring them again and counting them again.
 import json
 import random
-import ./twelve_stars { arcseconds, measured_with }
 import ./angles { degree }
 import ./coverage { sampled_point }
+import ./fixtures { plain_setup, real_time, rehearsal }
 import ./invented
 import ./refusal { Refusal }
 import ./run { Amendment, Run }
-import ./samples { plain_setup, rehearsal }
 import ./setup { Setup }
+import ./twelve_stars { arcseconds, measured_with }
 import ./visit { Visit }
 
 fn amend(edit run: Run, index: Int, amendment: Amendment) {
@@ -79,8 +79,8 @@ test "through drawn amendments, the record agrees with a plain list, and the nex
   for step in 0..40 {
     (before, offset) = (run.tour(), arcseconds(step, -step))
     if before.visits.first() is some(next) and (model.is_empty() or rng.below(3) == 0) {
-      real_time = setup.night.start + 1s * (next.departure.second + rng.below(20) - 10)
-      run.apply(:measure(next, offset, real_time))
+      at = real_time(setup, next.departure.second + rng.below(20) - 10)
+      run.apply(:measure(next, offset, at))
       model.push(Visit { ..next, offset })
       continue
     }

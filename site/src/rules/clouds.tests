@@ -1,4 +1,4 @@
-import ./samples { toward }
+import ./fixtures { toward }
 
 const east = Spot { x: -45.0, y: 0.0 }
 const west = Spot { x: 45.0, y: 0.0 }

@@ -1,5 +1,5 @@
 import ./angles { degree }
-import ./samples { plain_setup, toward }
+import ./fixtures { plain_setup, toward }
 import ./setup { Obstruction }
 
 // The band from 45° to 85° is (sin 85° - sin 45°) / (sin 85° - sin 20°) of the sky, or 44%.

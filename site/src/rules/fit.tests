@@ -1,9 +1,9 @@
 import random
-import ./twelve_stars { Sample, arcseconds, good_offsets, measured_with }
 import ./angles { degree }
+import ./fixtures { pose, star_at }
 import ./mount { Pose }
 import ./offset { Offset }
-import ./samples { pose, star_at }
+import ./twelve_stars { KnownStar, arcseconds, good_offsets, measured_with }
 import ./visit { Fix }
 
 fn fitted(record: [Visit]) -> Fit {
@@ -28,7 +28,7 @@ fn visit_at(place: Pose, offset: Offset?) -> Visit {
 test "the twelve stars give their known terms" {
   record = measured_with(good_offsets()).measured
   expect record.map(it => it.arrival.pose.direction())
-    == Sample.all.map(it => Direction { azimuth: it.azimuth, altitude: it.altitude })
+    == KnownStar.all.map(it => Direction { azimuth: it.azimuth, altitude: it.altitude })
   expect fit([]) == :too_few(10) and fit(record[..9]) == :too_few(1)
   expect before_and_after(fitted(record[..10])) == (36.9, 0.8)
   expect before_and_after(fitted(record)) == (38.9, 1.0)

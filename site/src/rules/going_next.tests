@@ -1,19 +1,17 @@
 // Go next, as a change to the run.
 import json
 import random
-import ./twelve_stars { arcseconds, measured_with, twelve_stars }
 import ./angles { degree }
 import ./clouds { Clouds }
 import ./fit { fit }
+import ./fixtures { plain_setup, real_time, rehearsal, star_at }
 import ./going_straight { straight_visit }
 import ./invented
 import ./refusal { Refusal }
 import ./run { Run }
-import ./samples { plain_setup, rehearsal, star_at }
 import ./setup { Setup }
+import ./twelve_stars { arcseconds, measured_with, twelve_stars }
 import ./visit { Fix }
-
-fn at_second(run: Run, second: Int) -> Moment { run.setup.night.start + 1s * second }
 
 fn names(run: Run) -> List<Text> { run.tour().visits.map(visit => visit.star.name) }
 
@@ -21,7 +19,7 @@ fn names(run: Run) -> List<Text> { run.tour().visits.map(visit => visit.star.nam
 test "the plan starts from the real time just when a live run has fallen behind" {
   for (real, start) in [(-1, 203), (0, 203), (203, 203), (204, 204), (3000, 3000), (3600, 203)] {
     var run = measured_with([none, none])
-    run.apply(:go_next("Regulus", at_second(run, real)))
+    run.apply(:go_next("Regulus", real_time(run.setup, real)))
     expect run.now == start and names(run)[0] == "Regulus"
   }
 }
@@ -29,7 +27,7 @@ test "the plan starts from the real time just when a live run has fallen behind"
 test "a star that's already next is timed afresh" {
   var run = measured_with([none, none])
   planned = run.tour().visits[0]
-  run.apply(:go_next("Procyon", at_second(run, 213)))
+  run.apply(:go_next("Procyon", real_time(run.setup, 213)))
   expect planned.star.name == "Procyon" and names(run)[0] == "Procyon"
   expect run.tour().visits[0].arrival.second == planned.arrival.second + 10
 }
@@ -37,14 +35,14 @@ test "a star that's already next is timed afresh" {
 test "a star that's being waited for is refused, and keeps its place" {
   var run = Run(plain_setup(), [star_at("Rising", 90, 12)])
   before = copy run
-  expect run.apply(:go_next("Rising", at_second(run, 60))) fails Refusal.out_of_view
+  expect run.apply(:go_next("Rising", real_time(run.setup, 60))) fails Refusal.out_of_view
   expect run == before and names(run) == ["Rising"]
 }
 
 test "a late press that's refused leaves the skip and the plan's start as they were" {
   var run = measured_with([none, none])
   run.apply(:skip("Regulus", rehearsal))
-  (before, late) = (copy run, at_second(run, 3590))
+  (before, late) = (copy run, real_time(run.setup, 3590))
   expect run.apply(:go_next("Regulus", late)) fails Refusal.ends_after_run
   expect run.apply(:go_next("Sirius", late)) fails Refusal.star_is_counted
   expect run.apply(:go_next("Vega", late)) fails Refusal.not_listed
@@ -85,7 +83,7 @@ test "in drawn runs, Go next puts its star first or changes nothing, and leaves 
     is_allowed = not run.has_counted(star.name) and run.measured.size < setup.max_stars
     expected = (some(straight_visit(tour.conditions, from, star)) catch _ { none })
 
-    run.apply(:go_next(star.name, at_second(run, run.now + late))) catch _ {
+    run.apply(:go_next(star.name, real_time(run.setup, run.now + late))) catch _ {
       expect run == before and (expected is none or not is_allowed)
       continue
     }

@@ -1,10 +1,9 @@
 import random
 import ./angles { degree, half_turn }
-import ./clouds { Brush, Clouds }
+import ./clouds { Clouds }
+import ./fixtures { cloud_toward, plain_setup, pose, star_at, toward }
 import ./mount { Mount }
-import ./samples { plain_setup, pose, star_at, toward }
 import ./setup { Obstruction, Setup }
-import ./spot { Spot }
 
 fn from_park(setup: Setup, star: Star, clouds: Clouds = Clouds {}) -> Visit {
   straight_visit(Conditions(setup, clouds), Fix { second: 0, pose: setup.park }, star)
@@ -55,10 +54,9 @@ test "a star that would cross the cable's limit while it's followed is met the l
 }
 
 test "a star that's out of view at any time in that visit is refused, and isn't waited for" {
-  var setup = Setup { ..plain_setup(), dwell_seconds: 300 }, clouds = Clouds {}
+  var setup = Setup { ..plain_setup(), dwell_seconds: 300 }
   setup.obstructions = [Obstruction { from: 200 * degree, to: 240 * degree, height: 35 * degree }]
-  spot = Spot.showing(toward(20, 47))
-  clouds.stroke(Brush { radius: 5.0 }, spot, spot)
+  clouds = cloud_toward(toward(20, 47), 5.0)
   for star in [
     star_at("Rising", 90, 19),
     star_at("Setting", 270, 21),

@@ -1,4 +1,4 @@
-import ./samples { plain_mount, pose }
+import ./fixtures { plain_mount, pose }
 
 test "the mount takes the short way while the cable allows it" {
   expect plain_mount.turn_to(350 * degree, 10 * degree) == -10 * degree

@@ -1,24 +1,15 @@
 import random
 import time
 import ./angles { degree, half_turn }
-import ./clouds { Brush }
 import ./coverage
+import ./fixtures { cloud_over, plain_setup, real_time, rehearsal }
 import ./invented
-import ./samples { plain_setup, rehearsal }
 import ./sky { Latitude }
-import ./spot { Spot }
 
 fn run_with_measured(count: Int) -> Run {
   var run = Run(plain_setup(), invented.stars())
   for visit in run.tour().visits[..count] { run.apply(:measure(visit, none, rehearsal)) }
   run
-}
-
-fn cloud_over(visit: Visit) -> Clouds {
-  var clouds = Clouds {}
-  spot = Spot.showing(visit.arrival.pose.direction())
-  clouds.stroke(Brush { radius: 15.0 }, spot, spot)
-  clouds
 }
 
 test "measuring records only the next star, and leaves the rest of the tour as it was" {
@@ -84,21 +75,22 @@ type Step =
   | shorten_cable(u8)
   | amend(u8, Amendment)
 
-fn real_time(run: Run, second: Int) -> Moment { run.setup.night.start + 1s * second }
-
 fn change_for(run: Run, step: Step) -> Change? {
   visits = run.tour().visits
   match step {
-    :measure(late) => :measure(try visits.first(), none, real_time(run, run.now + late))
-    :pin(n, late) => :mark(run.stars[n].name, :pinned, real_time(run, run.now + late))
-    :skip(late) => :skip((try visits.first()).star.name, real_time(run, run.now + late))
-    :catch_up(late) => :catch_up(real_time(run, run.now + late))
-    :go_next(n, late) => :go_next(run.stars[n].name, real_time(run, run.now + late))
+    :measure(late) => :measure(try visits.first(), none, real_time(run.setup, run.now + late))
+    :pin(n, late) => :mark(run.stars[n].name, :pinned, real_time(run.setup, run.now + late))
+    :skip(late) => :skip((try visits.first()).star.name, real_time(run.setup, run.now + late))
+    :catch_up(late) => :catch_up(real_time(run.setup, run.now + late))
+    :go_next(n, late) => :go_next(run.stars[n].name, real_time(run.setup, run.now + late))
     :cloud(n, late) => {
-      :paint(cloud_over(try (run.measured + visits).get(n % 8)), real_time(run, run.now + late))
+      :paint(
+        cloud_over(try (run.measured + visits).get(n % 8)),
+        real_time(run.setup, run.now + late),
+      )
     }
-    :clear_sky(late) => :erase(run.clouds, real_time(run, run.now + late))
-    :wait(seconds, late) => :wait_until(run.now + seconds, real_time(run, run.now + late))
+    :clear_sky(late) => :erase(run.clouds, real_time(run.setup, run.now + late))
+    :wait(seconds, late) => :wait_until(run.now + seconds, real_time(run.setup, run.now + late))
     :amend(_, _) if run.measured.is_empty() => none
     :amend(n, amendment) => :amend(n % run.measured.size, amendment, run.measured)
     :shorten_cable(limit) => {
@@ -134,7 +126,7 @@ test "a run that's three seconds late at every star keeps each next star, and co
   set_time_limit(120s)
   var run = run_with_measured(0)
   while run.tour().visits is [first, second, ..] {
-    run.apply(:measure(first, none, real_time(run, first.departure.second + 3)))
+    run.apply(:measure(first, none, real_time(run.setup, first.departure.second + 3)))
     if second.departure.second + 10 > run.setup.seconds() { break }
     expect run.tour().visits.first()?.star == second.star
   }
@@ -174,10 +166,13 @@ test "however a live run catches up or waits, its next star stays next if it can
   while run.tour().visits is [first, second, ..] {
     late = 1 + rng.below([5, 60, 600, 1800][rng.below(4)])
     (change, next) = match rng.below(3) {
-      0 => (Change.measure(first, none, real_time(run, first.departure.second + late)), second)
-      1 => (Change.skip(first.star.name, real_time(run, run.now + late)), second)
-      _ if waits => (Change.wait_until(run.now + late, real_time(run, run.now)), first)
-      else => (Change.catch_up(real_time(run, run.now + late)), first)
+      0 => (
+        Change.measure(first, none, real_time(run.setup, first.departure.second + late)),
+        second,
+      )
+      1 => (Change.skip(first.star.name, real_time(run.setup, run.now + late)), second)
+      _ if waits => (Change.wait_until(run.now + late, real_time(run.setup, run.now)), first)
+      else => (Change.catch_up(real_time(run.setup, run.now + late)), first)
     }
 
     if first.departure.second + late >= setup.seconds() { break }
@@ -213,7 +208,7 @@ test "cloud, pins and a wait keep the next star in a live run, and plan afresh o
   run.apply(:measure(run.tour().visits[0], none, rehearsal))
   visits = run.tour().visits
   second = each(-1, 0, 1199, 1200)
-  (at, is_live) = (real_time(run, second), 0 <= second < 1200)
+  (at, is_live) = (real_time(run.setup, second), 0 <= second < 1200)
   var changes: List<Change> = [:erase(run.clouds, at), :wait_until(run.now + 60, at)]
   for visit in visits[4..] { changes.push(:paint(cloud_over(visit), at)) }
   for star in run.stars[..12] { changes.push(:mark(star.name, :pinned, at)) }

@@ -1,4 +1,4 @@
-import ./samples { plain_setup }
+import ./fixtures { plain_setup }
 
 test "each setting changes itself and no other" {
   setup = plain_setup()

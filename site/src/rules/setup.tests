@@ -1,4 +1,4 @@
-import ./samples { plain_setup, toward }
+import ./fixtures { plain_setup, toward }
 
 test "the altitude limits themselves are allowed" {
   expect plain_setup().can_see(toward(0, 20)) and plain_setup().can_see(toward(0, 85))

@@ -1,7 +1,7 @@
 import random
 import time
 import ./angles { in_degrees }
-import ./samples { plain_setup }
+import ./fixtures { plain_setup }
 import ./settings { starting_at }
 
 fn night_at(latitude: Latitude, longitude: Longitude, start: Str) -> Night {

@@ -1,7 +1,7 @@
 import ./angles { degree }
-import ./clouds { Brush, Clouds }
+import ./clouds { Clouds }
+import ./fixtures { cloud_at, plain_setup, pose, star_at, toward }
 import ./mount { AltitudeLimit, Speed, unwrap }
-import ./samples { plain_setup, pose, star_at, toward }
 import ./sky { Sky, Star }
 import ./spot { Spot }
 
@@ -33,9 +33,7 @@ test "a star that sets partway through its visit is left out" {
 }
 
 test "a star is left out once it has moved behind a cloud" {
-  var clouds = Clouds {}
-  clouds.stroke(Brush { radius: 5.0 }, Spot { x: 50.0, y: 4.0 }, Spot { x: 50.0, y: 4.0 })
-  cloudy = Conditions(plain_setup(), clouds)
+  cloudy = Conditions(plain_setup(), cloud_at(Spot { x: 50.0, y: 4.0 }, 5.0))
   sinking = star_at("Sinking", 270, 50)
   expect kept([visit(sinking, 100)], conditions: cloudy) == ["Sinking"]
   expect kept([visit(sinking, 2700)], conditions: cloudy) == []

@@ -1,9 +1,12 @@
-// Round numbers for tests to share.
+// Round numbers and small builders for tests to share.
 import time
 import ./angles { Direction, degree }
+import ./clouds { Brush, Clouds }
 import ./mount { Mount, Pose }
 import ./setup { Setup }
 import ./sky { Night, Sky, Star }
+import ./spot { Spot }
+import ./visit { Visit }
 
 pub const plain_mount = Mount {
   azimuth_speed: 2 * degree,
@@ -17,6 +20,9 @@ pub const plain_mount = Mount {
 
 // A real time at which no run in these tests is live.
 pub const rehearsal = Moment.epoch()
+
+// The real time at this second of a run.
+pub fn real_time(setup: Setup, second: Int) -> Moment { setup.night.start + 1s * second }
 
 pub fn pose(turn: Int, altitude: Int) -> Pose {
   Pose { turn: turn * degree, altitude: altitude * degree }
@@ -43,4 +49,19 @@ pub fn star_at(name: Str, azimuth: Int, altitude: Int) -> Star {
   point = Sky(plain_setup().night).catalog_point(toward(azimuth, altitude), 0)
   ra = point.y.atan2(point.x).to_degrees().floor_mod(360.0)
   Star { name, ra, dec: point.z.asin().to_degrees() }
+}
+
+// One dab of a brush whose radius is this many degrees.
+pub fn cloud_at(spot: Spot, radius: F64) -> Clouds {
+  var clouds = Clouds {}
+  clouds.stroke(Brush { radius }, spot, spot)
+  clouds
+}
+
+pub fn cloud_toward(place: Direction, radius: F64) -> Clouds {
+  cloud_at(Spot.showing(place), radius)
+}
+
+pub fn cloud_over(visit: Visit, radius: F64 = 15.0) -> Clouds {
+  cloud_toward(visit.arrival.pose.direction(), radius)
 }
