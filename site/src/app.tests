@@ -12,7 +12,6 @@ test "the page opens on a full tour of the invented sky" {
 }
 
 test "every panel fits a phone" {
-  set_time_limit(120s)
   tab = if each(false, true) { open_run(measured_with(slipped_offsets())) } else { open_tab("/") }
   tab.resize(390, 800)
   expect not tab.overflows_horizontally(css(".panel-tabs"))
@@ -24,6 +23,6 @@ test "every panel fits a phone" {
 }
 
 test "random use never breaks the page" {
-  set_time_limit(180s)
+  set_time_limit(180s)  // Most of its sixty steps replan the whole example.
   open_tab("/").run_random_steps(60)
 }

@@ -32,7 +32,7 @@ fn is_refused(tab: BrowserTab, why: Str) -> Bool {
 }
 
 test "the chosen star is next and pinned, in one step that's saved" {
-  set_time_limit(120s)
+  set_time_limit(120s)  // It loads the page twice, and reads the whole timetable twice.
   tab = open_run(twelve_stars())
   timetable = tab.texts(css(".tour tbody tr"))
   type_offset(tab, "5", "5")
@@ -51,7 +51,6 @@ test "the chosen star is next and pinned, in one step that's saved" {
 }
 
 test "it goes on from the last star measured, and measured stars have no Go next" {
-  set_time_limit(120s)
   six = measured_with(List.filled(6, none))
   tab = open_panel("Stars", six)
   go_next(tab, "Acrux")
@@ -70,7 +69,6 @@ test "it goes on from the last star measured, and measured stars have no Go next
 }
 
 test "it goes ahead of other pins, which stay" {
-  set_time_limit(120s)
   tab = open_panel("Stars", twelve_stars())
   tab.click("Pin Pollux")
   for star in ["Rigel", "Canopus"] { go_next(tab, star) }
@@ -81,7 +79,6 @@ test "it goes ahead of other pins, which stay" {
 }
 
 test "it brings back a star that was skipped" {
-  set_time_limit(120s)
   tab = open_panel("Stars", twelve_stars())
   tab.click("Skip")
   expect tab.is_visible("Unskip Suhail")
@@ -91,7 +88,6 @@ test "it brings back a star that was skipped" {
 }
 
 test "it brings back a star that was set aside, and leaves that visit as it was" {
-  set_time_limit(120s)
   tab = open_panel("Results", measured_with([arcseconds(24, -30), none]))
   tab.click("Set aside: Suhail, number 1")
   go_next(tab, "Suhail")
@@ -102,7 +98,6 @@ test "it brings back a star that was set aside, and leaves that visit as it was"
 }
 
 test "in a run that has fallen behind, it starts from the real time, and one Undo takes that back" {
-  set_time_limit(120s)
   tab = open_run_at("03:05:00", measured_with([none, none]))
   go_next(tab, "Regulus")
   expect card_says(tab, "Regulus", "03:05:54", cable: "23.9°")
@@ -113,7 +108,6 @@ test "in a run that has fallen behind, it starts from the real time, and one Und
 }
 
 test "it's refused when the record is full, and takes the last place from a pin" {
-  set_time_limit(120s)
   tab = open_run(measured_with([none, none]))
   set(tab, "At most", "2")
   go_next(tab, "Regulus")
@@ -129,7 +123,6 @@ test "it's refused when the record is full, and takes the last place from a pin"
 }
 
 test "it's refused when the visit would end after the run, and leaves nothing to undo" {
-  set_time_limit(120s)
   tab = open_run(twelve_stars())
   set(tab, "Length", "2")
   tab.reload()
@@ -143,7 +136,6 @@ test "it's refused when the visit would end after the run, and leaves nothing to
 }
 
 test "it doesn't send the telescope into cloud, or past the cable's limit" {
-  set_time_limit(120s)
   var run = twelve_stars(), setup = example_setup()
   setup.mount.min_turn = -150 * degree
   run.apply(:paint(cloud_over(run.tour().visits[3], radius: 5.0), rehearsal))
@@ -159,7 +151,6 @@ test "it doesn't send the telescope into cloud, or past the cable's limit" {
 }
 
 test "it leaves the fit as it was, and keeps what's typed if the star was next already" {
-  set_time_limit(120s)
   tab = open_panel("Results", measured_with(good_offsets()[..10]))
   fitted = (fit_summary(tab), terms(tab), record_rows(tab))
   type_offset(tab, "45", "7")
@@ -172,7 +163,6 @@ test "it leaves the fit as it was, and keeps what's typed if the star was next a
 }
 
 test "a press is refused if another tab has since measured the star, or taken it off the list" {
-  set_time_limit(120s)
   tab = open_panel("Stars", twelve_stars())
   var newer = twelve_stars()
   is_measured = each(true, false)
@@ -191,7 +181,6 @@ test "a press is refused if another tab has since measured the star, or taken it
 
 // Sorted by stop, the chosen star's row moves to the top.
 test "it works from the keyboard and keeps the focus, and a double click chooses one star" {
-  set_time_limit(120s)
   tab = open_panel("Stars", twelve_stars())
   tab.resize(1280, 1200)
   tab.click("Stop")
@@ -205,7 +194,6 @@ test "it works from the keyboard and keeps the focus, and a double click chooses
 }
 
 test "the widest rows fit a phone, and the help mentions the button" {
-  set_time_limit(120s)
   var run = measured_with([none])
   run.apply(:skip("Miaplacidus", rehearsal))
   tab = open_panel("Stars", run)

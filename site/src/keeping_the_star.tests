@@ -19,7 +19,6 @@ fn dab_cloud(tab: BrowserTab, place: Direction) {
 }
 
 test "cloud and a pin elsewhere leave the star that's being measured, and what's typed for it" {
-  set_time_limit(120s)
   var run = Run(example_setup(), invented.stars())
   for visit in run.tour().visits[..5] { run.apply(:measure(visit, none, rehearsal)) }
   tab = open_run_at("03:07:00", run)
@@ -48,7 +47,6 @@ fn measuring_procyon() -> BrowserTab {
 }
 
 test "Wait 1 min keeps the star that's being measured, and what's typed for it" {
-  set_time_limit(120s)
   tab = measuring_procyon()
   tab.click("Wait 1 min")
   expect card_says(tab, "Procyon", "03:04:49", cable: "-31.8°") and typed(tab) == "5|5"
@@ -56,14 +54,12 @@ test "Wait 1 min keeps the star that's being measured, and what's typed for it" 
 }
 
 test "cloud on the star that's being measured takes it off the card" {
-  set_time_limit(120s)
   tab = measuring_procyon()
   dab_cloud(tab, Direction { azimuth: 328_600, altitude: 49_900 })
   expect card_says(tab, "Canopus", "03:04:02") and typed(tab) == "|"
 }
 
 test "a pin doesn't take the last place from the star that's being measured, and is named" {
-  set_time_limit(120s)
   var run = measured_with([none, none])
   run.apply(:set_up(Setup { ..run.setup, max_stars: 3 }, run.setup))
   tab = open_run_at("03:04:20", run)
@@ -74,7 +70,6 @@ test "a pin doesn't take the last place from the star that's being measured, and
 }
 
 test "Unskip leaves the next star, but a repeat goes with its pin" {
-  set_time_limit(120s)
   var run = measured_with([none, none])
   run.apply(:skip("Canopus", rehearsal))
   run.apply(:amend(0, :set_aside, run.measured))

@@ -24,7 +24,6 @@ fn open_at(clock: Str, list: Str, parked_at: Int = -120) -> BrowserTab {
 }
 
 test "a late Measured doesn't go on to a star that has set, and one Undo takes it back" {
-  set_time_limit(120s)
   tab = open_at("02:59:00", sirius_and_zaurak)
   planned = saved_run(tab)
   visits = planned.tour().visits
@@ -44,7 +43,7 @@ fn press(tab: BrowserTab, control: Str) {
 
 // Sirius is planned until 03:01:19, and the run until 04:00:00.
 test "Measured and Skip plan on from the real time, just when it's in the run and past the plan's" {
-  set_time_limit(120s)
+  set_time_limit(120s)  // It presses three controls at each of eight times, and undoes each.
   tab = open_at("01:59:00", sirius_and_zaurak)
   planned = saved_run(tab)
   cases: List<(Text, Text, Text)> = [
@@ -77,7 +76,6 @@ test "Measured and Skip plan on from the real time, just when it's in the run an
 }
 
 test "a few minutes late, the next star is given time for its slew" {
-  set_time_limit(120s)
   tab = open_at("03:05:00", sirius_and_zaurak)
   tab.press("m")
   expect tab.has_text(css(".next h2"), "Zaurak") and tab.has_text(css(".where"), "03:05:44 UTC")
@@ -94,7 +92,6 @@ fn not_yet(star: Str, arrival: Str) -> Text { "{star} isn't in reach yet. Wait u
 
 // Following Kraz from -264° passes -270° at about 03:53:25.
 test "the card gives no winding that would now pass the cable limit" {
-  set_time_limit(120s)
   tab = open_at("03:50:00", "Kraz, 188.597, -23.397", parked_at: -260)
   expect warnings(tab) == [] and tab.is_visible("Wind the cable to -264.0°.")
   wait_until("03:55:00")
@@ -113,7 +110,6 @@ test "the card gives no winding that would now pass the cable limit" {
 
 // It clears the eastern obstruction at about 03:32:30.
 test "the card says to wait for a star that's still hidden" {
-  set_time_limit(120s)
   tab = open_at("03:10:00", "Vindemiatrix, 195.544, 10.959")
   expect warnings(tab) == [not_yet("Vindemiatrix", "03:33:00")]
   tab.click("Catch up")
@@ -125,7 +121,6 @@ test "the card says to wait for a star that's still hidden" {
 const run_is_over = "This run is over, and its positions are out of date."
 
 test "a run that's reopened after its end says so, and can still be rehearsed" {
-  set_time_limit(120s)
   tab = open_at("05:00:00", sirius_and_zaurak)
   tab.reload()
   expect tab.has_text(css(".next h2"), "Sirius") and warnings(tab) == [run_is_over]
@@ -172,7 +167,7 @@ fn followed(run: Run, visit: Visit) -> List<Int> {
 }
 
 test "however a star comes into reach or leaves it, the card changes in that second" {
-  set_time_limit(120s)
+  set_time_limit(120s)  // The page's clock ticks through three hours, a second at a time.
   run = run_for(Fate.all[each(0..Fate.all.size)])
   (tour, start) = (run.tour(), run.setup.night.start)
   visit = tour.visits[0]

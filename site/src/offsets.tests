@@ -9,7 +9,6 @@ with test_tabs
 fn offsets(tab: BrowserTab) -> List<Offset?> { saved_run(tab).measured.map(visit => visit.offset) }
 
 test "Measured refuses one blank or a bad number, and keeps what was typed" {
-  set_time_limit(120s)
   run = twelve_stars()
   tab = open_run(run)
   for (across, up, reason) in [
@@ -27,7 +26,6 @@ test "Measured refuses one blank or a bad number, and keeps what was typed" {
 }
 
 test "Enter records one star with its offset, and what's typed for a skipped star is dropped" {
-  set_time_limit(120s)
   tab = open_run(twelve_stars())
   type_offset(tab, "24", "-30")
   tab.press_in(each("Across", "Up"), "enter")
@@ -44,7 +42,6 @@ test "Enter records one star with its offset, and what's typed for a skipped sta
 }
 
 test "a click and the M key record the offset too" {
-  set_time_limit(120s)
   tab = open_run(twelve_stars())
   type_offset(tab, "1", "2")
   tab.click("Measured")
@@ -55,7 +52,6 @@ test "a click and the M key record the offset too" {
 }
 
 test "the shortcuts leave a field its keys" {
-  set_time_limit(120s)
   tab = open_run(twelve_stars())
   tab.click("Measured")
   for stroke in ["m", "ctrl+z"] {
@@ -65,7 +61,6 @@ test "the shortcuts leave a field its keys" {
 }
 
 test "what's typed outlasts Catch up, and any other change that keeps the star" {
-  set_time_limit(120s)
   tab = open_run_at("03:00:10.500", twelve_stars())
   type_offset(tab, "24", "-30")
   tab.click("Catch up")
@@ -78,7 +73,6 @@ test "what's typed outlasts Catch up, and any other change that keeps the star" 
 }
 
 test "the fields empty when Undo or another tab changes the star" {
-  set_time_limit(120s)
   (tab, other) = (open_run(twelve_stars()), open_run(twelve_stars()))
   type_offset(tab, "1", "2")
   other.click("Measured")
@@ -105,7 +99,6 @@ const earlier_save = `{"setup":{"night":{"latitude":-30.24,"longitude":-70.74,`
   + `"pose":{"turn":173016,"altitude":76578}}}]}`
 
 test "a run that was saved before there were offsets opens, and goes on" {
-  set_time_limit(120s)
   tab = open_tab("/")
   tab.store(:unsent, "run", earlier_save)
   tab.reload()

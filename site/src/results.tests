@@ -12,7 +12,7 @@ import ./rules/twelve_stars {
 with test_tabs
 
 test "the fit comes with the tenth offset, and is the same after a reload" {
-  set_time_limit(180s)
+  set_time_limit(180s)  // It types twelve offsets, and reads everything back twice.
   tab = open_panel("Results", twelve_stars())
   var summaries: List<Text> = [fit_summary(tab)]
   for star in KnownStar.all {
@@ -39,7 +39,6 @@ test "the fit comes with the tenth offset, and is the same after a reload" {
 }
 
 test "the same offset everywhere is just CA and IE, and clearing one of ten takes the fit away" {
-  set_time_limit(120s)
   tab = open_panel("Results", measured_with(List.filled(10, arcseconds(10, -20)) + [none, none]))
   expect fit_summary(tab) == "Root mean square of 10 visits: before 22.4\u{2033}, after 0.0\u{2033}"
   expect terms(tab) == [
@@ -56,7 +55,6 @@ test "the same offset everywhere is just CA and IE, and clearing one of ten take
 }
 
 test "at the pole, stars of one declination can't settle the terms" {
-  set_time_limit(120s)
   var setup = example_setup()
   setup.night.latitude = -90.0
   var run = Run(setup, List.filled_by(10, i => Star { name: "S{i}", ra: F64(36 * i), dec: -50.0 }))
@@ -71,7 +69,6 @@ test "at the pole, stars of one declination can't settle the terms" {
 }
 
 test "a slipped sign is suspect whichever tab is open, until it's corrected" {
-  set_time_limit(120s)
   notice =
     "Procyon, number 3, is suspect. Its residual is 36.7\u{2033}, against a median of 5.2\u{2033}."
   slipped = measured_with(slipped_offsets())
@@ -95,7 +92,6 @@ test "a slipped sign is suspect whichever tab is open, until it's corrected" {
 }
 
 test "the suspect has its own number, when an earlier visit has no offset" {
-  set_time_limit(120s)
   var offsets = slipped_offsets()
   offsets[0] = none
   tab = open_panel("Results", measured_with(offsets))

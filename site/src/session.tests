@@ -33,7 +33,6 @@ fn measure_unheard(tab: BrowserTab) {
 }
 
 test "a stroke keeps the cloud that another tab has painted meanwhile" {
-  set_time_limit(120s)
   tab = open_real_sky()
   tab.click("Cloud")
   tab.point_at(css("#chart"), 41.0, 41.0)
@@ -70,7 +69,6 @@ table Entry    | panel: Str      | control: Str                    | stroke: Str
 }
 
 test "no control changes a setup until this tab has shown it" {
-  set_time_limit(120s)
   entry = Entry.all[each(0..Entry.all.size)]
   var older = plain_setup()
   older.obstructions = [Obstruction { from: 0, to: 10 * degree, height: 30 * degree }]
@@ -88,7 +86,6 @@ test "no control changes a setup until this tab has shown it" {
 }
 
 test "Measured doesn't record a visit that another tab has moved" {
-  set_time_limit(120s)
   tab = open_real_sky()
   var later = plain_setup()
   later.night.start += 10m
@@ -122,7 +119,6 @@ test "undoing a change keeps an unheard measurement that came before it" {
 }
 
 test "one Undo too many after painting cloud says which measurement it took back" {
-  set_time_limit(120s)
   tab = open_real_sky()
   tab.click("Measured")
   tab.click("Cloud")
@@ -135,7 +131,7 @@ test "one Undo too many after painting cloud says which measurement it took back
 }
 
 test "Undo and Redo give a message just when they take something from the record" {
-  set_time_limit(120s)
+  set_time_limit(120s)  // It takes some twenty steps, and waits out each message.
   (tab, uses_keys) = (open_real_sky(), each(false, true))
   for button in [
     "Measured", "Skip", "Measured", "Wait 1 min", "New run", "Start over", "Measured",
@@ -163,7 +159,7 @@ test "Undo and Redo give a message just when they take something from the record
 }
 
 test "Undo goes back fifty steps" {
-  set_time_limit(120s)
+  set_time_limit(120s)  // It takes over a hundred steps.
   tab = open_run(twelve_stars())
   tab.click("Site and time")
   for _ in 0..51 { tab.press_in("At most", "up") }
@@ -192,7 +188,6 @@ test "a run that an earlier version saved is carried on" {
 }
 
 test "if an earlier version's run can't be read, the page says so until another is saved" {
-  set_time_limit(120s)
   tab = open_blank_tab()
   tab.store(:local, "run", "damaged")
   tab.visit("/")
@@ -221,7 +216,6 @@ test "while saves fail, the page says so and keeps the record, which the next sa
 }
 
 test "the browser asks before the page is left, just while a change isn't saved" {
-  set_time_limit(120s)
   tab = open_real_sky()
   tab.set_storage_full(true)
   tab.click("Measured")
@@ -245,7 +239,6 @@ test "a saved record that's out of order is reported, and set aside by the next 
 }
 
 test "a tab whose save failed doesn't erase what another has measured since" {
-  set_time_limit(120s)
   first = open_real_sky()
   first.set_storage_full(true)
   first.click("Skip")
@@ -339,7 +332,7 @@ fn take_step(tab: BrowserTab, edit model: Model, step: Step) {
 }
 
 test "through Undo, Redo, reloads and failed saves, the page agrees with a list of versions" {
-  set_time_limit(300s)
+  set_time_limit(300s)  // It takes over thirty steps, and some of them reload the page.
   var rng = random.new(each(0..12))
   tab = open_real_sky()
   var model = Model { versions: [saved_run(tab)], stored: saved_run(tab) }

@@ -13,7 +13,6 @@ fn sampled_patches(tab: BrowserTab) -> Int {
 }
 
 test "a visit that's set aside keeps its place, but leaves the fit and the sampled sky" {
-  set_time_limit(120s)
   slipped = measured_with(slipped_offsets())
   tab = open_panel("Results", slipped)
   expect figures(tab)[1] == "36%" and sampled_patches(tab) == 12
@@ -32,7 +31,7 @@ test "a visit that's set aside keeps its place, but leaves the fit and the sampl
 }
 
 test "a star that's measured again is added at the end, and its first visit can't count too" {
-  set_time_limit(120s)
+  set_time_limit(120s)  // It takes over a dozen steps on a full record.
   tab = open_panel("Results", measured_with(slipped_offsets()))
   tab.click("Measure again: Procyon, number 3")
   expect card_title(tab) == "Procyon Next, 13 of 13" and tab.has_text(css(".where"), "03:21:43 UTC")
@@ -67,7 +66,6 @@ test "a suspect repeat goes by its own number, and not by its star's first" {
 }
 
 test "a repeat that has no room, or is behind cloud, is named as a pin that's left out" {
-  set_time_limit(120s)
   var run = measured_with(slipped_offsets())
   is_cloudy = each(false, true)
   run.apply(
@@ -85,7 +83,6 @@ test "a repeat that has no room, or is behind cloud, is named as a pin that's le
 }
 
 test "Measure again and Count again keep the next star next" {
-  set_time_limit(120s)
   tab = open_panel("Results", measured_with([none, none]))
   for (button, stops_at_sirius) in [("Measure again", 2), ("Count again", 1)] {
     type_offset(tab, "24", "-6")
@@ -97,7 +94,6 @@ test "Measure again and Count again keep the next star next" {
 }
 
 test "the star list can pin a star that's set aside, and gives the stop that counts" {
-  set_time_limit(120s)
   tab = open_panel("Results", measured_with(slipped_offsets()))
   row = css(".star-list tbody tr:has([aria-label='Pin Procyon'])")
   tab.click("Set aside: Procyon, number 3")
@@ -110,7 +106,6 @@ test "the star list can pin a star that's set aside, and gives the stop that cou
 }
 
 test "Measure again says so when its star has left the list" {
-  set_time_limit(120s)
   var run = measured_with([none])
   run.apply(:use_stars(run.stars[1..]))
   tab = open_panel("Results", run)
@@ -120,7 +115,6 @@ test "Measure again says so when its star has left the list" {
 }
 
 test "the record's widest rows fit a phone" {
-  set_time_limit(120s)
   var offsets = slipped_offsets()
   offsets[11] = arcseconds(-3600, -3600)
   tab = open_panel("Results", measured_with(offsets))
@@ -130,7 +124,6 @@ test "the record's widest rows fit a phone" {
 }
 
 test "a press doesn't land on the visit that another tab has given the same number" {
-  set_time_limit(120s)
   tab = open_panel("Results", measured_with([none, none]))
   var newer = measured_with([none])
   newer.apply(:skip("Sirius", rehearsal))

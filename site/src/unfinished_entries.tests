@@ -16,7 +16,6 @@ fn begin_entry(tab: BrowserTab, panel: Str, field: Str, text: Str) {
 }
 
 test "Measured records the star that was shown, and then a typed cable limit is in force" {
-  set_time_limit(120s)
   tab = open_run(measured_with([none, none]))
   begin_entry(tab, "Telescope", "Cable from", "-150")
   tab.click("Measured")
@@ -30,7 +29,6 @@ test "Measured records the star that was shown, and then a typed cable limit is 
 }
 
 test "a typed limit that the star just measured is beyond is refused" {
-  set_time_limit(120s)
   tab = open_run(twelve_stars())
   begin_entry(tab, "Telescope", "Cable from", "-150")
   tab.click("Measured")
@@ -41,7 +39,6 @@ test "a typed limit that the star just measured is beyond is refused" {
 }
 
 test "Catch up doesn't send the telescope under a typed altitude limit" {
-  set_time_limit(120s)
   tab = open_run_at("03:05:00", measured_with([none, none]))
   begin_entry(tab, "Telescope", "Lowest altitude", "55")
   tab.click("Catch up")
@@ -65,7 +62,7 @@ fn outcome(tab: BrowserTab, field: Str) -> (Run, Text, List<Text>) {
 
 // With one star, Measured and Skip also take the card's buttons away.
 test "whatever is typed, a click on the card does as that click and then Enter would" {
-  set_time_limit(300s)
+  set_time_limit(300s)  // It makes six entries in each of two browsers.
   (button, stars) = each(
     ("Measured", 12),
     ("Measured", 1),
@@ -96,7 +93,6 @@ test "whatever is typed, a click on the card does as that click and then Enter w
 }
 
 test "a latitude that the first measurement locks out is refused, and its field goes back" {
-  set_time_limit(120s)
   tab = open_run(twelve_stars())
   begin_entry(tab, "Site and time", "Latitude", "-25")
   tab.click("Measured")
@@ -106,7 +102,6 @@ test "a latitude that the first measurement locks out is refused, and its field 
 
 // A date or a time is entered as soon as it's whole. The browser words the reason.
 test "a date or a time that's half erased is refused, and its field goes back" {
-  set_time_limit(120s)
   (field, in_force) = each(("Date", "2027-03-02"), ("Time", "03:00"))
   tab = open_panel("Site and time", twelve_stars())
   for button in ["Wait 1 min", "Measured"] {
@@ -121,7 +116,6 @@ test "a date or a time that's half erased is refused, and its field goes back" {
 }
 
 test "a click that misses the buttons, or that's refused, still enters what's typed" {
-  set_time_limit(120s)
   tab = open_run(twelve_stars())
   tab.type("Across", "5")
   for (target, limit) in [(css(".next h2"), 260), (css(".next .row"), 250), ("Measured", 240)] {

@@ -109,7 +109,7 @@ fn marks_on_chart(tab: BrowserTab) -> (Text?, Int, List<Text>) {
 
 // Each walk ends on a star: Sirius, and then Achernar.
 test "each tool does the same by the keys as by a click" {
-  set_time_limit(120s)
+  set_time_limit(120s)  // It takes some forty steps in Chromium.
   (x, y) = each((-18, -12), (30, 38))
   tab = open_real_sky()
   for tool in Tool.all {

@@ -58,7 +58,6 @@ test "a cable that stops at east and west blocks the south, and its bead starts 
 
 // Procyon is in the northwest, where less azimuth is down and to the right.
 test "a residual is drawn from its stop, to the scale that's shown" {
-  set_time_limit(120s)
   tab = open_run(measured_with(slipped_offsets()))
   expect tab.count(css("path.residual")) == 12
     and tab.texts(css(".scale")) == ["Residual 50\u{2033}"]

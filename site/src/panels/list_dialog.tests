@@ -12,7 +12,6 @@ fn use_list(tab: BrowserTab, list: Str) {
 }
 
 test "a list that's renumbered keeps its names, and so which star was measured" {
-  set_time_limit(120s)
   (suhail, sirius) = ("Suhail,136.999,-43.433", "Sirius,101.287,-16.716")
   tab = open_panel("Stars", twelve_stars())
   use_list(tab, "id,name,ra,dec\n1,{suhail}\n2,{sirius}\n3,Rigel,78.634,-8.202")
@@ -25,7 +24,6 @@ test "a list that's renumbered keeps its names, and so which star was measured" 
 }
 
 test "a catalog number is the name if there's no other, wherever it stands" {
-  set_time_limit(120s)
   tab = open_panel("Stars", twelve_stars())
   use_list(
     tab,
@@ -35,7 +33,6 @@ test "a catalog number is the name if there's no other, wherever it stands" {
 }
 
 test "a list with no column of names is refused" {
-  set_time_limit(120s)
   tab = open_panel("Stars", twelve_stars())
   use_list(tab, "ra,dec,mag\n101.287,-16.716,-1.5")
   expect saved_run(tab) == twelve_stars()
@@ -44,14 +41,12 @@ test "a list with no column of names is refused" {
 }
 
 test "a header can give both coordinates in degrees" {
-  set_time_limit(120s)
   tab = open_panel("Stars", twelve_stars())
   use_list(tab, "name,ra_deg,DEC_DEG\nSirius,101.287,-16.716")
   expect card_says(tab, "Sirius", "03:00:29", cable: "-72.9°")
 }
 
 test "a file's lines can end in a carriage return alone" {
-  set_time_limit(120s)
   tab = open_panel("Stars", twelve_stars())
   tab.click("Change list")
   tab.add_file("stars.csv", "text/csv", "name,ra,dec\rSirius,101.287,-16.716\r".bytes)

@@ -32,7 +32,6 @@ fn click_times(tab: BrowserTab, button: Str, times: Int) {
 }
 
 test "a triple click measures only the first star, and then skips only the second" {
-  set_time_limit(120s)
   tab = open_tab("/")
   planned = example.tonight(Clock.now()).tour().visits
   click_times(tab, "Measured", 3)
@@ -42,7 +41,6 @@ test "a triple click measures only the first star, and then skips only the secon
 }
 
 test "Measured and Skip act on one star, whether by a key or by any number of clicks" {
-  set_time_limit(120s)
   (tab, button) = (open_real_sky(), each("Measured", "Skip"))
   tab.press_in(button, "enter")
   pressed_once = saved_run(tab)
@@ -55,7 +53,6 @@ test "Measured and Skip act on one star, whether by a key or by any number of cl
 }
 
 test "a star that sets while they wait is dropped" {
-  set_time_limit(120s)
   tab = open_real_sky()
   tab.click("Wait 1 min")
   expect tab.has_text(css(".where"), "03:01:33 UTC") and tab.count(css("[data-star=Diphda]")) == 1
@@ -86,7 +83,6 @@ test "Undo takes back only the last measurement, and Redo restores it" {
 }
 
 test "two tabs add to one record, and neither can undo the other's work" {
-  set_time_limit(120s)
   first = open_real_sky()
   second = open_tab("/")
   first.click("Measured")
@@ -121,7 +117,6 @@ test "the card says when the next star has to be reached the long way around" {
 }
 
 test "someone who goes by the card alone faces each star, and stays within the cable" {
-  set_time_limit(120s)
   turn = each(-260, -100, 260)
   var setup = plain_setup()
   setup.park = pose(turn, 80)

@@ -14,7 +14,6 @@ fn paste_over(tab: BrowserTab, field: Str, text: Str) {
 }
 
 test "a parked position that's pasted with a typographic minus keeps its sign" {
-  set_time_limit(120s)
   tab = open_panel("Telescope", twelve_stars())
   paste_over(tab, "Parked at", "\u{2212}200")
   expect saved_run(tab).setup.park.turn == -200 * degree and tab.value("Parked at") == "-200"
@@ -22,7 +21,6 @@ test "a parked position that's pasted with a typographic minus keeps its sign" {
 }
 
 test "a southern latitude is never taken for a northern one" {
-  set_time_limit(120s)
   tab = open_panel("Site and time", twelve_stars())
   fill_in(tab, "Latitude", "-20")
   paste_over(tab, "Latitude", "\u{2212}30.24")
@@ -38,7 +36,6 @@ test "a southern latitude is never taken for a northern one" {
 }
 
 test "an obstruction's height is refused with either minus" {
-  set_time_limit(120s)
   tab = open_panel("Horizon", twelve_stars())
   paste_over(tab, "Up to altitude, obstruction 1", each("-5", "\u{2212}5"))
   expect tab.is_visible("“Up to altitude” has to be from 0 to 90.")
@@ -73,7 +70,7 @@ const misspellings: List<Text> = [
 ]
 
 test "every number of the setup is taken at its value, or refused with a reason" {
-  set_time_limit(300s)
+  set_time_limit(300s)  // It makes four entries in every field of a panel.
   panel = each("Site and time", "Telescope", "Horizon")
   tab = open_panel(panel, Run(example_setup(), twelve_stars().stars[..1]))
   var tries = 0
@@ -100,7 +97,6 @@ test "every number of the setup is taken at its value, or refused with a reason"
 }
 
 test "the arrow keys step a number by one, from whatever has been typed" {
-  set_time_limit(120s)
   tab = open_panel("Site and time", twelve_stars())
   tab.press_in("Latitude", "up")
   expect saved_run(tab).setup.night.latitude == -29.24 and tab.value("Latitude") == "-29.24"

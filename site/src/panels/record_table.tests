@@ -8,7 +8,6 @@ import ../rules/twelve_stars { arcseconds, good_offsets, measured_with, twelve_s
 with test_tabs
 
 test "an offset is entered, corrected or cleared as one step, which changes nothing else" {
-  set_time_limit(120s)
   (suhail, sirius) = (arcseconds(24, -30), arcseconds(16, -18))
   tab = open_panel("Results", measured_with([suhail, none]))
   expect record_rows(tab) == ["1 Suhail 24.0 -30.0", "2 Sirius"]
@@ -36,7 +35,6 @@ test "an offset is entered, corrected or cleared as one step, which changes noth
 }
 
 test "a bad entry is refused, and stays to be mended" {
-  set_time_limit(120s)
   run = measured_with(good_offsets()[..1])
   tab = open_panel("Results", run)
   correct(tab, "Suhail, number 1", "24", "")
@@ -47,7 +45,6 @@ test "a bad entry is refused, and stays to be mended" {
 const out_of_date = "The record was changed in another tab. Check it, and try again."
 
 test "an entry doesn't land on a visit of another tab's new run, even one to the same star" {
-  set_time_limit(120s)
   tab = open_panel("Results", measured_with([none, none]))
   tab.click("Edit the offset of Suhail, number 1")
   tab.type(css("#edited-across"), "1")

@@ -49,7 +49,6 @@ test "a list with a mistake changes nothing, and a good one keeps what's been me
 }
 
 test "a list in decimal hours is taken once it says so, and the CSV has it in degrees" {
-  set_time_limit(120s)
   list = "Sirius, 6.7525, -16.716\nCanopus, 6.3992, -52.696\nRegulus, 10.1395, 11.967"
   tab = open_panel("Stars", real_sky())
   tab.click("Change list")
@@ -84,7 +83,6 @@ test "a pin that there's no room for is explained" {
 }
 
 test "a list that's half typed is still there, however its dialog was left" {
-  set_time_limit(120s)
   tab = open_panel("Stars", real_sky())
   tab.click("Change list")
   tab.type("One star to a line", "Procyon, 07:39")

@@ -59,7 +59,6 @@ test "a star that's only briefly in view is visited" {
 }
 
 test "a tour doesn't end while some star could still be caught for a whole minute" {
-  set_time_limit(120s)
   var rng = random.new(each(0..40)), setup = plain_setup(), clouds = Clouds {}
   setup.night.latitude = 140.0 * rng.float() - 70.0
   for row in -45..=45 {
@@ -103,7 +102,7 @@ test "any telescope gets a safe tour with every reserved pin" (
   x: i8,
   first: u8,
 ) {
-  set_time_limit(120s)
+  set_time_limit(120s)  // This lifts the limit on steps, so no drawn mount is cut short.
   var setup = Setup { ..plain_setup(), minutes: 20, dwell_seconds: dwell, max_stars: 8 }
   setup.night.latitude = latitude
   ordered = Mount {

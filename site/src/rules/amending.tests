@@ -60,7 +60,6 @@ test "counting the next star again leaves no idle time where its repeat was" {
 }
 
 test "the planner goes back to sky that's set aside, with only the room that's left" {
-  set_time_limit(120s)
   var run =
     Run(Setup { ..plain_setup(), max_stars: 40, sample_radius: 20 * degree }, invented.stars())
   for visit in run.tour().visits[..12] { run.apply(:measure(visit, none, rehearsal)) }
@@ -71,7 +70,6 @@ test "the planner goes back to sky that's set aside, with only the room that's l
 }
 
 test "through drawn amendments, the record agrees with a plain list, and the next visit stands" {
-  set_time_limit(120s)
   var rng = random.new(each(0..20)), setup = plain_setup()
   limit = [120, 180, 270][rng.below(3)] * degree
   (setup.mount.min_turn, setup.mount.max_turn, setup.max_stars) = (-limit, limit, 4 + rng.below(12))

@@ -66,7 +66,6 @@ test "afterward the star has an ordinary pin, which a new list is free to move" 
 }
 
 test "in drawn runs, Go next puts its star first or changes nothing, and leaves the record alone" {
-  set_time_limit(120s)
   var rng = random.new(each(0..20)), setup = plain_setup(), clouds = Clouds {}
   limit = [120, 180, 270][rng.below(3)] * degree
   (setup.mount.min_turn, setup.mount.max_turn, setup.max_stars) = (-limit, limit, 4 + rng.below(16))

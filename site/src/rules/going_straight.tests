@@ -105,7 +105,6 @@ fn expected_visit(conditions: Conditions, from: Fix, star: Star) -> Visit? {
 }
 
 test "for drawn mounts and stars, the visit is the first that a plain search finds" {
-  set_time_limit(120s)
   var rng = random.new(1), shorter = 0, longer = 0, refused = 0
   for _ in 0..1500 {
     limit = [120, 180, 200, 270][rng.below(4)]

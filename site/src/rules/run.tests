@@ -104,7 +104,7 @@ fn change_for(run: Run, step: Step) -> Change? {
 test "whatever happens, all that's proposed is safe, and the record stays in order of time" (
   steps: List<Step>,
 ) {
-  set_time_limit(120s)
+  set_time_limit(120s)  // This lifts the limit on steps, so no drawn run is cut short.
   var run = Run(Setup { ..plain_setup(), minutes: 12 }, invented.stars()[..256])
   for step in steps[..min(steps.size, 10)] {
     run.apply(change_for(run, step) else continue) catch refusal {
@@ -123,7 +123,6 @@ test "whatever happens, all that's proposed is safe, and the record stays in ord
 }
 
 test "a run that's three seconds late at every star keeps each next star, and covers the sky" {
-  set_time_limit(120s)
   var run = run_with_measured(0)
   while run.tour().visits is [first, second, ..] {
     run.apply(:measure(first, none, real_time(run.setup, first.departure.second + 3)))
@@ -149,7 +148,6 @@ fn going_straight_to(tour: Tour, star: Star, near: Int) -> Int? {
 }
 
 test "however a live run catches up or waits, its next star stays next if it can, and keeps its winding" {
-  set_time_limit(120s)
   waits = each(false, true)
   var rng = random.new(each(0..60)), setup = plain_setup(), clouds = Clouds {}
   setup.night.latitude = 140.0 * rng.float() - 70.0
@@ -202,7 +200,6 @@ fn kept_and_fresh(before: Run, change: Change) -> (Visit?, Visit?) {
 }
 
 test "cloud, pins and a wait keep the next star in a live run, and plan afresh outside one" {
-  set_time_limit(120s)
   var run = Run(Setup { ..plain_setup(), minutes: 20 }, invented.stars()[..100])
   run.apply(:paint(cloud_over(run.tour().visits[5]), rehearsal))
   run.apply(:measure(run.tour().visits[0], none, rehearsal))
