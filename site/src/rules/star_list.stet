@@ -1,124 +1,154 @@
 // Reads a star list that someone has pasted or opened.
 import csv
 import ./sky { Latitude, RightAscension, Star }
+import ./typed_number { with_plain_minus }
 
 // This has room for the whole Bright Star Catalogue, and still fits in a browser's storage.
 pub const max_stars = 10_000
 
 pub data BadList { reason: Text }
 
-// The unit that a header gives its right ascensions.
-table Unit | hint: Str {
-  unstated | "such as 06:45:09 or 101.287"
-  hours    | "which under ra_hours is from 0 to 24, such as 6.7525"
-  degrees  | "which under ra_deg is a plain number, such as 101.287"
+type Quantity = ra | dec | magnitude
+
+// What a column holds, and how that may be spelled. `wanted` ends a refusal.
+table Format | quantity: Quantity | has_unit: Bool | wanted: Str {
+  ra         | :ra                | false          | "a right ascension, such as 06:45:09 or 101.287"
+  ra_hours   | :ra                | true           | "a right ascension, which under ra_hours is from 0 to 24, such as 6.7525"
+  ra_deg     | :ra                | true           | "a right ascension, which under ra_deg is a plain number, such as 101.287"
+  dec        | :dec               | false          | "a declination, such as -16:42:58 or -16.716"
+  dec_deg    | :dec               | true           | "a declination, which under dec_deg is a plain number, such as -16.716"
+  magnitude  | :magnitude         | false          | "a magnitude"
 }
 
-// Where each value is in a row.
+// These are all the titles that a header is read by, in lower case. Those for names are best first.
+const name_titles: List<Text> = ["name", "star", "id"]
+
+table format_of(title: Str) -> Format? {
+  "ra" or "raj2000" or "right ascension" => :ra
+  "ra_hours"                             => :ra_hours
+  "ra_deg"                               => :ra_deg
+  "dec" or "dej2000" or "declination"    => :dec
+  "dec_deg"                              => :dec_deg
+  "mag" or "vmag" or "magnitude"         => :magnitude
+  else                                   => none
+}
+
+type Column { at: Int, format: Format }
+
+// Where each value is in a row. The defaults are for a list with no header.
 type Columns {
   count: Int = 4,
   name: Int = 0,
-  ra: Int = 1,
-  ra_unit: Unit = :unstated,
-  dec: Int = 2,
-  is_dec_plain: Bool = false,
-  magnitude: Int? = 3,
+  ra: Column = Column { at: 1, format: :ra },
+  dec: Column = Column { at: 2, format: :dec },
+  magnitude: Column? = Column { at: 3, format: :magnitude },
+}
+
+// What the rows so far have given.
+type Reading {
+  columns: Columns = Columns {},
+  stars: List<Star> = [],
+  names: Set<Text> = Set(),
+  has_only_small_plain_ras: Bool = true,
 }
 
 // Each row is a name, a right ascension, a declination and perhaps a magnitude. A header may put
-// them in another order. One bad row refuses the whole list, so that no star goes missing unseen.
+// them in another order. One bad row refuses the whole list.
 pub fn read(text: Str) -> List<Star> fails BadList {
-  var stars = List<Star>(), names = Set<Text>(), columns = Columns {}, may_be_hours = true
-  tidied = text.replace("\u{feff}", "").replace("\r\n", "\n").replace("\r", "\n")
-  for index, line in tidied.lines() {
-    if line.is_blank() or line.trim().starts_with("#") { continue }
-    {
-      cells = split_cells(line)
-      if stars.is_empty() and read_header(cells, columns) is some(named) {
-        columns = named
-        continue
-      }
-
-      star = read_star(cells, columns)
-      if not names.add(star.name) { refuse("“{star.name}” is listed twice.") }
-      if cells[columns.ra].to_float() is none or star.ra > 24.0 { may_be_hours = false }
-      stars.push(star)
-    } catch problem {
-      refuse("Line {index + 1}: {problem.reason}")
-    }
+  var reading = Reading {}
+  for index, line in tidied(text).lines() {
+    if is_ignored(line) { continue }
+    reading.add_row(split_cells(line)) catch bad { refuse("Line {index + 1}: {bad.reason}") }
   }
 
-  if stars.is_empty() { refuse("There are no stars in that list.") }
-  if stars.size > max_stars {
+  if reading.stars.is_empty() { refuse("There are no stars in that list.") }
+  if reading.stars.size > max_stars {
     refuse("A list can have at most {max_stars.with_commas()} stars.")
   }
 
-  if columns.ra_unit == :unstated and stars.size >= 3 and may_be_hours {
+  if reading.may_be_in_hours() {
     refuse(
       "These right ascensions could be in hours or in degrees. Name their column ra_hours or "
         + "ra_deg in a header, as in “name, ra_hours, dec, mag”."
     )
   }
 
-  stars
+  take reading.stars
 }
 
 fn refuse(reason: Str) -> never { fail BadList { reason } }
+
+// The text without byte order marks, and with a line feed for each kind of line end.
+fn tidied(text: Str) -> Text {
+  text.replace("\u{feff}", "").replace("\r\n", "\n").replace("\r", "\n")
+}
+
+// A line that begins with # is a comment, even if it was meant as a header or a star.
+fn is_ignored(line: Str) -> Bool { line.is_blank() or line.trim().starts_with("#") }
 
 fn split_cells(line: Str) -> List<Text> {
   rows = csv.rows(line, csv.guess_separator(line)) catch _ { refuse("its quotes don't match.") }
   rows.flat_map(row => row.map(cell => Text(cell.trim())))
 }
 
+fn Reading.add_row(edit self, cells: [Text]) {
+  if @stars.is_empty() and read_header(cells, @columns) is some(named) {
+    @columns = named
+    return
+  }
+
+  star = read_star(cells, @columns)
+  if not @names.add(star.name) { refuse("“{star.name}” is listed twice.") }
+  if cells[@columns.ra.at].to_float() is none or star.ra > 24.0 {
+    @has_only_small_plain_ras = false
+  }
+
+  @stars.push(star)
+}
+
+// One or two stars might really lie within the first 24°, but more are likelier to be in hours.
+fn Reading.may_be_in_hours(self) -> Bool {
+  not @columns.ra.format.has_unit and @stars.size >= 3 and @has_only_small_plain_ras
+}
+
+// This is none if the row isn't a header.
 fn read_header(cells: [Text], so_far: Columns) -> Columns? {
   titles = cells.map(cell => cell.lower_ascii())
-  ra = titles.find_where(title => unit_of(title) != :unstated)
-    else try titles.find_where(title => quantity_of(title) == :ra)
-  dec = titles.find("dec_deg") else titles.find_where(title => quantity_of(title) == :dec) else {
+  ra = try find_column(titles, :ra)
+  dec = find_column(titles, :dec) else {
     // This may be the row of a star that's called Ra.
-    if cells.get(so_far.ra) is some(cell) and read_ra(cell, so_far.ra_unit) is not none {
+    if cells.get(so_far.ra.at) is some(cell) and read_ra(cell, so_far.ra.format) is not none {
       return none
     }
 
     refuse("the header has no declination column. Call it “dec” or “dec_deg”.")
   }
 
-  Columns {
-    count: titles.size,
-    name: name_column(titles)
-      else refuse("the header has no column of names. Add one, and call it “name”."),
-    ra,
-    ra_unit: unit_of(titles[ra]),
-    dec,
-    is_dec_plain: titles[dec] == "dec_deg",
-    magnitude: titles.find_where(title => quantity_of(title) == :magnitude),
+  name = name_column(titles)
+    else refuse("the header has no column of names. Add one, and call it “name”.")
+  Columns { count: titles.size, name, ra, dec, magnitude: find_column(titles, :magnitude) }
+}
+
+// The first column of this quantity whose title gives its unit, or else the first of any.
+fn find_column(titles: [Text], quantity: Quantity) -> Column? {
+  var found = List<Column>()
+  for at, title in titles {
+    if format_of(title) is some(format) and format.quantity == quantity {
+      found.push(Column { at, format })
+    }
   }
+
+  found.first_where(column => column.format.has_unit) else found.first()
 }
 
 fn name_column(titles: [Text]) -> Int? {
-  titles.find("name")
-    else titles.find("star")
-    else titles.find("id")
-    else titles.find_where(title => quantity_of(title) is none)
-}
-
-type Quantity = ra | dec | magnitude
-
-table quantity_of(title: Str) -> Quantity? {
-  "ra" or "raj2000" or "right ascension" or "ra_hours" or "ra_deg" => :ra
-  "dec" or "dej2000" or "declination" or "dec_deg" => :dec
-  "mag" or "vmag" or "magnitude" => :magnitude
-  else                           => none
-}
-
-table unit_of(title: Str) -> Unit {
-  "ra_hours" => :hours
-  "ra_deg"   => :degrees
-  else       => :unstated
+  name_titles.filter_map(title => titles.find(title)).first()
+    else titles.find_where(title => format_of(title) is none)
 }
 
 fn read_star(cells: [Text], columns: Columns) -> Star {
-  if cells.size <= max(columns.name, max(columns.ra, columns.dec)) or cells[columns.name] == "" {
+  (ra, dec) = (columns.ra, columns.dec)
+  if cells.size <= max(columns.name, max(ra.at, dec.at)) or cells[columns.name] == "" {
     refuse("a star needs a name, a right ascension and a declination, with commas between them.")
   }
 
@@ -130,40 +160,35 @@ fn read_star(cells: [Text], columns: Columns) -> Star {
     )
   }
 
-  (name, ra, dec) = (cells[columns.name], cells[columns.ra], cells[columns.dec])
   var star = Star {
-    name,
-    ra: read_ra(ra, columns.ra_unit)
-      else refuse("“{ra}” isn't a right ascension, {columns.ra_unit.hint}."),
-    dec: read_dec(dec, columns.is_dec_plain)
-      else refuse("“{dec}” isn't a declination, {dec_hint(columns.is_dec_plain)}."),
+    name: cells[columns.name],
+    ra: read_ra(cells[ra.at], ra.format) else refuse(ra.complaint(cells)),
+    dec: read_dec(cells[dec.at], dec.format) else refuse(dec.complaint(cells)),
   }
 
-  if columns.magnitude is some(at) and cells.get(at) is some(cell) and cell != "" {
-    star.magnitude = cell.replace("−", "-").to_float() else refuse("“{cell}” isn't a magnitude.")
+  if columns.magnitude is some(column) and cells.get(column.at) is some(cell) and cell != "" {
+    star.magnitude = with_plain_minus(cell).to_float() else refuse(column.complaint(cells))
   }
 
   star
 }
 
+fn Column.complaint(self, cells: [Text]) -> Text { "“{cells[@at]}” isn't {@format.wanted}." }
+
 // A plain number is in degrees unless the header says otherwise, and one with minutes is in hours.
-fn read_ra(text: Str, unit: Unit) -> RightAscension? {
-  RightAscension.of(match unit {
-    :unstated => text.to_float() else (15.0 * try read_sixtieths(text))
-    :hours => 15.0 * (text.to_float() else try read_sixtieths(text))
-    :degrees => try text.to_float()
-  })
+fn read_ra(text: Str, format: Format) -> RightAscension? {
+  if text.to_float() is some(plain) {
+    return RightAscension.of(if format == :ra_hours { 15.0 * plain } else { plain })
+  }
+
+  if format == :ra_deg { return none }
+  RightAscension.of(15.0 * try read_sixtieths(text))
 }
 
-table dec_hint(is_plain: Bool) -> Str {
-  true  => "which under dec_deg is a plain number, such as -16.716"
-  false => "such as -16:42:58 or -16.716"
-}
-
-fn read_dec(text: Str, is_plain: Bool) -> Latitude? {
-  signed = text.replace("−", "-")
-  if signed.to_float() is some(degrees) { return Latitude.of(degrees) }
-  if is_plain { return none }
+fn read_dec(text: Str, format: Format) -> Latitude? {
+  signed = with_plain_minus(text)
+  if signed.to_float() is some(plain) { return Latitude.of(plain) }
+  if format == :dec_deg { return none }
 
   // The sign is read apart from the degrees, or -00:30 would come out positive.
   if signed.strip_prefix("-") is some(south) { return Latitude.of(-(try read_sixtieths(south))) }

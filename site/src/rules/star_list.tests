@@ -19,20 +19,20 @@ test "a header can put the columns in any order" {
 }
 
 // Each column has its own value for Sirius, so a name shows which one it came from.
-table Column | title: Str | cell: Str {
-  name       | "name"     | "Sirius"
-  star       | "star"     | "alf CMa"
-  id         | "id"       | "7"
-  hip        | "hip"      | "32349"
-  notes      | "notes"    | "double"
-  ra         | "ra"       | "101.25"
-  ra_deg     | "ra_deg"   | "101.250"
-  raj2000    | "raj2000"  | "06:45"
-  dec        | "dec"      | "-16.5"
-  dej2000    | "dej2000"  | "-16:30"
-  dec_deg    | "dec_deg"  | "-16.50"
-  mag        | "mag"      | "-1.5"
-  vmag       | "vmag"     | "-1.50"
+table SiriusColumn | title: Str | cell: Str {
+  name             | "name"     | "Sirius"
+  star             | "star"     | "alf CMa"
+  id               | "id"       | "7"
+  hip              | "hip"      | "32349"
+  notes            | "notes"    | "double"
+  ra               | "ra"       | "101.25"
+  ra_deg           | "ra_deg"   | "101.250"
+  raj2000          | "raj2000"  | "06:45"
+  dec              | "dec"      | "-16.5"
+  dej2000          | "dej2000"  | "-16:30"
+  dec_deg          | "dec_deg"  | "-16.50"
+  mag              | "mag"      | "-1.5"
+  vmag             | "vmag"     | "-1.50"
 }
 
 test "whatever columns a header has, they're read rightly, or it's told which it lacks" (
@@ -40,13 +40,13 @@ test "whatever columns a header has, they're read rightly, or it's told which it
 ) {
   var rng = random.new(seed)
   for _ in 0..20 {
-    ra = [Column.ra, :ra_deg, :raj2000][rng.below(3)]
-    var columns = Column.all.filter(it => it == ra or rng.below(3) == 0)
+    ra = [SiriusColumn.ra, :ra_deg, :raj2000][rng.below(3)]
+    var columns = SiriusColumn.all.filter(it => it == ra or rng.below(3) == 0)
     rng.shuffle(edit columns)
     header = columns.map(it => it.title).join(",")
     list = "{if rng.below(2) == 0 { header.upper_ascii() } else { header }}\n"
       + columns.map(it => it.cell).join(",")
-    named_by = [Column.name, :star, :id].first_where(it => columns.has(it))
+    named_by = [SiriusColumn.name, :star, :id].first_where(it => columns.has(it))
       else columns.first_where(it => it is :hip | :notes)
     if not columns.any(it => it is :dec | :dej2000 | :dec_deg) {
       expect problem(list) == "Line 1: {no_declination}"

@@ -1,4 +1,7 @@
 // Reads a number that someone has typed, or pasted from a typeset page.
 import unicode
 
-pub fn read_number(text: Str) -> F64? { unicode.trim(text).replace("−", "-").to_float() }
+// A typeset page has the typographic minus, U+2212, where a keyboard gives a hyphen.
+pub fn with_plain_minus(text: Str) -> Text { text.replace("−", "-") }
+
+pub fn read_number(text: Str) -> F64? { with_plain_minus(unicode.trim(text)).to_float() }
