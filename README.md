@@ -160,7 +160,7 @@ Everything is in site/src.
 
 | Where | What |
 |-|-|
-| rules/ | The sky, the mount, the run and the fit. The main claims are in tour.stet, run.stet, going_straight.stet, fit.stet, suspect.stet, warning.stet and clouds.stet |
+| rules/ | The sky, the mount, the run and the fit. The main claims are in tour.stet, run.stet, straight_visit.stet, fit.stet, suspect.stet, warning.stet and clouds.stet |
 | planner/ | Spreads places over the open sky, orders them along the cable, and finds a star for each. next_first.stet keeps the next star, or the chosen one, first in a replan |
 | session.stet, preview.stet | The page's state |
 | chart/, panels/ | The views |

@@ -32,6 +32,25 @@ fn measure_unheard(tab: BrowserTab) {
   change_elsewhere(tab, :measure(saved_run(tab).tour().visits[0], none, rehearsal))
 }
 
+test "Undo takes back only the last measurement, and Redo restores it" {
+  tab = open_real_sky()
+  expect tab.is_disabled("Undo")
+  tab.click("Measured")
+  tab.click("Measured")
+  tab.click("Undo")
+  expect tab.attribute(css(".marker.measured"), "data-star") == "Sirius"
+  tab.click("Redo")
+  expect tab.texts(css(".marker.measured")) == ["1", "2"]
+}
+
+test "two tabs add to one record, and neither can undo the other's work" {
+  first = open_real_sky()
+  second = open_tab("/")
+  first.click("Measured")
+  second.click("Measured")
+  expect first.texts(css(".marker.measured")) == ["1", "2"] and first.is_disabled("Undo")
+}
+
 test "a stroke keeps the cloud that another tab has painted meanwhile" {
   tab = open_real_sky()
   tab.click("Cloud")
@@ -295,7 +314,7 @@ fn take_step(tab: BrowserTab, edit model: Model, step: Step) {
       model.add(next)
     }
     :skip => {
-      next.apply(:mark(visit?.star.name else return, :skipped, rehearsal))
+      next.apply(:skip(visit?.star.name else return, rehearsal))
       tab.click("Skip")
       model.add(next)
     }

@@ -1,5 +1,6 @@
+import csv
 import test_tabs { BrowserTab, css, role }
-import ../page_helpers { card_says, open_panel, saved_run }
+import ../page_helpers { card_says, figures, open_panel, real_sky, saved_run }
 import ../results_helpers { csv_row }
 import ../rules/twelve_stars { twelve_stars }
 
@@ -9,6 +10,52 @@ fn use_list(tab: BrowserTab, list: Str) {
   tab.click("Change list")
   tab.type("One star to a line", list)
   tab.click("Use this list")
+}
+
+test "a list with a mistake changes nothing, and a good one keeps what's been measured" {
+  tab = open_panel("Stars", real_sky())
+  tab.click(role(:button, "Measured"))
+  use_list(tab, "Procyon, 07:39:18, +05:13:30\nAldebaran, 68.98")
+  expect tab.has_text(css("dialog"), "Line 2: a star needs a name") and figures(tab)[0] == "5"
+  tab.type("One star to a line", "Procyon, 07:39:18, +05:13:30")
+  tab.click("Use this list")
+  expect tab.texts(css(".next h2")) == ["Procyon Next, 2 of 2"]
+  expect tab.attribute(css(".marker.measured"), "data-star") == "Sirius"
+}
+
+test "a list in decimal hours is taken once it says so, and the CSV has it in degrees" {
+  list = "Sirius, 6.7525, -16.716\nCanopus, 6.3992, -52.696\nRegulus, 10.1395, 11.967"
+  tab = open_panel("Stars", real_sky())
+  use_list(tab, list)
+  expect tab.has_text(css("dialog .alert"), "Name their column ra_hours or ra_deg in a header")
+  tab.type("One star to a line", "name, RA_hours, dec\n{list}")
+  tab.click("Use this list")
+  tab.click(role(:tab, "Tour"))
+  tab.click("Download as CSV")
+  expect csv.rows(tab.downloads()[0].text(), ',')[1][1..3].join(" ") == "Sirius 101.287500"
+}
+
+test "a list can come from a file, or be invented" {
+  tab = open_panel("Stars", real_sky())
+  tab.click("Change list")
+  tab.add_file("stars.csv", "text/csv", "name,ra,dec\nAldebaran,68.98,16.509".bytes)
+  tab.drop_files(css(".drop-zone"), ["stars.csv"])
+  tab.click("Use this list")
+  expect tab.texts(css(".next h2")) == ["Aldebaran Next, 1 of 1"]
+  tab.click("Change list")
+  tab.click("Use invented stars")
+  expect tab.count(css(".marker")) > 50
+}
+
+test "a list that's half typed is still there, however its dialog was left" {
+  tab = open_panel("Stars", real_sky())
+  tab.click("Change list")
+  tab.type("One star to a line", "Procyon, 07:39")
+  way_out = each("Escape", "Cancel", "Use invented stars")
+  if way_out == "Escape" { tab.press("escape") } else { tab.click(way_out) }
+  for panel in ["Telescope", "Stars"] { tab.click(role(:tab, panel)) }
+  tab.click("Change list")
+  expect tab.value("One star to a line") == "Procyon, 07:39"
 }
 
 test "a list that's renumbered keeps its names, and so which star was measured" {

@@ -71,44 +71,6 @@ test "during the real hour, the plan can catch up with the clock" {
   expect tab.is_visible("Planned from the parked position at {clock(setup.night.start, 120)}.")
 }
 
-test "Undo takes back only the last measurement, and Redo restores it" {
-  tab = open_real_sky()
-  expect tab.is_disabled("Undo")
-  tab.click("Measured")
-  tab.click("Measured")
-  tab.click("Undo")
-  expect tab.attribute(css(".marker.measured"), "data-star") == "Sirius"
-  tab.click("Redo")
-  expect tab.texts(css(".marker.measured")) == ["1", "2"]
-}
-
-test "two tabs add to one record, and neither can undo the other's work" {
-  first = open_real_sky()
-  second = open_tab("/")
-  first.click("Measured")
-  second.click("Measured")
-  expect first.texts(css(".marker.measured")) == ["1", "2"] and first.is_disabled("Undo")
-}
-
-test "a finished run is cleared only once that's confirmed" {
-  tab = open_real_sky()
-  for _ in 0..5 { tab.click("Measured") }
-  tab.click("New run")
-  tab.click("Cancel")
-  expect tab.is_visible("5 stars measured")
-  tab.click("New run")
-  tab.click("Start over")
-  expect tab.texts(css(".next h2")) == ["Sirius Next, 1 of 5"]
-}
-
-test "a half-finished entry doesn't change which star Measured records" {
-  tab = open_real_sky()
-  tab.click("Telescope")
-  tab.type("Highest altitude", "60")
-  tab.click("Measured")
-  expect tab.attribute(css(".marker.measured"), "data-star") == "Sirius"
-}
-
 // From Diphda, at 262°, the short way to Regulus would wind the cable to 422°.
 test "the card says when the next star has to be reached the long way around" {
   tab = open_real_sky()

@@ -4,12 +4,12 @@ import ../planner/next_first { plan_keeping, plan_starting_with }
 import ../planner/planner { Request, plan }
 import ./clouds { Clouds }
 import ./coverage { sampled_point }
-import ./going_straight { straight_visit }
 import ./mount { Pose }
 import ./offset { Offset }
 import ./refusal { Refusal }
 import ./setup { Second, Setup }
 import ./sky { Sky, Star }
+import ./straight_visit { straight_visit }
 import ./tour { Tour }
 import ./visit { Conditions, Fix, Visit }
 

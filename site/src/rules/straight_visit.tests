@@ -81,7 +81,8 @@ fn first_visit(conditions: Conditions, from: Fix, star: Star, near: Turn) -> Vis
   none
 }
 
-// The ticket's rule, with the cable put first.
+// The first visit by the shorter way, or by the long way if the cable allows only that. It's none
+// if the cable allows neither, or the star is out of view during that visit.
 fn expected_visit(conditions: Conditions, from: Fix, star: Star) -> Visit? {
   shorter = try first_visit(conditions, from, star, from.pose.turn)
   for laps in [0, -1, 1] {

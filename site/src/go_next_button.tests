@@ -1,4 +1,4 @@
-// Go next, on the page.
+// The Go next button under Stars, and what the page shows after a press.
 import test_tabs { BrowserTab, css, role }
 import ./page_helpers {
   card_says, card_title, fill_in, is_on_tour, open_panel, open_run, open_run_at, saved_run,

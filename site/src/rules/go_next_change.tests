@@ -1,15 +1,15 @@
-// Go next, as a change to the run.
+// Go next, as a change to the run. Finding its visit is tested in straight_visit.tests.
 import json
 import random
 import ./angles { degree }
 import ./clouds { Clouds }
 import ./fit { fit }
 import ./fixtures { plain_setup, real_time, rehearsal, star_at }
-import ./going_straight { straight_visit }
 import ./invented
 import ./refusal { Refusal }
 import ./run { Run }
 import ./setup { Setup }
+import ./straight_visit { straight_visit }
 import ./twelve_stars { arcseconds, measured_with, twelve_stars }
 import ./visit { Fix }
 
