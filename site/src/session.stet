@@ -8,6 +8,7 @@ import ./rules/example
 import ./rules/fit { fit }
 import ./rules/itinerary
 import ./rules/run { Change, Run }
+import ./rules/settings { BadSetting }
 import ./rules/setup { Setup }
 
 var first_run = example.tonight(Clock.now())
@@ -75,7 +76,11 @@ pub fn apply(change: Change) {
   make_step(it => it.apply(change)) catch refusal { toasts.show(refusal.reason, kind: :warning) }
 }
 
-pub fn set_up(wanted: Setup) { apply(:set_up(wanted, @setup)) }
+// Every entry in the setup comes through here. `edited` makes the new setup from the one shown.
+pub fn set_up(edited: pure fn(Setup) -> Setup fails BadSetting) {
+  wanted = edited(@setup) catch bad { return toasts.show(bad.reason, kind: :warning) }
+  apply(:set_up(wanted, @setup))
+}
 
 pub fn toggle_pin(name: Str) {
   if @run.has_counted(name) { return toasts.show("{name} has already been measured.") }

@@ -1,42 +1,21 @@
 // The ridges and buildings that block the horizon.
 import icons { Icon }
-import widgets/toasts
-import ../rules/angles { degree, from_degrees, in_degrees }
-import ../rules/setup { Obstruction }
+import ../rules/angles { degree }
+import ../rules/settings { Edge, value_at, with_edge_at }
+import ../rules/setup { Obstruction, Setup }
 import ../session
 import ./number_field { NumberField }
 
-table Edge | label: Str       | most: F64 {
-  from     | "From azimuth"   | 360.0
-  to       | "To azimuth"     | 360.0
-  height   | "Up to altitude" | 90.0
-}
-
 const new_obstruction = Obstruction { from: 345 * degree, to: 15 * degree, height: 30 * degree }
 
-fn angle_of(obstruction: Obstruction, edge: Edge) -> Int {
-  match edge {
-    :from => obstruction.from
-    :to => obstruction.to
-    :height => obstruction.height
-  }
+fn add() {
+  session.set_up(setup => Setup { ..setup, obstructions: setup.obstructions + [new_obstruction] })
 }
 
-fn change(make_change: fn(edit List<Obstruction>)) {
-  var setup = copy session.setup
-  make_change(edit setup.obstructions)
-  session.set_up(setup)
-}
-
-fn move_edge(index: Int, edge: Edge, degrees: F64) {
-  if not (0.0 <= degrees <= edge.most) {
-    return toasts.show("“{edge.label}” has to be from 0 to {edge.most}.", kind: :warning)
-  }
-
-  change(all => match edge {
-    :from => all[index].from = from_degrees(degrees)
-    :to => all[index].to = from_degrees(degrees)
-    :height => all[index].height = from_degrees(degrees)
+fn remove(index: Int) {
+  session.set_up(setup => Setup {
+    ..setup,
+    obstructions: setup.obstructions[..index] + setup.obstructions[index + 1..],
   })
 }
 
@@ -52,20 +31,20 @@ pub view HorizonForm() {
           label={edge.label}
           name="{edge.label}, obstruction {index + 1}"
           unit="°"
-          number={in_degrees(angle_of(obstruction, edge))}
-          on.enter={move_edge(index, edge, value)}
+          number={value_at(obstruction, edge)}
+          on.enter={session.set_up(setup => with_edge_at(setup, index, edge, value))}
         />
       }
       <button
         class="ghost icon"
         aria-label="Remove obstruction {index + 1}"
-        on.click={if event.click_count != 2 { change(all => _ = all.remove(index)) }}
+        on.click={if event.click_count != 2 { remove(index) }}
       >
         <Icon name={icons.x}/>
       </button>
     </div>
   }
-  <button on.click={change(all => all.push(new_obstruction))}>
+  <button on.click={add()}>
     <Icon name={icons.plus}/>"Add an obstruction"
   </button>
 }

@@ -1,27 +1,12 @@
 // The site, the hour and the telescope. Each entry takes effect as soon as it's made.
 import time
-import widgets/toasts
 import ../rules/settings { Setting, adjusted, starting_at, value_of }
 import ../session
 import ./number_field { NumberField }
 
 live has_begun = not session.run.measured.is_empty()
 
-fn enter(setting: Setting, value: F64) {
-  setup = adjusted(session.setup, setting, value) catch bad {
-    return toasts.show(bad.reason, kind: :warning)
-  }
-
-  session.set_up(setup)
-}
-
-fn start_at(start: Moment) {
-  setup = starting_at(session.setup, start) catch bad {
-    return toasts.show(bad.reason, kind: :warning)
-  }
-
-  session.set_up(setup)
-}
+fn start_at(start: Moment) { session.set_up(setup => starting_at(setup, start)) }
 
 fn start_next_minute() {
   start_at(Moment.epoch() + 1m * Clock.now().ms().ceil_div(60_000))
@@ -35,7 +20,7 @@ view Fields(settings: [Setting], is_locked: Bool = false) {
       unit={setting.unit}
       number={value_of(session.setup, setting)}
       is_locked={is_locked}
-      on.enter={enter(setting, value)}
+      on.enter={session.set_up(setup => adjusted(setup, setting, value))}
     />
   }
 }

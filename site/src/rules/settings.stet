@@ -1,7 +1,7 @@
 // The numbers in a setup, in the units that people type them in.
 import time
 import ./angles { from_degrees, in_degrees }
-import ./setup { Setup }
+import ./setup { Obstruction, Setup }
 
 pub table Setting | label: Str          | unit: Str | low: F64 | high: F64 {
   latitude        | "Latitude"          | "° N"     | -90.0    | 90.0
@@ -19,6 +19,13 @@ pub table Setting | label: Str          | unit: Str | low: F64 | high: F64 {
   dwell           | "Time on each star" | "s"       | 1.0      | 600.0
   max_stars       | "At most"           | "stars"   | 1.0      | 200.0
   sample_radius   | "Sampled within"    | "°"       | 1.0      | 45.0
+}
+
+// An obstruction's numbers, in degrees.
+pub table Edge | label: Str       | low: F64 | high: F64 {
+  from         | "From azimuth"   | 0.0      | 360.0
+  to           | "To azimuth"     | 0.0      | 360.0
+  height       | "Up to altitude" | 0.0      | 90.0
 }
 
 pub data BadSetting { reason: Text }
@@ -44,9 +51,7 @@ pub fn value_of(setup: Setup, setting: Setting) -> F64 {
 }
 
 pub fn adjusted(setup: Setup, setting: Setting, value: F64) -> Setup fails BadSetting {
-  if not (setting.low <= value <= setting.high) {
-    refuse("“{setting.label}” has to be from {setting.low} to {setting.high}.")
-  }
+  check_range(setting.label, value, setting.low, setting.high)
 
   // The mount and its parked pose are changed apart, since a setup needs them to agree.
   var rest = copy setup, mount = setup.mount, park = setup.park
@@ -87,6 +92,31 @@ pub fn starting_at(setup: Setup, start: Moment) -> Setup fails BadSetting {
   var moved = copy setup
   moved.night.start = start
   moved
+}
+
+pub fn value_at(obstruction: Obstruction, edge: Edge) -> F64 {
+  in_degrees(match edge {
+    :from => obstruction.from
+    :to => obstruction.to
+    :height => obstruction.height
+  })
+}
+
+// `index` is the obstruction's place in the setup.
+pub fn with_edge_at(setup: Setup, index: Int, edge: Edge, value: F64) -> Setup fails BadSetting {
+  check_range(edge.label, value, edge.low, edge.high)
+  var moved = copy setup
+  match edge {
+    :from => moved.obstructions[index].from = from_degrees(value)
+    :to => moved.obstructions[index].to = from_degrees(value)
+    :height => moved.obstructions[index].height = from_degrees(value)
+  }
+
+  moved
+}
+
+fn check_range(label: Str, value: F64, low: F64, high: F64) {
+  if not (low <= value <= high) { refuse("“{label}” has to be from {low} to {high}.") }
 }
 
 fn whole(setting: Setting, value: F64) -> Int {

@@ -28,3 +28,20 @@ test "the ends of each range are accepted unless they clash, and nothing beyond 
     "park_turn 720",
   ]
 }
+
+test "each edge of an obstruction takes its whole range, and changes nothing else" {
+  var setup = plain_setup()
+  ridge = Obstruction { from: 1000, to: 2000, height: 3000 }
+  setup.obstructions = [ridge, ridge]
+  for (edge, most) in [(Edge.from, 360.0), (:to, 360.0), (:height, 90.0)] {
+    for end in [0.0, most] {
+      moved = with_edge_at(setup, 1, edge, end)
+      expect value_at(moved.obstructions[1], edge) == end
+      expect with_edge_at(moved, 1, edge, value_at(ridge, edge)) == setup
+    }
+
+    for beyond in [-0.0001, most + 0.0001, F64.nan()] {
+      expect with_edge_at(setup, 1, edge, beyond) fails BadSetting { .. }
+    }
+  }
+}
