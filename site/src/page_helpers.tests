@@ -76,6 +76,11 @@ pub fn click_at(tab: BrowserTab, x: F64, y: F64) {
   tab.pointer_up()
 }
 
+// A browser numbers the clicks of a multiple click in their `detail`.
+pub fn click_times(tab: BrowserTab, button: Str, times: Int) {
+  for count in 1..=times { tab.fire_event(button, "click", detail: "{count}") }
+}
+
 pub fn figures(tab: BrowserTab) -> List<Text> { tab.texts(css(".figures dd")) }
 
 pub fn is_on_tour(tab: BrowserTab, star: Str) -> Bool { tab.count(css("[data-star={star}]")) == 1 }

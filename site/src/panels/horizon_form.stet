@@ -4,6 +4,7 @@ import ../rules/angles { degree }
 import ../rules/settings { Edge, value_at, with_edge_at }
 import ../rules/setup { Obstruction, Setup }
 import ../session
+import ./clicks { is_second_click }
 import ./number_field { NumberField }
 
 const new_obstruction = Obstruction { from: 345 * degree, to: 15 * degree, height: 30 * degree }
@@ -38,7 +39,7 @@ pub view HorizonForm() {
       <button
         class="ghost icon"
         aria-label="Remove obstruction {index + 1}"
-        on.click={if event.click_count != 2 { remove(index) }}
+        on.click={if not is_second_click(event) { remove(index) }}
       >
         <Icon name={icons.x}/>
       </button>

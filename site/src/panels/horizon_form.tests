@@ -1,6 +1,8 @@
 import test_tabs { css }
-import ../page_helpers { figures, fill_in, is_on_tour, open_real_sky, open_run, saved_run }
-import ../rules/twelve_stars { twelve_stars }
+import ../page_helpers {
+  click_times, figures, fill_in, is_on_tour, open_panel, open_real_sky, open_run, saved_run,
+}
+import ../rules/twelve_stars { example_setup, twelve_stars }
 
 with test_tabs
 
@@ -32,4 +34,11 @@ test "an azimuth can be 360 but no more, and an angle is kept to a thousandth of
   expect tab.value(to) == "360" and tab.value(height) == "24.001"
   ridge = saved_run(tab).setup.obstructions[0]
   expect (ridge.from, ridge.to, ridge.height) == (55_000, 360_000, 24_001)
+}
+
+test "a double click on an obstruction's ✕ removes one, but a third click removes the next" {
+  (clicks, left) = each((1, 1), (2, 1), (3, 0))
+  tab = open_panel("Horizon", twelve_stars())
+  click_times(tab, "Remove obstruction 1", clicks)
+  expect saved_run(tab).setup.obstructions == example_setup().obstructions[2 - left..]
 }

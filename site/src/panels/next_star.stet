@@ -5,10 +5,12 @@ import widgets/toasts
 import ../rules/itinerary { Stop }
 import ../rules/offset { Entry }
 import ../rules/visit { Visit }
-import ../rules/warning { warning_for }
+import ../rules/warning { Warning, warning_for }
 import ../session
 import ../wording { clock, degrees }
+import ./clicks { is_first_click }
 import ./offset_fields { OffsetFields }
+import ./setup_forms { finish_entry }
 
 var real_time = Clock.now()
 var entry = Entry {}
@@ -48,13 +50,6 @@ fn wait_a_minute() {
   session.apply(:wait_until(min(session.run.now + 60, session.setup.seconds()), Clock.now()))
 }
 
-// A field of the setup enters what's been typed in it as it loses the focus.
-fn finish_entry() {
-  if document.query_selector(".panel input:not([type=search]):focus") is some(field) {
-    field.blur()
-  }
-}
-
 pub view NextStar() {
   <section class="next" aria-label="Next star" tabindex="-1">
     if session.stops.get(session.run.measured.size) is some(stop) {
@@ -75,37 +70,42 @@ pub view NextStar() {
 }
 
 view Target(stop: Stop) {
-  live warned = warning_for(stop.visit, session.tour.conditions, @real_time)
-
-  visit = stop.visit
-  (name, place) = (visit.star.name, visit.arrival.pose.direction())
-  arrival = clock(session.setup.night.start, visit.arrival.second)
+  live warning = warning_for(stop.visit, session.tour.conditions, @real_time)
 
   <hgroup aria-live="polite">
-    <h2>{name} <small>" Next, {stop.number} of {session.stops.size}"</small></h2>
-    if @warned != :out_of_reach {
-      <p class="where">
-        "{arrival} UTC · azimuth {degrees(place.azimuth)} · altitude {degrees(place.altitude)}"
-      </p>
-      <p>
-        "Wind the cable to {degrees(visit.arrival.pose.turn)}"
-        if stop.goes_long_way() { ", " <strong>"the long way around"</strong> }
-        "."
-      </p>
-    }
+    <h2>{stop.name} <small>" Next, {stop.number} of {session.stops.size}"</small></h2>
+    if @warning != :out_of_reach { <Position stop={stop}/> }
   </hgroup>
-  if @warned is some(warned) {
-    <p class="caution" role="alert">
-      match warned {
-        :too_early => "{name} isn't in reach yet. Wait until {arrival}."
-        :out_of_reach => "{name} is out of reach now. Catch up before you slew."
-        :run_is_over => "This run is over, and its positions are out of date."
-      }
-    </p>
-  }
+  if @warning is some(warning) { <Caution visit={stop.visit} warning={warning}/> }
+  <OffsetFields id="next" entry={edit @entry} on.keydown.enter={press_enter(stop.visit)}/>
+  <Buttons visit={stop.visit}/>
+}
 
-  <OffsetFields id="next" entry={edit @entry} on.keydown.enter={press_enter(visit)}/>
+fn arrival(visit: Visit) -> Text { clock(session.setup.night.start, visit.arrival.second) }
 
+view Position(stop: Stop) {
+  pose = stop.visit.arrival.pose
+  (azimuth, altitude) = (degrees(pose.direction().azimuth), degrees(pose.altitude))
+
+  <p class="where">"{arrival(stop.visit)} UTC · azimuth {azimuth} · altitude {altitude}"</p>
+  <p>
+    "Wind the cable to {degrees(pose.turn)}"
+    if stop.goes_long_way() { ", " <strong>"the long way around"</strong> }
+    "."
+  </p>
+}
+
+view Caution(visit: Visit, warning: Warning) {
+  <p class="caution" role="alert">
+    match warning {
+      :too_early => "{visit.star.name} isn't in reach yet. Wait until {arrival(visit)}."
+      :out_of_reach => "{visit.star.name} is out of reach now. Catch up before you slew."
+      :run_is_over => "This run is over, and its positions are out of date."
+    }
+  </p>
+}
+
+view Buttons(visit: Visit) {
   // Taking the focus from a half-finished entry would replan, and change the star under the click.
   // So the entry waits until the click has bubbled up from its button.
   <div
@@ -114,13 +114,12 @@ view Target(stop: Stop) {
     on.mousedown={event.prevent_default()}
     on.click={finish_entry()}
   >
-    // The later clicks of a multiple click would land on the following stars. A key counts as 0.
-    <button class="primary" on.click={if event.click_count <= 1 { measure(visit) }}>
+    <button class="primary" on.click={if is_first_click(event) { measure(visit) }}>
       <Icon name={icons.check}/>"Measured"
     </button>
     <button
       data-tip="Leave this star out, and replan"
-      on.click={if event.click_count <= 1 { session.apply(:skip(name, Clock.now())) }}
+      on.click={if is_first_click(event) { session.apply(:skip(visit.star.name, Clock.now())) }}
     >
       "Skip"
     </button>

@@ -1,5 +1,5 @@
-import test_tabs { BrowserTab, css, open_tab, wait }
-import ../page_helpers { figures, open_real_sky, saved_run }
+import test_tabs { css, open_tab, wait }
+import ../page_helpers { click_times, figures, open_real_sky, saved_run }
 import ../rules/example
 import ../rules/fixtures { plain_setup, pose }
 
@@ -24,11 +24,6 @@ test "a double click measures or skips only one star" {
   tab.double_click("Skip")
   expect tab.texts(css(".marker.measured")) == ["1"]
   expect figures(tab)[0] == "4" and tab.count(css("[data-star=Canopus]")) == 0
-}
-
-// A browser numbers the clicks of a multiple click in their `detail`.
-fn click_times(tab: BrowserTab, button: Str, times: Int) {
-  for count in 1..=times { tab.fire_event(button, "click", detail: "{count}") }
 }
 
 test "a triple click measures only the first star, and then skips only the second" {

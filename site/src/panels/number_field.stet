@@ -1,6 +1,6 @@
-// A number with its unit. If what's typed is turned down, the field shows `number` again. It holds
-// text, since a browser's number field silently drops what it doesn't know, such as a typeset
-// minus.
+// A number of the setup, with its unit. If what's typed is turned down, the field shows `number`
+// again. It holds text, since a browser's number field silently drops what it doesn't know, such as
+// a typeset minus.
 import widgets/toasts
 import ../rules/typed_number { read_number }
 
@@ -26,6 +26,7 @@ pub view NumberField(
     {label}
     <span class="input">
       <input
+        class="setup-entry"
         aria-label={name}
         autocomplete="off"
         spellcheck="false"

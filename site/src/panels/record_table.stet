@@ -9,6 +9,7 @@ import ../rules/run { Amendment }
 import ../rules/visit { Visit }
 import ../session
 import ../wording { to_a_tenth }
+import ./clicks { is_first_click }
 import ./offset_dialog { OffsetDialog }
 
 data Row is fields.Fields {
@@ -97,12 +98,11 @@ view StarCell(row: Row) {
   </div>
 }
 
-// The later clicks of a multiple click would land on whichever button had taken this one's place.
 view AmendButton(row: Row, label: Str, amendment: Amendment) {
   <button
     class="link"
     aria-label="{label}: {row.star}, number {row.number}"
-    on.click={if event.click_count <= 1 { amend(row, amendment) }}
+    on.click={if is_first_click(event) { amend(row, amendment) }}
   >
     {label}
   </button>

@@ -1,4 +1,5 @@
 // The site, the hour and the telescope. Each entry takes effect as soon as it's made.
+import browser
 import time
 import ../rules/settings { Setting, adjusted, starting_at, value_of }
 import ../session
@@ -10,6 +11,12 @@ fn start_at(start: Moment) { session.set_up(setup => starting_at(setup, start)) 
 
 fn start_next_minute() {
   start_at(Moment.epoch() + 1m * Clock.now().ms().ceil_div(60_000))
+}
+
+// A field of the setup enters what's been typed in it as it loses the focus. Each has this class,
+// so that a field with nothing to enter, such as the search under Stars, keeps the focus.
+pub fn finish_entry() {
+  if document.query_selector(".setup-entry:focus") is some(field) { field.blur() }
 }
 
 view Fields(settings: [Setting], is_locked: Bool = false) {
@@ -46,11 +53,23 @@ pub view NightForm() {
   <Group title="Start" hint="Every time on this page is in UTC.">
     <label>
       "Date"
-      <input type="date" disabled={@has_begun} value={@day} on.change={start_at(value.at(@hour))}/>
+      <input
+        class="setup-entry"
+        type="date"
+        disabled={@has_begun}
+        value={@day}
+        on.change={start_at(value.at(@hour))}
+      />
     </label>
     <label>
       "Time"
-      <input type="time" disabled={@has_begun} value={@hour} on.change={start_at(@day.at(value))}/>
+      <input
+        class="setup-entry"
+        type="time"
+        disabled={@has_begun}
+        value={@hour}
+        on.change={start_at(@day.at(value))}
+      />
     </label>
     <button disabled={@has_begun} on.click={start_next_minute()}>"Start now"</button>
   </Group>

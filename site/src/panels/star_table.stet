@@ -5,6 +5,7 @@ import extra/data_table { column }
 import ../rules/angles { in_degrees }
 import ../rules/sky { Star }
 import ../session
+import ./clicks { is_first_click }
 import ./list_dialog { ListDialog }
 
 data Row is fields.Fields { name: Text, magnitude: F64?, altitude: F64, stop: Int? }
@@ -60,12 +61,11 @@ pub view StarTable() {
   if @is_replacing { <ListDialog on.close={@is_replacing = false}/> }
 }
 
-// The later clicks of a multiple click would land on whichever row had taken this one's place.
 view GoNextButton(name: Str) {
   <button
     class="small"
     aria-label="Go next: {name}"
-    on.click={if event.click_count <= 1 { session.apply(:go_next(name, Clock.now())) }}
+    on.click={if is_first_click(event) { session.apply(:go_next(name, Clock.now())) }}
   >
     "Go next"
   </button>
