@@ -35,8 +35,8 @@ pub live outcome = fit(@run.measured)
 
 // The visits that have been made, and then those that are planned.
 pub live visits = @run.measured + @tour.visits
-pub live samples = @visits.filter(visit => visit.counts())
-pub live covered = coverage.measure(@setup, @samples.map(coverage.sampled_point))
+pub live counted_visits = @visits.filter(visit => visit.counts())
+pub live covered = coverage.measure(@setup, @counted_visits.map(coverage.sampled_point))
 
 pub live is_unreadable = @saved.is_unreadable or (@saved.found is none and @inherited.is_unreadable)
 pub live is_unsaved = @saved.has_failed

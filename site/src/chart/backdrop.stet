@@ -59,7 +59,7 @@ pub view Unsampled() {
       <path
         class="sampled"
         fill="black"
-        d={paths.sampled(session.samples, session.setup.sample_radius)}
+        d={paths.sampled(session.counted_visits, session.setup.sample_radius)}
       />
     </mask>
   </defs>

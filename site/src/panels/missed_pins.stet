@@ -5,7 +5,7 @@ import ../session
 
 live missed = session.run.stars.filter(star => {
   session.run.is_pinned(star.name)
-    and not session.samples.any(visit => visit.star.name == star.name)
+    and not session.counted_visits.any(visit => visit.star.name == star.name)
 })
 
 fn reason(star: Star) -> Str {

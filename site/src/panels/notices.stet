@@ -31,10 +31,9 @@ pub view Notices() {
 pub view SuspectNotice() {
   :fitted(fit) = session.outcome else return
   suspect = fit.suspect else return
-  number = fit.residuals[suspect.index].number
 
   <p class="alert warning suspect-notice" role="alert">
-    "{session.stops[number - 1].name}, number {number}, is suspect. "
+    "{session.stops[suspect.number - 1].name}, number {suspect.number}, is suspect. "
     "Its residual is {arcseconds(suspect.residual)}, against a median of {arcseconds(suspect.median)}."
   </p>
 }

@@ -2,7 +2,7 @@
 import ./angles { Direction, in_degrees }
 import ./least_squares { Equation, solve }
 import ./offset { in_arcseconds }
-import ./suspect { Length, Suspect, find_suspect }
+import ./suspect { Length, find_suspect }
 import ./visit { Visit }
 
 const offsets_needed = 10
@@ -44,13 +44,15 @@ pub fn Miss.length(self) -> Length { @across.hypot(@up).round_to(6) }
 
 pub data Estimate { key term: Term, value: F64, error: F64 }
 
+pub data SuspectVisit { number: Int, residual: F64, median: F64 }
+
 // `before` and `after` are the root mean squares of the offsets and of the residuals.
 pub data Fit {
   estimates: List<Estimate>,
   residuals: List<Miss>,
   before: F64,
   after: F64,
-  suspect: Suspect?,
+  suspect: SuspectVisit?,
 }
 
 pub type Outcome = too_few(needed: Int) | unsettled | fitted(Fit)
@@ -129,8 +131,14 @@ fn fit_to(offsets: [Miss]) -> Outcome {
     residuals,
     before: root_mean_square(offsets),
     after: root_mean_square(residuals),
-    suspect: find_suspect(residuals.map(residual => residual.length())),
+    suspect: suspect_among(residuals),
   })
+}
+
+fn suspect_among(residuals: [Miss]) -> SuspectVisit? {
+  found = try find_suspect(residuals.map(residual => residual.length()))
+  number = residuals[found.index].number
+  SuspectVisit { number, residual: found.residual, median: found.median }
 }
 
 fn Miss.across_equation(self) -> Equation {
@@ -152,5 +160,5 @@ pub fn Outcome.residual_of(self, number: Int) -> F64? {
 
 pub fn Outcome.suspect_number(self) -> Int? {
   :fitted(found) = self else return none
-  found.residuals[(try found.suspect).index].number
+  found.suspect?.number
 }

@@ -40,6 +40,7 @@ pub data Setup {
   obstructions: List<Obstruction>,
   minutes: Minutes,
   dwell_seconds: Dwell,
+  // The page calls this At most. It limits the visits in a run, and is saved under this name.
   max_stars: StarCount,
   // The sky counts as sampled within this distance of a visited star.
   sample_radius: SampleRadius,

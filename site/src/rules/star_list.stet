@@ -4,7 +4,7 @@ import ./sky { Latitude, RightAscension, Star }
 import ./typed_number { with_plain_minus }
 
 // This has room for the whole Bright Star Catalogue, and still fits in a browser's storage.
-pub const max_stars = 10_000
+pub const max_list_size = 10_000
 
 pub data BadList { reason: Text }
 
@@ -62,8 +62,8 @@ pub fn read(text: Str) -> List<Star> fails BadList {
   }
 
   if reading.stars.is_empty() { refuse("There are no stars in that list.") }
-  if reading.stars.size > max_stars {
-    refuse("A list can have at most {max_stars.with_commas()} stars.")
+  if reading.stars.size > max_list_size {
+    refuse("A list can have at most {max_list_size.with_commas()} stars.")
   }
 
   if reading.may_be_in_hours() {

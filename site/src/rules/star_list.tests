@@ -232,8 +232,8 @@ test "a magnitude that couldn't be saved is refused" {
 }
 
 test "a list has a largest size" {
-  rows = List.filled_by(max_stars + 1, i => "S{i},100,2")
-  expect read(rows[1..].join("\n")).size == max_stars
+  rows = List.filled_by(max_list_size + 1, i => "S{i},100,2")
+  expect read(rows[1..].join("\n")).size == max_list_size
   expect problem(rows.join("\n")) == "A list can have at most 10,000 stars."
 }
 

@@ -3,14 +3,14 @@
 // In arcseconds.
 pub type Length = F64 where it >= 0.0
 
-// `index` is a place in the residuals that were judged.
-pub data Suspect { index: Int, residual: F64, median: F64 }
+// `index` is a place in the residuals that were judged, which leave out some of the visits.
+pub data SuspectResidual { index: Int, residual: F64, median: F64 }
 
 spec fn stands_out(residual: Length, residuals: [Length]) -> Bool {
   not residuals.is_empty() and residual > 5.0 and residual > 4.0 * median(residuals)
 }
 
-pub fn find_suspect(residuals: [Length]) -> Suspect? {
+pub fn find_suspect(residuals: [Length]) -> SuspectResidual? {
   // It's the largest and the earliest in a tie, and there's one just when a residual stands out.
   claim if result is some(found) {
     0 <= found.index < residuals.size
@@ -32,7 +32,7 @@ pub fn find_suspect(residuals: [Length]) -> Suspect? {
     if residual > residuals[index] { index = i }
   }
 
-  worst = Suspect { index, residual: residuals[index], median: median(residuals) }
+  worst = SuspectResidual { index, residual: residuals[index], median: median(residuals) }
   if worst.residual > 5.0 and worst.residual > 4.0 * worst.median { worst } else { none }
 }
 
