@@ -79,13 +79,37 @@ A press is one Undo step, and is saved. It never changes the record or the fit.
 
 ## Limits
 
-- Daylight is only a warning, since engineers rehearse by day with the dome shut. Neither the Sun nor the Moon is avoided.
-- A plan starts from the last star measured, or from the parked position. The page doesn't ask where the telescope is.
-- The record holds planned times and places, and the fit uses those, even for a star that was measured late.
-- A tab that still has a version of the page from before offsets drops them when it saves, so reload any that are open.
-- A decimal comma that spills into an unused column can't be detected. `Sirius, 06:45, -16,7` is read as a declination of -16° and a magnitude of 7.
-- Two tabs' records aren't merged after a failed save.
+At the telescope:
+
+- **An accepted setup entry or a new list can swap the card's star, even in a live run.** That includes an unfinished entry that a click on the card makes. Undo doesn't bring back the offset that was typed.
+- The page doesn't ask where the telescope is. If you slew to a star and then skip it, the card can allow too little time and leave out "the long way around".
+- The record and the fit use planned times and places, so one star that's measured late can skew the fit with no warning.
+- A crew that's ahead of the plan can't use the time that it has saved.
 - Only the card is checked against the real time. The timetable, the chart and the CSV give planned positions.
+- Neither the Sun nor the Moon is avoided, so the card may point at either. Daylight is only a warning, since engineers rehearse by day with the dome shut.
+
+In planning:
+
+- With a slow azimuth motor and a short cable, a tour can stand idle for over five minutes while stars are in view.
+- A few pins can cost such a mount half of its tour, and only the figures show it.
+- Many pins make a replan slow. It has taken 3 seconds with 100, and 20 seconds with nearly 200.
+- A star that was set aside and has left the list can be pinned on the chart, and is then neither toured nor named.
+
+In a star list:
+
+- A line that begins with `#` is dropped with no message, even if it's the header or a star.
+- A semicolon or bars in a note can get a valid CSV refused, for a false reason.
+- A decimal comma that spills into an unused column can't be detected. `Sirius, 06:45, -16,7` is read as a declination of -16° and a magnitude of 7.
+- Decimal hours with no unit are read as degrees if even one row has minutes.
+
+On the page:
+
+- A double click on an offset's Save also clicks whatever is behind the dialog, which can paint cloud.
+- A triple click on an obstruction's ✕ removes the next obstruction too.
+- Undo goes back only 50 steps.
+- New run's question doesn't say that the skips are kept.
+- If another tab saves after this one's save has failed, their records aren't merged. This tab may never save again, and closing it loses what it measured.
+- Reload any tab that still has a version of the page from before offsets, since it drops them when it saves.
 
 ## The rules, and what's proved
 
