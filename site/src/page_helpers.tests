@@ -81,6 +81,13 @@ pub fn click_times(tab: BrowserTab, button: Str, times: Int) {
   for count in 1..=times { tab.fire_event(button, "click", detail: "{count}") }
 }
 
+// The Stars panel has to be open.
+pub fn use_list(tab: BrowserTab, list: Str) {
+  tab.click("Change list")
+  tab.type("One star to a line", list)
+  tab.click("Use this list")
+}
+
 pub fn figures(tab: BrowserTab) -> List<Text> { tab.texts(css(".figures dd")) }
 
 pub fn is_on_tour(tab: BrowserTab, star: Str) -> Bool { tab.count(css("[data-star={star}]")) == 1 }

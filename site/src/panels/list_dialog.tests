@@ -1,16 +1,10 @@
 import csv
-import test_tabs { BrowserTab, css, role }
-import ../page_helpers { card_says, figures, open_panel, real_sky, saved_run }
+import test_tabs { css, role }
+import ../page_helpers { card_says, figures, open_panel, real_sky, saved_run, use_list }
 import ../results_helpers { csv_row }
 import ../rules/twelve_stars { twelve_stars }
 
 with test_tabs
-
-fn use_list(tab: BrowserTab, list: Str) {
-  tab.click("Change list")
-  tab.type("One star to a line", list)
-  tab.click("Use this list")
-}
 
 test "a list with a mistake changes nothing, and a good one keeps what's been measured" {
   tab = open_panel("Stars", real_sky())
